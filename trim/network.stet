@@ -1,0 +1,74 @@
+// The sorting networks that find a vertex's four strongest bones.
+//
+// Each function is written for one vertex and has no branches. A loop that calls it for a row of
+// vertices therefore becomes vector code, with one vertex in each lane.
+
+// A weight and its bone in one integer, so that a comparator is just a maximum and a minimum.
+//
+// It's the bits of the weight as an F64, which are in the same order as weights that aren't
+// negative. An F32 leaves the low 29 of those bits clear, so the bone goes there. It's inverted, so
+// that the lower bone wins a tie.
+pub type Key = Int
+
+const bone_bits = 0xffff
+
+// Fills the gaps in a short list. It weighs nothing, and no key is below it.
+pub const padding: Key = 0
+
+// The weight has to be finite, and can't be below zero. It may be -0.0.
+pub inline fn key_of(bone: u16, weight: F32) -> Key {
+  Int.wrap(F64(weight.abs()).bits()) | Int(~bone)
+}
+
+pub inline fn bone_of(key: Key) -> u16 { ~u16.wrap(key) }
+
+pub inline fn weight_of(key: Key) -> F64 { F64.from_bits(u64.wrap(key & ~bone_bits)) }
+
+pub spec fn is_descending(keys: [Key; 4]) -> Bool { keys[0] >= keys[1] >= keys[2] >= keys[3] }
+
+spec fn copies(keys: [Key; 4], key: Key) -> Int {
+  Int(keys[0] == key) + Int(keys[1] == key) + Int(keys[2] == key) + Int(keys[3] == key)
+}
+
+inline fn larger_first(a: Key, b: Key) -> (Key, Key) { (max(a, b), min(a, b)) }
+
+// Sorts four keys with five comparators.
+inline fn sort_four(keys: [Key; 4]) -> [Key; 4] {
+  claim is_descending(result)
+  claim every key: Key { copies(result, key) == copies(keys, key) }
+
+  (high_left, low_left) = larger_first(keys[0], keys[1])
+  (high_right, low_right) = larger_first(keys[2], keys[3])
+  (first, lesser_high) = larger_first(high_left, high_right)
+  (greater_low, fourth) = larger_first(low_left, low_right)
+  (second, third) = larger_first(lesser_high, greater_low)
+  [first, second, third, fourth]
+}
+
+pub data Merged { kept: [Key; 4], dropped: [Key; 4] }
+
+// Takes four more keys into the strongest four so far, which have to be in descending order. This
+// is a bitonic merge, without the comparators that would only sort the losers.
+pub inline fn merge(strongest: [Key; 4], more: [Key; 4]) -> Merged {
+  claim if is_descending(strongest) {
+    is_descending(result.kept) and every i in 0..4 { result.dropped[i] <= result.kept[3] }
+  }
+
+  // No key is lost or made up.
+  claim every key: Key {
+    copies(result.kept, key) + copies(result.dropped, key)
+      == copies(strongest, key) + copies(more, key)
+  }
+
+  sorted = sort_four(more)
+  (winner_0, loser_0) = larger_first(strongest[0], sorted[3])
+  (winner_1, loser_1) = larger_first(strongest[1], sorted[2])
+  (winner_2, loser_2) = larger_first(strongest[2], sorted[1])
+  (winner_3, loser_3) = larger_first(strongest[3], sorted[0])
+
+  (high_even, low_even) = larger_first(winner_0, winner_2)
+  (high_odd, low_odd) = larger_first(winner_1, winner_3)
+  (first, second) = larger_first(high_even, high_odd)
+  (third, fourth) = larger_first(low_even, low_odd)
+  Merged { kept: [first, second, third, fourth], dropped: [loser_0, loser_1, loser_2, loser_3] }
+}
