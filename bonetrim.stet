@@ -2,3 +2,22 @@
 // fit a limited bone table.
 
 pub module
+
+import ./trim/vertices
+
+pub type Influence = vertices.Influence
+pub type Vertex = vertices.Vertex
+pub type BonesPerVertex = vertices.BonesPerVertex
+pub type TrimError = vertices.TrimError
+
+// A mesh's trimmed vertices, in their original order.
+pub type Skin { pub readonly vertices: List<Vertex> }
+
+// Keeps each vertex's `keep` strongest bones, and packs their weights into bytes.
+//
+// `influences` has all of the vertices' lists, one after another, and `counts` has each list's
+// length. A list may be in any order.
+pub fn trim(influences: [Influence], counts: [u32], keep: BonesPerVertex = 4) -> Skin
+    fails TrimError {
+  Skin { vertices: vertices.trim(influences, counts, keep) }
+}

@@ -1,0 +1,61 @@
+import bonetrim { BonesPerVertex, Influence, Vertex }
+import random
+import ./samples { Pulls, random_pulls, skin_of }
+
+fn trim_one(pulls: Pulls, keep: BonesPerVertex = 4) -> Vertex { skin_of([pulls], keep).vertices[0] }
+
+test "the four strongest bones are kept, and share the weight of the others" {
+  vertex = trim_one([(9, 0.5), (2, 8.0), (700, 1.0), (5, 2.0), (1, 0.5), (65_535, 4.0)])
+  expect vertex == Vertex { bones: [2, 65_535, 5, 700], weights: [136, 68, 34, 17], lost: 0.0625 }
+}
+
+test "a caller may keep fewer" {
+  pulls: Pulls = [(1, 1.0), (2, 1.0), (3, 2.0), (4, 4.0)]
+  expect trim_one(pulls, 1) == Vertex { bones: [4; 4], weights: [255, 0, 0, 0], lost: 0.5 }
+  expect trim_one(pulls, 2) == Vertex { bones: [4, 3, 4, 4], weights: [170, 85, 0, 0], lost: 0.25 }
+}
+
+test "the lower bone wins a tie" {
+  vertex = trim_one([(5, 1.0), (4, 1.0), (3, 1.0), (2, 1.0), (1, 1.0)])
+  expect vertex == Vertex { bones: [1, 2, 3, 4], weights: [64, 64, 64, 63], lost: 0.2 }
+}
+
+test "a bone that's listed twice has both weights" {
+  expect trim_one([(1, 2.0), (2, 3.0), (1, 2.0)], keep: 1).bones[0] == 1
+}
+
+test "a bone whose byte would be 0 is dropped" {
+  vertex = trim_one([(8, 1.0), (7, 1023.0), (0, 0.0), (0, -0.0)])
+  expect vertex == Vertex { bones: [7; 4], weights: [255, 0, 0, 0], lost: 1.0 / 1024.0 }
+}
+
+test "the largest and the smallest weights work" {
+  weight = each(F32.max_value(), F32.from_bits(1))
+  vertex = trim_one(List.filled_by(8, bone => (u16(bone), weight)))
+  expect vertex == Vertex { bones: [0, 1, 2, 3], weights: [64, 64, 64, 63], lost: 0.5 }
+}
+
+test "a bad weight is refused" {
+  weight = each(F32(-1), -F32.from_bits(1), F32.nan(), F32.infinity(), -F32.infinity())
+  good = each(0, 7, 8, 19)
+  lists = List<Pulls>.filled(good, [(1, 1.0)]) + [[(1, 1.0), (6, weight)]]
+  expect skin_of(lists) fails :bad_weight(good, 6)
+}
+
+expect trim_one([(3, F32.max_value()), (3, F32.max_value())]) fails :bad_weight(0, 3)
+expect skin_of([[(1, 1.0)], []]) fails :no_weight(1)
+expect skin_of([[]]) fails :no_weight(0)
+expect trim_one([(1, 0.0), (2, -0.0)]) fails :no_weight(0)
+expect bonetrim.trim([Influence { bone: 0, weight: 1.0 }], [1, 1]) fails :wrong_counts(2, 1)
+expect bonetrim.trim([Influence { bone: 0, weight: 1.0 }], []) fails :wrong_counts(0, 1)
+expect skin_of([]).vertices.is_empty()
+
+test "a vertex doesn't depend on its neighbors, or on the order of its list" (seed: u64) {
+  var rng = random.new(seed)
+  lists = List.filled_by(rng.below(20), _ => random_pulls(edit rng))
+  for index, vertex in skin_of(lists).vertices {
+    // The sort is stable, so a repeated bone's weights are still added in the same order.
+    alone = trim_one(lists[index].sorted_by(((bone, _)) => bone))
+    expect (vertex.bones, vertex.weights) == (alone.bones, alone.weights)
+  }
+}
