@@ -1,0 +1,88 @@
+// Compares `trim` with a plain version, and checks its rules directly. Nothing here calls the
+// package's own helpers.
+
+import bonetrim { BonesPerVertex, Vertex }
+import random
+import ./samples { Pulls, random_pulls, skin_of }
+
+fn weights_by_bone(pulls: Pulls) -> Map<u16, F32> {
+  var weights = Map<u16, F32>()
+  for (bone, weight) in pulls { weights.get_or_insert(bone, 0.0) += weight }
+  weights
+}
+
+// Shares out 255 by largest remainder, among shares with 22 bits after the point.
+fn plain_bytes(weights: [F64]) -> List<Int> {
+  unit = 1 << 22
+  scale = F64(255 * unit) / weights.sum()
+  var shares = weights.map(weight => (weight * scale).to_int() else panic("it's at most 2^30"))
+  shares[0] = 255 * unit - shares[1..].sum()
+
+  var bytes = shares.map(share => share / unit)
+  by_remainder = shares.sorted_indexes((a, b) => a % unit > b % unit)
+  spare = 255 - bytes.sum()
+  for place in by_remainder[..spare] { bytes[place] += 1 }
+  bytes
+}
+
+fn plain_vertex(pulls: Pulls, keep: Int) -> Vertex {
+  ranked = weights_by_bone(pulls)
+    .map((bone, weight) => (bone, F64(weight)))
+    .sorted_by(((bone, weight)) => (-weight, bone))
+
+  weights = ranked.map(((_, weight)) => weight)
+  bytes = plain_bytes(weights.first_items(keep)).filter(byte => byte > 0)
+  lost = F32(weights[bytes.size..].sum() / weights.sum())
+
+  var vertex = Vertex { bones: [ranked[0].0; 4], weights: [0; 4], lost }
+  for place, byte in bytes {
+    (vertex.bones[place], vertex.weights[place]) = (ranked[place].0, u8(byte))
+  }
+
+  vertex
+}
+
+fn expect_rules(pulls: Pulls, keep: Int, vertex: Vertex) {
+  expect vertex.weights.sum(byte => Int(byte)) == 255
+  expect 0.0 <= vertex.lost <= 1.0
+
+  kept = vertex.bones[..vertex.weights.count(byte => byte > 0)]
+  expect Set.of(kept).size == kept.size <= keep
+
+  weights = weights_by_bone(pulls)
+  weakest = kept.map(bone => weights.get(bone) else panic("a bone was made up")).min()
+  expect weakest is some(least) and weights.all((bone, weight) => kept.has(bone) or weight <= least)
+}
+
+fn expect_plain_answers(lists: [Pulls], keep: BonesPerVertex) {
+  vertices = skin_of(lists, keep).vertices
+  expect vertices.size == lists.size
+  for index, vertex in vertices {
+    expect_rules(lists[index], keep, vertex)
+
+    plain = plain_vertex(lists[index], keep)
+    expect (vertex.bones, vertex.weights) == (plain.bones, plain.weights)
+
+    // The two add the dropped weights in different orders, so they may round to neighboring F32s.
+    expect (Int(vertex.lost.bits()) - plain.lost.bits()).abs() <= 1
+  }
+}
+
+test "random vertices" (seed: u64, keep: BonesPerVertex) {
+  var rng = random.new(seed)
+  expect_plain_answers(List.filled_by(rng.below(30), _ => random_pulls(edit rng)), keep)
+}
+
+test "every list of six bones with weights of 0, 1 or 2" {
+  lists = List.filled_by(3.pow(6), number => {
+    List.filled_by(6, bone => (u16(bone), F32(number / 3.pow(bone) % 3)))
+  })
+
+  // The first is all zeros.
+  expect_plain_answers(lists[1..], each(1, 2, 3, 4))
+}
+
+test "a list that has every bone, and some twice" {
+  long = List.filled_by(70_000, i => (u16(i % 65_536), F32(i % 1000)))
+  expect_plain_answers([[(1, 1.0)], long, [(2, 1.0), (1, 3.0)]], 4)
+}
