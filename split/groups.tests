@@ -1,0 +1,34 @@
+import arrays
+import random
+
+fn vertex_with(bones: [u16; 4]) -> Vertex { Vertex { bones, weights: [64, 64, 64, 63], lost: 0.0 } }
+
+fn samples() -> List<Vertex> {
+  [vertex_with([9, 0, 5, 2]), vertex_with([2, 5, 9, 0]), vertex_with([65_535, 2, 3, 4])]
+}
+
+test "triangles with the same bones share a group, in whatever order they have them" {
+  groups = find(samples(), [[0, 0, 0], [0, 1, 2], [1, 0, 1], [2, 2, 1]], 7)
+  expect groups.of_triangle == [0, 1, 0, 1]
+  expect groups.sets.map(set => set.bones().list()) == [[0, 2, 5, 9], [0, 2, 3, 4, 5, 9, 65_535]]
+}
+
+expect find(samples(), [[0, 1, 0], [0, 1, 2]], 6) fails :table_too_small(1, 7)
+expect find(samples(), [[0, 1, 0], [0, 3, 2]], 12) fails :no_such_vertex(1, 3)
+
+test "each triangle's group has exactly its bones, and no two groups are the same" (seed: u64) {
+  var rng = random.new(seed)
+  bone_count = [1, 3, 14, 65_536][rng.below(4)]
+  vertices = List.filled_by(rng.between(1, 20), _ => {
+    vertex_with(arrays.map([0; 4], _ => u16(rng.below(bone_count))))
+  })
+
+  triangles =
+    List.filled_by(rng.below(60), _ => arrays.map([0; 3], _ => u32(rng.below(vertices.size))))
+  groups = find(vertices, triangles, 12)
+  expect Set.of(groups.sets).size == groups.sets.size
+  for triangle, corners in triangles {
+    bones = Set.of(corners.flat_map(corner => vertices[corner].bones.list()))
+    expect groups.sets[groups.of_triangle[triangle]].bones() == bones.keys().sorted()
+  }
+}
