@@ -3,6 +3,8 @@
 
 pub module
 
+import ./split/batches
+import ./split/groups
 import ./trim/losses
 import ./trim/vertices
 
@@ -11,6 +13,13 @@ pub type Vertex = vertices.Vertex
 pub type BonesPerVertex = vertices.BonesPerVertex
 pub type TrimError = vertices.TrimError
 pub type Loss = losses.Loss
+pub type Triangle = groups.Triangle
+pub type TableSize = groups.TableSize
+pub type SplitError = groups.SplitError
+pub type Batch = batches.Batch
+
+// The number of bytes that each vertex has in a batch's `vertex_bytes`.
+pub const vertex_size = batches.vertex_size
 
 // A mesh's trimmed vertices, in their original order.
 pub type Skin { pub readonly vertices: List<Vertex> }
@@ -27,3 +36,12 @@ pub fn trim(influences: [Influence], counts: [u32], keep: BonesPerVertex = 4) ->
 // Returns the `count` vertices that lost the most influence, worst first, with the lower vertex
 // first in a tie. It leaves out those that lost nothing.
 pub fn Skin.worst_losses(self, count: Size) -> List<Loss> { losses.worst(@vertices, count) }
+
+// Divides the triangles into batches that each use at most `table_size` bones. A vertex is copied
+// to each batch that uses it. A triangle can have 12 bones, so a smaller table may be refused.
+pub fn Skin.split(self, triangles: [Triangle], table_size: TableSize) -> List<Batch>
+    fails SplitError {
+  require triangles.size <= u32.max_value()
+
+  batches.split(@vertices, triangles, table_size)
+}

@@ -1,0 +1,100 @@
+import arrays
+import bonetrim { Batch, BonesPerVertex, Skin, TableSize, Triangle }
+import random
+import ./samples { Pulls, random_pulls, skin_of }
+
+fn strip() -> Skin {
+  skin_of([
+    [(300, 1.0)],
+    [(300, 2.0), (20, 1.0)],
+    [(20, 1.0)],
+    [(20, 1.0), (7, 4.0)],
+    [(7, 1.0)],
+    [(99, 1.0)],
+  ])
+}
+
+test "a strip is cut in two, and the vertex at the cut is copied" {
+  expect strip().split([[0, 1, 2], [4, 2, 3], [2, 1, 0]], 2) == [
+    Batch {
+      bones: [20, 300],
+      vertex_bytes: [1, 1, 1, 1, 255, 0, 0, 0, 1, 0, 1, 1, 170, 85, 0, 0, 0, 0, 0, 0, 255, 0, 0, 0],
+      triangles: [[0, 1, 2], [2, 1, 0]],
+      source_vertices: [0, 1, 2],
+      source_triangles: [0, 2],
+    },
+    Batch {
+      bones: [7, 20],
+      vertex_bytes: [0, 0, 0, 0, 255, 0, 0, 0, 1, 1, 1, 1, 255, 0, 0, 0, 0, 1, 0, 0, 204, 51, 0, 0],
+      triangles: [[0, 1, 2]],
+      source_vertices: [4, 2, 3],
+      source_triangles: [1],
+    },
+  ]
+}
+
+expect strip().split([], 1).is_empty()
+expect skin_of([]).split([], 1).is_empty()
+expect skin_of([]).split([[0, 0, 0]], 1) fails :no_such_vertex(0, 0)
+expect strip().split([[0, 1, 2], [0, 1, 6]], 12) fails :no_such_vertex(1, 6)
+expect strip().split([[0, 1, 2], [1, 3, 5]], 3) fails :table_too_small(1, 4)
+
+// Reads the batches as a renderer would, and expects to get the mesh back.
+fn expect_same_mesh(skin: Skin, triangles: [Triangle], table_size: Int, batches: [Batch]) {
+  expect batches.flat_map(batch => batch.source_triangles).sorted()
+    == List.filled_by(triangles.size, i => u32(i))
+
+  for batch in batches {
+    expect 1 <= batch.bones.size <= table_size
+    expect batch.bones.is_sorted() and batch.source_triangles.is_sorted()
+    expect batch.triangles.map(corners => arrays.map(corners, i => batch.source_vertices[i]))
+      == batch.source_triangles.map(triangle => triangles[triangle])
+
+    // No vertex is in a batch twice, or without a triangle that uses it.
+    used = Set.of(batch.source_triangles.flat_map(triangle => triangles[triangle].list()))
+    expect batch.source_vertices == used.keys()
+
+    expect batch.vertex_bytes.size == bonetrim.vertex_size * batch.source_vertices.size
+    var weighted = Set<u16>()
+    for index, source in batch.source_vertices {
+      packed = batch.vertex_bytes.chunk(index, 8)
+      expect packed[..4].map(slot => batch.bones[slot]) == skin.vertices[source].bones[..]
+      expect packed[4..] == skin.vertices[source].weights[..]
+      for place in 0..4 {
+        if packed[4 + place] > 0 { weighted.add(batch.bones[packed[place]]) }
+      }
+    }
+
+    // No slot is spent on a bone that moves nothing.
+    expect weighted.size == batch.bones.size
+  }
+}
+
+fn bones_needed(skin: Skin, corners: Triangle) -> Int {
+  Set.of(corners.flat_map(corner => skin.vertices[corner].bones.list())).size
+}
+
+test "random meshes are split, unless a triangle can't fit" (seed: u64, keep: BonesPerVertex) {
+  var rng = random.new(seed)
+  skin = skin_of(List.filled_by(rng.between(1, 40), _ => random_pulls(edit rng)), keep)
+  triangles =
+    List.filled_by(rng.below(80), _ => arrays.map([0; 3], _ => u32(rng.below(skin.vertices.size))))
+
+  for table_size in [rng.between(1, 11), 12, rng.between(13, 40), 256] {
+    if triangles.find_where(corners => bones_needed(skin, corners) > table_size) is some(first) {
+      needed = bones_needed(skin, triangles[first])
+      expect skin.split(triangles, table_size) fails :table_too_small(first, needed)
+    } else {
+      expect_same_mesh(skin, triangles, table_size, skin.split(triangles, table_size))
+    }
+  }
+}
+
+test "all 256 slots can be used" {
+  bone_count = each(256, 257)
+  skin = skin_of(List<Pulls>.filled_by(bone_count, i => [(u16(65_535 - i), 1.0)]))
+  triangles = List<Triangle>.filled_by(bone_count - 2, i => [u32(i), u32(i + 1), u32(i + 2)])
+  batches = skin.split(triangles, 256)
+  expect batches.map(batch => batch.bones.size) == if bone_count == 256 { [256] } else { [256, 3] }
+  expect_same_mesh(skin, triangles, 256, batches)
+}
