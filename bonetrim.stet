@@ -9,7 +9,6 @@ import ./trim/losses
 import ./trim/vertices
 
 pub type Influence = vertices.Influence
-pub type Vertex = vertices.Vertex
 pub type BonesPerVertex = vertices.BonesPerVertex
 pub type TrimError = vertices.TrimError
 pub type Loss = losses.Loss
@@ -22,7 +21,16 @@ pub type Batch = batches.Batch
 pub const vertex_size = batches.vertex_size
 
 // A mesh's trimmed vertices, in their original order.
-pub type Skin { pub readonly vertices: List<Vertex> }
+pub type Skin { trimmed: vertices.Trimmed }
+
+// What's left of a vertex's list, strongest first. A place that isn't needed has a weight of 0, and
+// repeats the first bone.
+pub data Vertex {
+  bones: [u16; 4],
+  weights: [u8; 4],
+  // The part of the original weight that belonged to dropped bones, from 0 to 1.
+  lost: F32,
+}
 
 // Keeps each vertex's `keep` strongest bones, and packs their weights into bytes.
 //
@@ -30,12 +38,24 @@ pub type Skin { pub readonly vertices: List<Vertex> }
 // length. A list may be in any order.
 pub fn trim(influences: [Influence], counts: [u32], keep: BonesPerVertex = 4) -> Skin
     fails TrimError {
-  Skin { vertices: vertices.trim(influences, counts, keep) }
+  Skin { trimmed: vertices.trim(influences, counts, keep) }
+}
+
+pub fn Skin.vertex_count(self) -> Size { @trimmed.bones.size }
+
+pub fn Skin.vertex(self, index: Int) -> Vertex {
+  require 0 <= index < @vertex_count()
+
+  Vertex {
+    bones: vertices.unpack_bones(@trimmed.bones[index]),
+    weights: @trimmed.weights[index].le_bytes(),
+    lost: @trimmed.lost[index],
+  }
 }
 
 // Returns the `count` vertices that lost the most influence, worst first, with the lower vertex
 // first in a tie. It leaves out those that lost nothing.
-pub fn Skin.worst_losses(self, count: Size) -> List<Loss> { losses.worst(@vertices, count) }
+pub fn Skin.worst_losses(self, count: Size) -> List<Loss> { losses.worst(@trimmed.lost, count) }
 
 // Divides the triangles into batches that each use at most `table_size` bones. A vertex is copied
 // to each batch that uses it. A triangle can have 12 bones, so a smaller table may be refused.
@@ -43,5 +63,5 @@ pub fn Skin.split(self, triangles: [Triangle], table_size: TableSize) -> List<Ba
     fails SplitError {
   require triangles.size <= u32.max_value()
 
-  batches.split(@vertices, triangles, table_size)
+  batches.split(@trimmed, triangles, table_size)
 }

@@ -22,7 +22,7 @@ fn measure(name: Str, mesh: Mesh, table_size: TableSize) {
   report = best_time(() => { losses = skin.worst_losses(100) })
   split = best_time(() => { batches = skin.split(mesh.triangles, table_size) })
 
-  copies = F64(batches.sum(batch => batch.source_vertices.size)) / F64(skin.vertices.size)
+  copies = F64(batches.sum(batch => batch.source_vertices.size)) / F64(skin.vertex_count())
   Console.print(
     "{name}: {mesh.counts.size} vertices, {mesh.influences.size} influences, table of {table_size}"
   )

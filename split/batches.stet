@@ -1,6 +1,6 @@
 // Builds each batch's own vertices and triangles.
 
-import ../trim/vertices { Vertex }
+import ../trim/vertices { Trimmed, unpack_bones }
 import ./groups { TableSize, Triangle }
 import ./planner
 
@@ -20,8 +20,8 @@ pub data Batch {
   source_triangles: List<u32>,
 }
 
-pub fn split(vertices: [Vertex], triangles: [Triangle], table_size: TableSize) -> List<Batch> {
-  found = groups.find(vertices, triangles, table_size)
+pub fn split(vertices: Trimmed, triangles: [Triangle], table_size: TableSize) -> List<Batch> {
+  found = groups.find(vertices.bones, triangles, table_size)
   plan = planner.plan(found.sets, table_size)
 
   var members = List.filled(plan.tables.size, List<u32>())
@@ -29,7 +29,8 @@ pub fn split(vertices: [Vertex], triangles: [Triangle], table_size: TableSize) -
     members[plan.batch_of_group[group]].push(u32(triangle))
   }
 
-  var builder = Builder { copies: List.filled(vertices.size, u32(0)) }, batches = List<Batch>()
+  var builder = Builder { copies: List.filled(vertices.bones.size, u32(0)) }
+  var batches = List<Batch>()
   for batch, source_triangles in take members {
     batches.push(builder.build(vertices, triangles, plan.tables[batch], source_triangles))
   }
@@ -47,7 +48,7 @@ type Builder {
 
 fn Builder.build(
   edit self,
-  vertices: [Vertex],
+  vertices: Trimmed,
   triangles: [Triangle],
   take bones: List<u16>,
   take source_triangles: List<u32>,
@@ -73,7 +74,7 @@ fn Builder.build(
 }
 
 // Narrows the chosen vertices' bones to slots, and writes those beside their weights.
-fn Builder.interleave(edit self, vertices: [Vertex], chosen: [u32], table: [u16]) -> List<u8> {
+fn Builder.interleave(edit self, vertices: Trimmed, chosen: [u32], table: [u16]) -> List<u8> {
   for slot, bone in table {
     if bone >= @slots.size { @slots.grow_to(Int(bone) + 1, 0) }
     @slots[bone] = u8(slot)
@@ -81,15 +82,14 @@ fn Builder.interleave(edit self, vertices: [Vertex], chosen: [u32], table: [u16]
 
   var bytes = List.filled(chosen.size * vertex_size, u8(0))
   for index, source in chosen {
-    vertex = vertices[source]
     edit packed = bytes.chunk(index, vertex_size)
-    for place, bone in vertex.bones {
+    for place, bone in unpack_bones(vertices.bones[source]) {
       slot = @slots[bone]
       if table[slot] != bone { panic("the planner left a bone out of its batch's table") }
       packed[place] = slot
     }
 
-    packed[4..].copy_from(vertex.weights)
+    packed.store_le32(4, vertices.weights[source])
   }
 
   bytes

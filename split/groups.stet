@@ -1,7 +1,7 @@
 // Groups triangles that use exactly the same bones. A mesh has far fewer groups than triangles, so
 // it's the groups that are planned into batches.
 
-import ../trim/vertices { Vertex }
+import ../trim/vertices { unpack_bones }
 
 // Three vertex numbers.
 pub type Triangle = [u32; 3]
@@ -51,13 +51,13 @@ pub fn BoneSet.bones(self) -> [u16] { @places[..@size] }
 // The groups are numbered in the order that they first appear.
 pub data Groups { sets: List<BoneSet>, of_triangle: List<u32> }
 
-pub fn find(vertices: [Vertex], triangles: [Triangle], table_size: TableSize) -> Groups {
+pub fn find(vertex_bones: [u64], triangles: [Triangle], table_size: TableSize) -> Groups {
   var numbers = Map<BoneSet, u32>(), of_triangle = List<u32>()
   for triangle, corners in triangles {
     var bones = [u16(0); most_bones]
     for i, corner in corners {
-      vertex = vertices.get(corner) else fail SplitError.no_such_vertex(triangle, corner)
-      bones[4 * i..4 * i + 4].copy_from(vertex.bones)
+      packed = vertex_bones.get(corner) else fail SplitError.no_such_vertex(triangle, corner)
+      bones[4 * i..4 * i + 4].copy_from(unpack_bones(packed))
     }
 
     set = BoneSet.of(bones)

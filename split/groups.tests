@@ -1,9 +1,11 @@
 import arrays
 import random
 
-fn vertex_with(bones: [u16; 4]) -> Vertex { Vertex { bones, weights: [64, 64, 64, 63], lost: 0.0 } }
+fn vertex_with(bones: [u16; 4]) -> u64 {
+  bones.flat_map(bone => bone.le_bytes().list()).load_le64(0)
+}
 
-fn samples() -> List<Vertex> {
+fn samples() -> List<u64> {
   [vertex_with([9, 0, 5, 2]), vertex_with([2, 5, 9, 0]), vertex_with([65_535, 2, 3, 4])]
 }
 
@@ -28,7 +30,7 @@ test "each triangle's group has exactly its bones, and no two groups are the sam
   groups = find(vertices, triangles, 12)
   expect Set.of(groups.sets).size == groups.sets.size
   for triangle, corners in triangles {
-    bones = Set.of(corners.flat_map(corner => vertices[corner].bones.list()))
+    bones = Set.of(corners.flat_map(corner => unpack_bones(vertices[corner]).list()))
     expect groups.sets[groups.of_triangle[triangle]].bones() == bones.keys().sorted()
   }
 }

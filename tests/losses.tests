@@ -26,7 +26,7 @@ test "the report agrees with a sort of all the vertices" (
   var rng = random.new(seed)
   skin = skin_of(List.filled_by(rng.below(40), _ => random_pulls(edit rng)), keep)
   sorted = List
-    .filled_by(skin.vertices.size, vertex => Loss { vertex, lost: skin.vertices[vertex].lost })
+    .filled_by(skin.vertex_count(), vertex => Loss { vertex, lost: skin.vertex(vertex).lost })
     .filter(loss => loss.lost > 0.0)
     .sorted_by(loss => -loss.lost)
 

@@ -55,12 +55,13 @@ fn expect_rules(pulls: Pulls, keep: Int, vertex: Vertex) {
 }
 
 fn expect_plain_answers(lists: [Pulls], keep: BonesPerVertex) {
-  vertices = skin_of(lists, keep).vertices
-  expect vertices.size == lists.size
-  for index, vertex in vertices {
-    expect_rules(lists[index], keep, vertex)
+  skin = skin_of(lists, keep)
+  expect skin.vertex_count() == lists.size
+  for index, pulls in lists {
+    vertex = skin.vertex(index)
+    expect_rules(pulls, keep, vertex)
 
-    plain = plain_vertex(lists[index], keep)
+    plain = plain_vertex(pulls, keep)
     expect (vertex.bones, vertex.weights) == (plain.bones, plain.weights)
 
     // The two add the dropped weights in different orders, so they may round to neighboring F32s.

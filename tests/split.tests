@@ -58,8 +58,8 @@ fn expect_same_mesh(skin: Skin, triangles: [Triangle], table_size: Int, batches:
     var weighted = Set<u16>()
     for index, source in batch.source_vertices {
       packed = batch.vertex_bytes.chunk(index, 8)
-      expect packed[..4].map(slot => batch.bones[slot]) == skin.vertices[source].bones[..]
-      expect packed[4..] == skin.vertices[source].weights[..]
+      expect packed[..4].map(slot => batch.bones[slot]) == skin.vertex(source).bones[..]
+      expect packed[4..] == skin.vertex(source).weights[..]
       for place in 0..4 {
         if packed[4 + place] > 0 { weighted.add(batch.bones[packed[place]]) }
       }
@@ -71,14 +71,14 @@ fn expect_same_mesh(skin: Skin, triangles: [Triangle], table_size: Int, batches:
 }
 
 fn bones_needed(skin: Skin, corners: Triangle) -> Int {
-  Set.of(corners.flat_map(corner => skin.vertices[corner].bones.list())).size
+  Set.of(corners.flat_map(corner => skin.vertex(corner).bones.list())).size
 }
 
 test "random meshes are split, unless a triangle can't fit" (seed: u64, keep: BonesPerVertex) {
   var rng = random.new(seed)
   skin = skin_of(List.filled_by(rng.between(1, 40), _ => random_pulls(edit rng)), keep)
   triangles =
-    List.filled_by(rng.below(80), _ => arrays.map([0; 3], _ => u32(rng.below(skin.vertices.size))))
+    List.filled_by(rng.below(80), _ => arrays.map([0; 3], _ => u32(rng.below(skin.vertex_count()))))
 
   for table_size in [rng.between(1, 11), 12, rng.between(13, 40), 256] {
     if triangles.find_where(corners => bones_needed(skin, corners) > table_size) is some(first) {

@@ -2,7 +2,7 @@ import bonetrim { BonesPerVertex, Influence, Vertex }
 import random
 import ./samples { Pulls, random_pulls, skin_of }
 
-fn trim_one(pulls: Pulls, keep: BonesPerVertex = 4) -> Vertex { skin_of([pulls], keep).vertices[0] }
+fn trim_one(pulls: Pulls, keep: BonesPerVertex = 4) -> Vertex { skin_of([pulls], keep).vertex(0) }
 
 test "the four strongest bones are kept, and share the weight of the others" {
   vertex = trim_one([(9, 0.5), (2, 8.0), (700, 1.0), (5, 2.0), (1, 0.5), (65_535, 4.0)])
@@ -48,14 +48,17 @@ expect skin_of([[]]) fails :no_weight(0)
 expect trim_one([(1, 0.0), (2, -0.0)]) fails :no_weight(0)
 expect bonetrim.trim([Influence { bone: 0, weight: 1.0 }], [1, 1]) fails :wrong_counts(2, 1)
 expect bonetrim.trim([Influence { bone: 0, weight: 1.0 }], []) fails :wrong_counts(0, 1)
-expect skin_of([]).vertices.is_empty()
+expect skin_of([]).vertex_count() == 0
 
 test "a vertex doesn't depend on its neighbors, or on the order of its list" (seed: u64) {
   var rng = random.new(seed)
   lists = List.filled_by(rng.below(20), _ => random_pulls(edit rng))
-  for index, vertex in skin_of(lists).vertices {
+  skin = skin_of(lists)
+  for index, pulls in lists {
+    vertex = skin.vertex(index)
+
     // The sort is stable, so a repeated bone's weights are still added in the same order.
-    alone = trim_one(lists[index].sorted_by(((bone, _)) => bone))
+    alone = trim_one(pulls.sorted_by(((bone, _)) => bone))
     expect (vertex.bones, vertex.weights) == (alone.bones, alone.weights)
   }
 }

@@ -1,18 +1,16 @@
 // Finds the vertices that trimming hurt most.
 
-import ./vertices { Vertex }
-
 // `lost` is the part of the vertex's original weight that belonged to dropped bones.
 pub data Loss { vertex: Int, lost: F32 }
 
-pub fn worst(vertices: [Vertex], count: Size) -> List<Loss> {
+pub fn worst(lost_by_vertex: [F32], count: Size) -> List<Loss> {
   if count == 0 { return [] }
 
   // Once the heap is full, most vertices are passed over with one comparison.
   var worst = Heap<Loss>(), to_beat = F32(0)
-  for index, vertex in vertices {
-    if vertex.lost <= to_beat { continue }
-    worst.push(Loss { vertex: index, lost: vertex.lost }, is_milder)
+  for vertex, lost in lost_by_vertex {
+    if lost <= to_beat { continue }
+    worst.push(Loss { vertex, lost }, is_milder)
     if worst.size > count { worst.pop(is_milder) }
     if worst.size == count and worst.peek() is some(mildest) { to_beat = mildest.lost }
   }

@@ -8,18 +8,19 @@ const whole = 255 * unit
 
 type Share = i32 where 0 <= it <= whole
 
-// The weights have to be in descending order, and the first has to be above zero.
-pub inline fn to_bytes(weights: [F64; 4]) -> [u8; 4] {
-  claim total(result) == 255
-  claim result[0] >= result[1] >= result[2] >= result[3]
-
-  round_shares(to_shares(weights))
+spec fn are_valid(shares: [i32; 4]) -> Bool {
+  shares[0] + shares[1] + shares[2] + shares[3] == whole
+    and shares[0] >= shares[1] >= shares[2] >= shares[3] >= 0
 }
 
-pub spec fn total(bytes: [u8; 4]) -> Int { Int(bytes[0]) + bytes[1] + bytes[2] + bytes[3] }
+// The weights have to be in descending order, and the first has to be above zero. It gets what the
+// others leave, so the shares add up exactly however the floats round.
+pub inline fn to_shares(weights: [F64; 4]) -> [i32; 4] {
+  tested claim if weights[0] >= weights[1] >= weights[2] >= weights[3] >= 0.0
+      and 1e-46 <= weights[0] <= 1e39 {
+    are_valid(result)
+  }
 
-// The strongest gets what the others leave, so the shares add up exactly however the floats round.
-inline fn to_shares(weights: [F64; 4]) -> [Share; 4] {
   scale = F64(whole) / (weights[0] + weights[1] + weights[2] + weights[3])
   second = to_share(weights[1] * scale)
   third = to_share(weights[2] * scale)
@@ -28,18 +29,21 @@ inline fn to_shares(weights: [F64; 4]) -> [Share; 4] {
 }
 
 // Nothing is ever clamped, since no weight after the first is more than half of the total. The
-// limits let this be one vector instruction.
+// limits let this use vector instructions.
 inline fn to_share(scaled: F64) -> Share { i32(scaled.to_int_clamped(0, whole / 2)) }
 
 // Rounds by largest remainder: every share is rounded down, and then those that lost the most are
 // rounded up instead, until the total is 255. The stronger bone wins a tie.
-inline fn round_shares(shares: [Share; 4]) -> [u8; 4] {
-  require Int(shares[0]) + shares[1] + shares[2] + shares[3] == whole
-  require (shares[0] >= shares[1]) & (shares[1] >= shares[2]) & (shares[2] >= shares[3])
-
-  claim total(result) == 255
-  claim result[0] >= result[1] >= result[2] >= result[3]
-  claim every i in 0..4 { (Int(result[i]) * unit - shares[i]).abs() < unit }
+//
+// The bytes are returned at the width of the shares, since mixed widths keep a loop scalar.
+pub inline fn to_bytes(shares: [i32; 4]) -> [i32; 4] {
+  // This is a condition and not a `require`, since a guard would also keep the caller's loop
+  // scalar.
+  claim if are_valid(shares) {
+    result[0] + result[1] + result[2] + result[3] == 255
+      and result[0] >= result[1] >= result[2] >= result[3] >= 0
+      and every i in 0..4 { (result[i] * unit - shares[i]).abs() < unit }
+  }
 
   (a, b, c, d) =
     (fraction(shares[0]), fraction(shares[1]), fraction(shares[2]), fraction(shares[3]))
@@ -52,6 +56,6 @@ inline fn round_shares(shares: [Share; 4]) -> [u8; 4] {
   ]
 }
 
-inline fn fraction(share: Share) -> i32 { share & (unit - 1) }
+inline fn fraction(share: i32) -> i32 { share & (unit - 1) }
 
-inline fn round(share: Share, up: Bool) -> u8 { u8((share >> fraction_bits) + i32(up)) }
+inline fn round(share: i32, up: Bool) -> i32 { (share >> fraction_bits) + i32(up) }

@@ -1,21 +1,27 @@
-expect to_bytes([1.0, 0.0, 0.0, 0.0]) == [255, 0, 0, 0]
-expect to_bytes([1.0, 1.0, 1.0, 0.0]) == [85, 85, 85, 0]
+import arrays
+
+fn bytes_of(weights: [F64; 4]) -> [u8; 4] {
+  arrays.map(to_bytes(to_shares(weights)), byte => u8(byte))
+}
+
+expect bytes_of([1.0, 0.0, 0.0, 0.0]) == [255, 0, 0, 0]
+expect bytes_of([1.0, 1.0, 1.0, 0.0]) == [85, 85, 85, 0]
 
 // Rounding each of these to the nearest byte would make 256.
-expect to_bytes([0.5, 0.5, 0.0, 0.0]) == [128, 127, 0, 0]
-expect to_bytes([0.25, 0.25, 0.25, 0.25]) == [64, 64, 64, 63]
+expect bytes_of([0.5, 0.5, 0.0, 0.0]) == [128, 127, 0, 0]
+expect bytes_of([0.25, 0.25, 0.25, 0.25]) == [64, 64, 64, 63]
 
 // And this would make 254.
-expect to_bytes([100.3, 80.4, 74.3, 0.0]) == [100, 81, 74, 0]
+expect bytes_of([100.3, 80.4, 74.3, 0.0]) == [100, 81, 74, 0]
 
 // Only the proportions matter, from the smallest F32 to the largest.
 test "weights of any scale" {
   scale = each(F64(F32.from_bits(1)), 1.0, F64(F32.max_value()) / 8.0)
-  expect to_bytes([8.0 * scale, 4.0 * scale, 2.0 * scale, scale]) == [136, 68, 34, 17]
+  expect bytes_of([8.0 * scale, 4.0 * scale, 2.0 * scale, scale]) == [136, 68, 34, 17]
 }
 
 fn expect_closest_bytes(weights: [F64; 4]) {
-  bytes = to_bytes(weights)
+  bytes = bytes_of(weights)
   expect bytes.sum(byte => Int(byte)) == 255
   expect bytes.reversed().is_sorted()
 

@@ -1,19 +1,23 @@
 // Trims vertices a block at a time, with one vertex in each lane of a vector.
 
-import arrays
-import ./network { Key }
+import ./network { Key, weight_of }
 import ./rounding
 
 // One bone's pull on a vertex. Only the proportions among a vertex's weights matter.
 pub data Influence { bone: u16, weight: F32 }
 
-// What's left of a vertex's list, strongest first. A place that isn't needed has a weight of 0, and
-// repeats the first bone.
-pub data Vertex {
-  bones: [u16; 4],
-  weights: [u8; 4],
-  // The part of the original weight that belonged to dropped bones, from 0 to 1.
-  lost: F32,
+// The trimmed vertices, with a list for each field, so that a whole vector is stored at once.
+pub data Trimmed {
+  // Four bones of 16 bits each, with the strongest in the lowest bits. A place that isn't needed
+  // repeats the strongest.
+  bones: List<u64>,
+  // Their four weights, of 8 bits each.
+  weights: List<u32>,
+  lost: List<F32>,
+}
+
+pub inline fn unpack_bones(bones: u64) -> [u16; 4] {
+  [u16.wrap(bones), u16.wrap(bones >> 16), u16.wrap(bones >> 32), u16.wrap(bones >> 48)]
 }
 
 pub type BonesPerVertex = Int where 1 <= it <= 4
@@ -42,24 +46,51 @@ type Lane = Int where 0 <= it < lanes
 // One key from each vertex of a block.
 type Row = [Key; lanes]
 
-pub fn trim(influences: [Influence], counts: [u32], keep: BonesPerVertex) -> List<Vertex> {
+pub fn trim(influences: [Influence], counts: [u32], keep: BonesPerVertex) -> Trimmed {
   counted = counts.sum(count => Int(count))
   if counted != influences.size { fail TrimError.wrong_counts(counted, influences.size) }
 
-  var vertices = List<Vertex>(), block = Block {}, at: Size = 0
-  for block_counts in counts.chunks(lanes) {
-    block.clear(longest: block_counts.max() else panic("a chunk isn't empty"))
+  padded_size = counts.size.round_up(lanes)
+  var bones = List.filled(padded_size, u64(0)), weights = List.filled(padded_size, u32(0))
+  var lost = List.filled(padded_size, F32(0))
+  trim_run(influences, counts, 0, keep, edit bones, edit weights, edit lost)
+
+  bones.truncate(counts.size)
+  weights.truncate(counts.size)
+  lost.truncate(counts.size)
+  Trimmed { bones, weights, lost }
+}
+
+// Trims the vertices from `first_vertex` on. The outputs have room for a whole last block.
+fn trim_run(
+  influences: [Influence],
+  counts: [u32],
+  first_vertex: Size,
+  keep: BonesPerVertex,
+  edit bones: [u64],
+  edit weights: [u32],
+  edit lost: [F32],
+) {
+  var block = Block {}, at: Size = 0
+  for first in 0..counts.size by lanes {
+    end = first + lanes
+    block_counts = counts[first..min(end, counts.size)]
+    block.clear(longest: block_counts.max() else panic("a block isn't empty"))
     for lane, count in block_counts {
-      block.load(lane, influences[at..at + count], vertex: vertices.size + lane)
+      block.load(lane, influences[at..at + count], vertex: first_vertex + first + lane)
       at += count
     }
 
     // A lane with no weight would divide by zero.
     for lane in block_counts.size..lanes { block.rows[0][lane] = network.key_of(0, 1.0) }
-    vertices.extend(trim_block(block.rows, keep)[..block_counts.size])
+    trim_block(
+      block.rows,
+      keep,
+      edit bones[first..end],
+      edit weights[first..end],
+      edit lost[first..end],
+    )
   }
-
-  vertices
 }
 
 // The lists of a few vertices, each down a column of its own.
@@ -95,7 +126,7 @@ fn Block.load(edit self, lane: Lane, influences: [Influence], vertex: Int) {
     } else {
       // A bone that's listed twice pulls with both weights.
       edit key = @rows[@latest_keys[bone] - first_key][lane]
-      combined = F32(network.weight_of(key)) + weight
+      combined = F32(weight_of(key)) + weight
       if not combined.is_finite() { fail TrimError.bad_weight(vertex, bone) }
       key = network.key_of(bone, combined)
     }
@@ -104,66 +135,63 @@ fn Block.load(edit self, lane: Lane, influences: [Influence], vertex: Int) {
   if not has_weight { fail TrimError.no_weight(vertex) }
 }
 
-simd fn trim_block(rows: [Row], keep: BonesPerVertex) -> [Vertex; lanes] {
+// Each stage has its own loop over the lanes, which becomes a run of vector instructions.
+simd fn trim_block(
+  rows: [Row],
+  keep: BonesPerVertex,
+  edit bones: [u64],
+  edit weights: [u32],
+  edit lost: [F32],
+) {
+  require bones.size == lanes, weights.size == lanes, lost.size == lanes
+
   var strongest = [[network.padding; lanes]; 4], dropped = [0.0; lanes], at: Size = 0
   while at + 4 <= rows.size {
     for lane in 0..lanes {
-      merged = network.merge(column(strongest, 0, lane), column(rows, at, lane))
+      more = [rows[at][lane], rows[at + 1][lane], rows[at + 2][lane], rows[at + 3][lane]]
+      merged = network.merge(column(strongest, lane), more)
       for place in 0..4 { strongest[place][lane] = merged.kept[place] }
-      dropped[lane] += total(arrays.map(merged.dropped, key => network.weight_of(key)))
+      dropped[lane] += total(weights_of(merged.dropped))
     }
 
     at += 4
   }
 
-  var bones = [u64(0); lanes], weights = [u32(0); lanes], lost = [F32(0); lanes]
+  var bytes = [[i32(0); lanes]; 4]
   for lane in 0..lanes {
-    vertex = finish(column(strongest, 0, lane), dropped[lane], keep)
-    for place in 0..4 {
-      bones[lane] |= u64(vertex.bones[place]) << (16 * place)
-      weights[lane] |= u32(vertex.weights[place]) << (8 * place)
-    }
-
-    lost[lane] = vertex.lost
+    var allowed = weights_of(column(strongest, lane))
+    for place in 1..4 { allowed[place] *= F64(Int(place < keep)) }
+    rounded = rounding.to_bytes(rounding.to_shares(allowed))
+    for place in 0..4 { bytes[place][lane] = rounded[place] }
   }
 
-  var vertices = [Vertex { bones: [0; 4], weights: [0; 4], lost: 0.0 }; lanes]
   for lane in 0..lanes {
-    for place in 0..4 {
-      vertices[lane].bones[place] = u16.wrap(bones[lane] >> (16 * place))
-    }
-
-    vertices[lane].weights = weights[lane].le_bytes()
-    vertices[lane].lost = lost[lane]
+    var packed = u32(0)
+    for place in 0..4 { packed |= u32.wrap(bytes[place][lane]) <<% (8 * place) }
+    weights[lane] = packed
   }
 
-  vertices
+  // A bone whose byte is 0 is dropped too, so that it doesn't take a slot in a batch's table.
+  for lane in 0..lanes {
+    keys = column(strongest, lane)
+    var packed = u64(network.bone_of(keys[0])), lost_weight = dropped[lane]
+    for place in 1..4 {
+      is_kept = bytes[place][lane] > 0
+      packed |= u64(network.bone_of(if is_kept { keys[place] } else { keys[0] })) << (16 * place)
+      lost_weight += if is_kept { 0.0 } else { weight_of(keys[place]) }
+    }
+
+    bones[lane] = packed
+    lost[lane] = F32(lost_weight / (dropped[lane] + total(weights_of(keys))))
+  }
 }
 
-inline fn column(rows: [Row], at: Size, lane: Lane) -> [Key; 4] {
-  require at + 4 <= rows.size
+inline fn column(rows: [Row; 4], lane: Lane) -> [Key; 4] {
+  [rows[0][lane], rows[1][lane], rows[2][lane], rows[3][lane]]
+}
 
-  [rows[at][lane], rows[at + 1][lane], rows[at + 2][lane], rows[at + 3][lane]]
+inline fn weights_of(keys: [Key; 4]) -> [F64; 4] {
+  [weight_of(keys[0]), weight_of(keys[1]), weight_of(keys[2]), weight_of(keys[3])]
 }
 
 inline fn total(weights: [F64; 4]) -> F64 { weights[0] + weights[1] + weights[2] + weights[3] }
-
-// Makes a vertex from its four strongest keys and the total weight of its others.
-inline fn finish(keys: [Key; 4], dropped: F64, keep: BonesPerVertex) -> Vertex {
-  weights = arrays.map(keys, key => network.weight_of(key))
-  var allowed = copy weights
-  for place in 1..4 {
-    allowed[place] = if place < keep { weights[place] } else { 0.0 }
-  }
-
-  bytes = rounding.to_bytes(allowed)
-
-  // A bone whose byte is 0 is dropped too, so that it doesn't take a slot in a batch's table.
-  var bones = [network.bone_of(keys[0]); 4], lost = dropped
-  for place in 1..4 {
-    bones[place] = if bytes[place] > 0 { network.bone_of(keys[place]) } else { bones[0] }
-    lost += if bytes[place] > 0 { 0.0 } else { weights[place] }
-  }
-
-  Vertex { bones, weights: bytes, lost: F32(lost / (dropped + total(weights))) }
-}
