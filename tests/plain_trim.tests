@@ -54,18 +54,20 @@ fn expect_rules(pulls: Pulls, keep: Int, vertex: Vertex) {
   expect weakest is some(least) and weights.all((bone, weight) => kept.has(bone) or weight <= least)
 }
 
+fn expect_alike(vertex: Vertex, plain: Vertex) {
+  expect (vertex.bones, vertex.weights) == (plain.bones, plain.weights)
+
+  // The two add the dropped weights in different orders, so they may round to neighboring F32s.
+  expect (Int(vertex.lost.bits()) - plain.lost.bits()).abs() <= 1
+}
+
 fn expect_plain_answers(lists: [Pulls], keep: BonesPerVertex) {
   skin = skin_of(lists, keep)
   expect skin.vertex_count() == lists.size
   for index, pulls in lists {
     vertex = skin.vertex(index)
     expect_rules(pulls, keep, vertex)
-
-    plain = plain_vertex(pulls, keep)
-    expect (vertex.bones, vertex.weights) == (plain.bones, plain.weights)
-
-    // The two add the dropped weights in different orders, so they may round to neighboring F32s.
-    expect (Int(vertex.lost.bits()) - plain.lost.bits()).abs() <= 1
+    expect_alike(vertex, plain_vertex(pulls, keep))
   }
 }
 
@@ -86,4 +88,16 @@ test "every list of six bones with weights of 0, 1 or 2" {
 test "a list that has every bone, and some twice" {
   long = List.filled_by(70_000, i => (u16(i % 65_536), F32(i % 1000)))
   expect_plain_answers([[(1, 1.0)], long, [(2, 1.0), (1, 3.0)]], 4)
+}
+
+// Each core takes 16,384 vertices at a time.
+test "meshes that end on each side of a core's share" {
+  var rng = random.new(1)
+  few = List.filled_by(101, _ => random_pulls(edit rng))
+  expected = few.map(pulls => plain_vertex(pulls, 4))
+
+  size = each(16_383, 16_384, 32_769)
+  skin = skin_of(List.filled_by(size, i => few[i % 101]))
+  expect skin.vertex_count() == size
+  for i in 0..size { expect_alike(skin.vertex(i), expected[i % 101]) }
 }

@@ -62,3 +62,10 @@ test "a vertex doesn't depend on its neighbors, or on the order of its list" (se
     expect (vertex.bones, vertex.weights) == (alone.bones, alone.weights)
   }
 }
+
+test "the first bad vertex of a large mesh is the one that's named" {
+  var lists = List<Pulls>.filled(40_000, [(1, 1.0)])
+  lists[20_001] = []
+  lists[39_000] = [(1, -1.0)]
+  expect skin_of(lists) fails :no_weight(20_001)
+}

@@ -1,5 +1,6 @@
 // Trims vertices a block at a time, with one vertex in each lane of a vector.
 
+import parallel
 import ./network { Key, weight_of }
 import ./rounding
 
@@ -40,6 +41,11 @@ pub TrimError is Shown {
 }
 
 const lanes = 8
+const bone_count = 1 << 16
+
+// The number of vertices that a core takes at a time. It's a multiple of `lanes`, and small enough
+// that a u32 can count their keys.
+const run_size = 1 << 14
 
 type Lane = Int where 0 <= it < lanes
 
@@ -47,13 +53,28 @@ type Lane = Int where 0 <= it < lanes
 type Row = [Key; lanes]
 
 pub fn trim(influences: [Influence], counts: [u32], keep: BonesPerVertex) -> Trimmed {
-  counted = counts.sum(count => Int(count))
+  var run_starts: List<Int> = [0], counted = 0
+  for run in counts.chunks(run_size) {
+    counted += run.sum(count => Int(count))
+    run_starts.push(counted)
+  }
+
   if counted != influences.size { fail TrimError.wrong_counts(counted, influences.size) }
 
   padded_size = counts.size.round_up(lanes)
   var bones = List.filled(padded_size, u64(0)), weights = List.filled(padded_size, u32(0))
   var lost = List.filled(padded_size, F32(0))
-  trim_run(influences, counts, 0, keep, edit bones, edit weights, edit lost)
+  parallel.each_index(run_starts.size - 1, run => {
+    trim_run(
+      influences[run_starts[run]..run_starts[run + 1]],
+      counts.chunk_up_to(run, run_size),
+      run * run_size,
+      keep,
+      edit bones.chunk_up_to(run, run_size),
+      edit weights.chunk_up_to(run, run_size),
+      edit lost.chunk_up_to(run, run_size),
+    )
+  })
 
   bones.truncate(counts.size)
   weights.truncate(counts.size)
@@ -99,13 +120,13 @@ type Block {
   rows: List<Row> = [],
   // Each key that's ever loaded gets the next number, and this has each bone's latest. That finds a
   // bone that's twice in one list without a search, and with nothing to clear between lists.
-  latest_keys: List<Int> = [],
-  key_count: Int = 0,
+  latest_keys: List<u32> = List.filled(bone_count, 0),
+  key_count: u32 = 0,
 }
 
 fn Block.clear(edit self, longest: u32) {
   // A list has one key for each different bone, however long it is.
-  most_keys = min(Int(longest), 1 << 16)
+  most_keys = min(Int(longest), bone_count)
   @rows.clear()
   @rows.grow_to(most_keys.round_up(4), [network.padding; lanes])
 }
@@ -113,25 +134,27 @@ fn Block.clear(edit self, longest: u32) {
 // Checks a vertex's list, and writes its keys down a lane.
 fn Block.load(edit self, lane: Lane, influences: [Influence], vertex: Int) {
   first_key = @key_count + 1
-  var has_weight = false
+  edit rows = @rows[..]
+  edit latest_keys = @latest_keys[..bone_count]
+  var key_count = @key_count, has_weight = false
   for Influence { bone, weight } in influences {
     if not (0.0 <= weight <= F32.max_value()) { fail TrimError.bad_weight(vertex, bone) }
     has_weight |= weight > 0.0
-    if bone >= @latest_keys.size { @latest_keys.grow_to(Int(bone) + 1, 0) }
 
-    if @latest_keys[bone] < first_key {
-      @key_count += 1
-      @latest_keys[bone] = @key_count
-      @rows[@key_count - first_key][lane] = network.key_of(bone, weight)
+    if latest_keys[bone] < first_key {
+      key_count += 1
+      latest_keys[bone] = key_count
+      rows[key_count - first_key][lane] = network.key_of(bone, weight)
     } else {
       // A bone that's listed twice pulls with both weights.
-      edit key = @rows[@latest_keys[bone] - first_key][lane]
+      edit key = rows[latest_keys[bone] - first_key][lane]
       combined = F32(weight_of(key)) + weight
       if not combined.is_finite() { fail TrimError.bad_weight(vertex, bone) }
       key = network.key_of(bone, combined)
     }
   }
 
+  @key_count = key_count
   if not has_weight { fail TrimError.no_weight(vertex) }
 }
 
