@@ -51,19 +51,56 @@ pub fn BoneSet.bones(self) -> [u16] { @places[..@size] }
 // The groups are numbered in the order that they first appear.
 pub data Groups { sets: List<BoneSet>, of_triangle: List<u32> }
 
+// Remembers the group that was found for three corners' bones. Most triangles have the same corners
+// as one that came a little earlier, and so skip the sort and the Map.
+type Recent { corners: [u64; 3], group: u32? }
+
+const recent_bits = 13
+
 pub fn find(vertex_bones: [u64], triangles: [Triangle], table_size: TableSize) -> Groups {
-  var numbers = Map<BoneSet, u32>(), of_triangle = List<u32>()
-  for triangle, corners in triangles {
-    var bones = [u16(0); most_bones]
-    for i, corner in corners {
-      packed = vertex_bones.get(corner) else fail SplitError.no_such_vertex(triangle, corner)
-      bones[4 * i..4 * i + 4].copy_from(unpack_bones(packed))
+  var numbers = Map<BoneSet, u32>(), of_triangle = List.filled(triangles.size, u32(0))
+  var recents = List.filled(1 << recent_bits, Recent { corners: [0; 3], group: none })
+  for triangle, vertices in triangles {
+    for vertex in vertices {
+      if vertex >= vertex_bones.size { fail SplitError.no_such_vertex(triangle, vertex) }
     }
 
-    set = BoneSet.of(bones)
+    corners =
+      sort_three(vertex_bones[vertices[0]], vertex_bones[vertices[1]], vertex_bones[vertices[2]])
+    edit recent = recents[hash(corners) >> (64 - recent_bits)]
+    if recent.group is some(group) and are_same(recent.corners, corners) {
+      of_triangle[triangle] = group
+      continue
+    }
+
+    set = bones_of(corners)
     if set.size > table_size { fail SplitError.table_too_small(triangle, set.size) }
-    of_triangle.push(numbers.get_or_insert(set, u32(numbers.size)))
+    group = numbers.get_or_insert(set, u32(numbers.size))
+    recent = Recent { corners, group }
+    of_triangle[triangle] = group
   }
 
   Groups { sets: numbers.keys(), of_triangle }
+}
+
+inline fn sort_three(a: u64, b: u64, c: u64) -> [u64; 3] {
+  (low, high) = (min(a, b), max(a, b))
+  [min(low, c), max(low, min(high, c)), max(high, c)]
+}
+
+// Only the high bits are well mixed.
+inline fn hash(corners: [u64; 3]) -> u64 {
+  corners[0] *% 0x9e37_79b9_7f4a_7c15
+    +% corners[1] *% 0xc2b2_ae3d_27d4_eb4f
+    +% corners[2] *% 0x1656_67b1_9e37_79f9
+}
+
+inline fn are_same(a: [u64; 3], b: [u64; 3]) -> Bool {
+  (a[0] == b[0]) & (a[1] == b[1]) & (a[2] == b[2])
+}
+
+fn bones_of(corners: [u64; 3]) -> BoneSet {
+  var bones = [u16(0); most_bones]
+  for i, packed in corners { bones[4 * i..4 * i + 4].copy_from(unpack_bones(packed)) }
+  BoneSet.of(bones)
 }

@@ -18,6 +18,15 @@ test "triangles with the same bones share a group, in whatever order they have t
 expect find(samples(), [[0, 1, 0], [0, 1, 2]], 6) fails :table_too_small(1, 7)
 expect find(samples(), [[0, 1, 0], [0, 3, 2]], 12) fails :no_such_vertex(1, 3)
 
+fn expect_exact_groups(vertices: [u64], triangles: [Triangle]) {
+  groups = find(vertices, triangles, 12)
+  expect Set.of(groups.sets).size == groups.sets.size
+  for triangle, corners in triangles {
+    bones = Set.of(corners.flat_map(corner => unpack_bones(vertices[corner]).list()))
+    expect groups.sets[groups.of_triangle[triangle]].bones() == bones.keys().sorted()
+  }
+}
+
 test "each triangle's group has exactly its bones, and no two groups are the same" (seed: u64) {
   var rng = random.new(seed)
   bone_count = [1, 3, 14, 65_536][rng.below(4)]
@@ -27,10 +36,13 @@ test "each triangle's group has exactly its bones, and no two groups are the sam
 
   triangles =
     List.filled_by(rng.below(60), _ => arrays.map([0; 3], _ => u32(rng.below(vertices.size))))
-  groups = find(vertices, triangles, 12)
-  expect Set.of(groups.sets).size == groups.sets.size
-  for triangle, corners in triangles {
-    bones = Set.of(corners.flat_map(corner => unpack_bones(vertices[corner]).list()))
-    expect groups.sets[groups.of_triangle[triangle]].bones() == bones.keys().sorted()
-  }
+  expect_exact_groups(vertices, triangles)
+}
+
+test "more triangles than are remembered, which differ in just one corner" {
+  count = 3 << recent_bits
+  vertices = List.filled_by(count, i => vertex_with([u16(i); 4]))
+  last = count - 1
+  (a, b) = each((0, 1), (0, last), (last - 1, last))
+  expect_exact_groups(vertices, List<Triangle>.filled_by(count, i => [u32(a), u32(b), u32(i)]))
 }
