@@ -41,7 +41,7 @@ fn main() {
       "shuffled" => measure(name, meshes.shuffled(meshes.cloth(1000, 16, 16)), 64)
       "tight" => measure(name, meshes.cloth(1000, 16, 16), 16)
       "crowd" => measure(name, meshes.cloth(1000, 256, 256), 64)
-      else => measure(name, meshes.noise(20_000, 256), 64)
+      else => measure(name, meshes.noise(1_000_000, 256), 64)
     }
   }
 }

@@ -31,6 +31,13 @@ pub fn plan(sets: [BoneSet], table_size: TableSize) -> Plan {
   Plan { tables: take planner.tables, batch_of_group: take planner.batch_of_group }
 }
 
+// Adding a bone to a table looks at every group that uses it. In a mesh whose bones are each in
+// thousands of tables, that would take quadratic time. So a bone has an allowance, and once that's
+// spent, only its first few users are looked at. That can make more batches, but never wrong ones.
+const base_allowance = 1 << 18
+const allowance_per_user = 16
+const short_look = 64
+
 type Planner {
   table_size: TableSize,
   bones: List<Bone>,
@@ -48,9 +55,12 @@ type Bone {
   is_in_table: Bool = false,
   // The groups that use it, with the first at the end. Placed ones are removed as they're seen.
   users: List<u32> = [],
+  // How many more users may be looked at before this bone is only given short looks.
+  allowance: Int = base_allowance,
 }
 
-// `missing` counts its bones that aren't in the open batch's table.
+// `missing` counts its bones that aren't in the open batch's table. It's too high if a short look
+// didn't reach the group, so it only decides the order in which groups are tried.
 type Group { is_placed: Bool, size: u8, missing: u8 }
 
 fn Planner.new(sets: [BoneSet], table_size: TableSize) -> Planner {
@@ -59,6 +69,7 @@ fn Planner.new(sets: [BoneSet], table_size: TableSize) -> Planner {
     for bone in set.bones() {
       if bone >= bones.size { bones.grow_to(Int(bone) + 1, Bone {}) }
       bones[bone].users.push(u32(group))
+      bones[bone].allowance += allowance_per_user
     }
   }
 
@@ -80,6 +91,10 @@ fn Planner.fits(self, set: BoneSet) -> Bool {
   @table.size + set.bones().count(bone => not @bones[bone].is_in_table) <= @table_size
 }
 
+// A group that's missing more than this isn't worth trying. It allows for a count that's a little
+// too high, as when a root bone that every group uses has spent its allowance.
+fn Planner.most_missing(self) -> Int { @table_size - @table.size + 2 }
+
 fn Planner.place(edit self, sets: [BoneSet], group: u32) {
   @groups[group].is_placed = true
   @batch_of_group[group] = u32(@tables.size)
@@ -93,9 +108,13 @@ fn Planner.add_to_table(edit self, bone: u16) {
   @table.push(bone)
   @bones[bone].is_in_table = true
 
+  most_missing = @most_missing()
   edit users = @bones[bone].users
-  var still_waiting = 0
-  for at in 0..users.size {
+  first = if @bones[bone].allowance > 0 { 0 } else { max(users.size - short_look, 0) }
+  @bones[bone].allowance -= users.size - first
+
+  var still_waiting = first
+  for at in first..users.size {
     user = users[at]
     edit group = @groups[user]
     if group.is_placed { continue }
@@ -104,14 +123,16 @@ fn Planner.add_to_table(edit self, bone: u16) {
 
     if group.missing == group.size { @noticed.push(user) }
     group.missing -= 1
-    @candidates[group.missing].push(user)
+    if group.missing <= most_missing { @candidates[group.missing].push(user) }
   }
 
   users.truncate(still_waiting)
 }
 
 fn Planner.next_candidate(edit self) -> u32? {
+  most_missing = @most_missing()
   for missing, edit candidates in @candidates {
+    if missing > most_missing { candidates.clear() }
     while candidates.pop() is some(candidate) {
       group = @groups[candidate]
       if not group.is_placed and group.missing == missing { return candidate }

@@ -51,3 +51,16 @@ test "each table has just the bones of its groups" (seed: u64, table_size: Table
     table_size,
   )
 }
+
+test "a root bone that spends its allowance costs no extra batches" {
+  links = List<List<u16>>.filled_by(3000, i => [0, u16(i + 1), u16(i + 2)])
+  joints = List<List<u16>>.filled_by(3000, i => [0, u16(i + 1)])
+
+  // Each table has room for the root and ten links.
+  expect plan_of(links + joints, 12).tables.size == 300
+}
+
+test "a plan is still right when every bone has spent its allowance" {
+  var rng = random.new(1)
+  expect_good_plan(random_sets(edit rng, 8000, most_bones, 40), 13)
+}
