@@ -1,6 +1,5 @@
 // Made-up meshes of any size, for timing and for tests.
 
-import arrays
 import bonetrim { Influence, Triangle }
 import random
 
@@ -58,12 +57,14 @@ pub fn noise(vertex_count: Size, bone_count: Size) -> Mesh {
       })
     }
 
-    for _ in 0..2 {
-      mesh.triangles.push(arrays.map([0; 3], _ => u32(rng.below(vertex_count))))
-    }
+    for _ in 0..2 { mesh.triangles.push(random_triangle(edit rng, vertex_count)) }
   }
 
   mesh
+}
+
+pub fn random_triangle(edit rng: random.Rng, vertex_count: Size) -> Triangle {
+  [u32(rng.below(vertex_count)), u32(rng.below(vertex_count)), u32(rng.below(vertex_count))]
 }
 
 pub fn shuffled(take mesh: Mesh) -> Mesh {

@@ -1,9 +1,7 @@
-import arrays
 import random
+import ../bench/meshes { random_triangle }
 
-fn vertex_with(bones: [u16; 4]) -> u64 {
-  bones.flat_map(bone => bone.le_bytes().list()).load_le64(0)
-}
+fn vertex_with(bones: [u16]) -> u64 { bones.flat_map(bone => bone.le_bytes().list()).load_le64(0) }
 
 fn samples() -> List<u64> {
   [vertex_with([9, 0, 5, 2]), vertex_with([2, 5, 9, 0]), vertex_with([65_535, 2, 3, 4])]
@@ -31,11 +29,10 @@ test "each triangle's group has exactly its bones, and no two groups are the sam
   var rng = random.new(seed)
   bone_count = [1, 3, 14, 65_536][rng.below(4)]
   vertices = List.filled_by(rng.between(1, 20), _ => {
-    vertex_with(arrays.map([0; 4], _ => u16(rng.below(bone_count))))
+    vertex_with(List.filled_by(4, _ => u16(rng.below(bone_count))))
   })
 
-  triangles =
-    List.filled_by(rng.below(60), _ => arrays.map([0; 3], _ => u32(rng.below(vertices.size))))
+  triangles = List.filled_by(rng.below(60), _ => random_triangle(edit rng, vertices.size))
   expect_exact_groups(vertices, triangles)
 }
 

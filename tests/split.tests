@@ -1,6 +1,6 @@
-import arrays
 import bonetrim { Batch, BonesPerVertex, Skin, TableSize, Triangle }
 import random
+import ../bench/meshes { random_triangle }
 import ./samples { Pulls, random_pulls, skin_of }
 
 fn strip() -> Skin {
@@ -47,8 +47,8 @@ fn expect_same_mesh(skin: Skin, triangles: [Triangle], table_size: Int, batches:
   for batch in batches {
     expect 1 <= batch.bones.size <= table_size
     expect batch.bones.is_sorted() and batch.source_triangles.is_sorted()
-    expect batch.triangles.map(corners => arrays.map(corners, i => batch.source_vertices[i]))
-      == batch.source_triangles.map(triangle => triangles[triangle])
+    expect batch.triangles.map(corners => corners.map(i => batch.source_vertices[i]))
+      == batch.source_triangles.map(triangle => triangles[triangle].list())
 
     // No vertex is in a batch twice, or without a triangle that uses it.
     used = Set.of(batch.source_triangles.flat_map(triangle => triangles[triangle].list()))
@@ -77,8 +77,7 @@ fn bones_needed(skin: Skin, corners: Triangle) -> Int {
 test "random meshes are split, unless a triangle can't fit" (seed: u64, keep: BonesPerVertex) {
   var rng = random.new(seed)
   skin = skin_of(List.filled_by(rng.between(1, 40), _ => random_pulls(edit rng)), keep)
-  triangles =
-    List.filled_by(rng.below(80), _ => arrays.map([0; 3], _ => u32(rng.below(skin.vertex_count()))))
+  triangles = List.filled_by(rng.below(80), _ => random_triangle(edit rng, skin.vertex_count()))
 
   for table_size in [rng.between(1, 11), 12, rng.between(13, 40), 256] {
     if triangles.find_where(corners => bones_needed(skin, corners) > table_size) is some(first) {

@@ -1,8 +1,4 @@
-import arrays
-
-fn bytes_of(weights: [F64; 4]) -> [u8; 4] {
-  arrays.map(to_bytes(to_shares(weights)), byte => u8(byte))
-}
+fn bytes_of(weights: [F64; 4]) -> List<u8> { to_bytes(to_shares(weights)).map(byte => u8(byte)) }
 
 expect bytes_of([1.0, 0.0, 0.0, 0.0]) == [255, 0, 0, 0]
 expect bytes_of([1.0, 1.0, 1.0, 0.0]) == [85, 85, 85, 0]
