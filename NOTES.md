@@ -12,3 +12,15 @@
 4. A batch's table has every bone that its triangles use, and is never larger than the caller allows.
 5. A vertex has the same bones and weights in every batch that it's copied to.
 6. No vertex that's left out of the report of losses lost more than one that's in it.
+
+## Other rules
+- Between equal weights, the bone with the lower number is the stronger. So two vertices on a seam get the same bytes, even if their lists are in different orders.
+- A bone that's listed twice on a vertex pulls with the sum of its weights, added as F32s in the list's order. If that overflows, it's a bad weight.
+- The kept weights are scaled to 255 and rounded by largest remainder. The stronger bone wins a tie, and never gets a smaller byte than a weaker one.
+- A bone whose byte would be 0 is dropped. It counts as lost, and takes no slot in a table. Other rounding isn't counted as a loss.
+- The report leaves out vertices that lost nothing, and puts the lower vertex first in a tie.
+- In a batch, the table is in ascending order, the triangles keep their order, and the vertices are in the order that they're first used.
+- A vertex that no triangle uses is in no batch, but can be in the report. A triangle with repeated corners is kept.
+- A mesh whose bones all fit in one table is one batch, and a mesh with no triangles has none.
+- A failure names the first vertex or triangle that's at fault.
+- The results don't depend on the processor or the number of cores.

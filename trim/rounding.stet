@@ -35,7 +35,7 @@ inline fn to_share(scaled: F64) -> Share { i32(scaled.to_int_clamped(0, whole / 
 // Rounds by largest remainder: every share is rounded down, and then those that lost the most are
 // rounded up instead, until the total is 255. The stronger bone wins a tie.
 //
-// The bytes are returned at the width of the shares, since mixed widths keep a loop scalar.
+// The bytes stay in 32-bit lanes, for the caller to pack.
 pub inline fn to_bytes(shares: [i32; 4]) -> [i32; 4] {
   // This is a condition and not a `require`, since a guard would also keep the caller's loop
   // scalar.
