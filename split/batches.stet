@@ -2,7 +2,7 @@
 
 import ../trim/vertices { Trimmed, unpack_bones }
 import ./groups { TableSize, Triangle }
-import ./planner
+import ./sharing
 
 pub const vertex_size = 8
 
@@ -21,18 +21,11 @@ pub data Batch {
 }
 
 pub fn split(vertices: Trimmed, triangles: [Triangle], table_size: TableSize) -> List<Batch> {
-  found = groups.find(vertices.bones, triangles, table_size)
-  plan = planner.plan(found.sets, table_size)
-
-  var members = List.filled(plan.tables.size, List<u32>())
-  for triangle, group in found.of_triangle {
-    members[plan.batch_of_group[group]].push(u32(triangle))
-  }
-
+  shares = sharing.share_out(vertices.bones, triangles, table_size)
   var builder = Builder { copies: List.filled(vertices.bones.size, u32(0)) }
   var batches = List<Batch>()
-  for batch, source_triangles in take members {
-    batches.push(builder.build(vertices, triangles, plan.tables[batch], source_triangles))
+  for share in take shares {
+    batches.push(builder.build(vertices, triangles, take share.table, take share.triangles))
   }
 
   batches

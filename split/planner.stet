@@ -34,8 +34,8 @@ pub fn plan(sets: [BoneSet], table_size: TableSize) -> Plan {
 // Adding a bone to a table looks at every group that uses it. In a mesh whose bones are each in
 // thousands of tables, that would take quadratic time. So a bone has an allowance, and once that's
 // spent, only its first few users are looked at. That can make more batches, but never wrong ones.
-const base_allowance = 1 << 18
-const allowance_per_user = 16
+pub const base_allowance = 1 << 18
+pub const allowance_per_user = 16
 const short_look = 64
 
 type Planner {

@@ -1,0 +1,221 @@
+// Makes the same plan as planner.stet, for 512 triangles at a time and without grouping them.
+//
+// Until a bone has spent its allowance, that planner's queues come down to this. Of the triangles
+// that have a bone in the table, it takes the one that's missing the fewest. A tie goes to the one
+// with the table's newest bone, and then to the first. A triangle ends up in the first batch that
+// has all of its bones.
+//
+// This gives up wherever that might not hold, and on any mesh that has to be refused.
+
+import ./bitmaps { Block }
+import ./bits { Bits, Counts, above_zero, both, has_any }
+import ./groups { TableSize, Triangle, most_bones }
+import ./planner { allowance_per_user, base_allowance }
+
+// Some of a block's triangles.
+pub data Piece { block: Size, places: Bits }
+
+// A batch's table and its triangles. The bones and the blocks are in ascending order.
+pub data Draft { table: List<u16>, pieces: List<Piece> }
+
+// A step is a look at one bitmap. A character takes less than one for each triangle, but a mesh
+// with no structure would take quadratic time, so it's given up on.
+const base_steps = 1 << 16
+const steps_per_triangle = 8
+
+pub fn plan(
+  blocks: [Block],
+  vertex_bones: [u64],
+  triangles: [Triangle],
+  table_size: TableSize,
+) -> List<Draft>? {
+  var planner = Planner.new(blocks), drafts = List<Draft>()
+  loop {
+    if planner.steps > base_steps + steps_per_triangle * triangles.size { return none }
+
+    room = table_size - planner.table.size
+    next = planner.next_candidate(blocks, room) else planner.first_waiting(blocks)
+    set = groups.bones_of(vertex_bones, triangles[next else break])
+    if set.bones().count(bone => not planner.bones[bone].is_in_table) > room {
+      if planner.table.is_empty() { return none }
+      drafts.push(planner.end_batch())
+      continue
+    }
+
+    for bone in set.bones() {
+      if planner.bones[bone].is_in_table { continue }
+      planner.add_to_table(blocks, bone)
+      if planner.bones[bone].allowance <= 0 { return none }
+    }
+  }
+
+  if not planner.table.is_empty() { drafts.push(planner.end_batch()) }
+  drafts
+}
+
+type Planner {
+  bones: List<Bone>,
+  // Every bitmap, in order of its bone and then of its block.
+  bitmaps: List<Bitmap>,
+  // One for each block. Those before `first_unfinished` have no triangle that's waiting.
+  states: List<State>,
+  first_unfinished: Size = 0,
+  // The open batch's table, oldest first, and the blocks whose `missing` it has lowered.
+  table: List<Slot> = [],
+  noticed: List<u32> = [],
+  steps: Int = 0,
+}
+
+// Where to find a bitmap.
+type Bitmap { block: u32, index: u32 }
+
+type Bone {
+  // Its part of `bitmaps`. One that has no waiting triangle is removed as it's seen.
+  start: Size = 0,
+  end: Size = 0,
+  is_in_table: Bool = false,
+  table_count: Int = 0,
+  // The least that planner.stet's allowance could be. That has enough for `allowance_per_user`
+  // tables. Each later table costs the groups that were waiting at the one before, and there are no
+  // more of those than there were triangles.
+  allowance: Int = base_allowance,
+}
+
+// Of the triangles whose newest bone this is, none that's waiting is missing fewer than
+// `least_missing`, or is in a bitmap before `start`.
+type Slot { bone: u16, least_missing: Int, start: Size }
+
+// How many bones each of a block's triangles has, and how many of those aren't in the open batch's
+// table. Both are 0 once it's in a finished batch, and it's waiting while it's missing any.
+type State { sizes: Counts, missing: Counts, is_noticed: Bool = false }
+
+simd fn State.new(block: Block) -> State {
+  var sizes = [bits.empty; 4]
+  for users in block.users { bits.count_up(edit sizes, users) }
+  State { sizes, missing: sizes }
+}
+
+fn Planner.new(blocks: [Block]) -> Planner {
+  var bones = List<Bone>()
+  for block in blocks {
+    if block.bones.last() is some(highest) { bones.grow_to(Int(highest) + 1, Bone {}) }
+    for bone in block.bones { bones[bone].end += 1 }
+  }
+
+  var total: Size = 0
+  for edit bone in bones {
+    count = bone.end
+    (bone.start, bone.end) = (total, total)
+    total += count
+  }
+
+  var sorted = List.filled(total, Bitmap { block: 0, index: 0 })
+  for number, block in blocks {
+    for index, bone in block.bones {
+      sorted[bones[bone].end] = Bitmap { block: u32(number), index: u32(index) }
+      bones[bone].end += 1
+    }
+  }
+
+  Planner { bones, bitmaps: sorted, states: blocks.map(State.new) }
+}
+
+simd fn Planner.add_to_table(edit self, blocks: [Block], number: u16) {
+  edit bone = @bones[number]
+  bone.is_in_table = true
+  bone.table_count += 1
+  @table.push(Slot { bone: number, least_missing: 1, start: bone.start })
+  @steps += bone.end - bone.start
+
+  var kept = bone.start
+  for at in bone.start..bone.end {
+    bitmap = @bitmaps[at]
+    edit state = @states[bitmap.block]
+    waiting = both(blocks[bitmap.block].users[bitmap.index], above_zero(state.missing))
+    if not has_any(waiting) { continue }
+    @bitmaps[kept] = bitmap
+    kept += 1
+
+    bits.count_down(edit state.missing, waiting)
+    if bone.table_count >= allowance_per_user { bone.allowance -= bits.count(waiting) }
+    if not state.is_noticed {
+      state.is_noticed = true
+      @noticed.push(bitmap.block)
+    }
+  }
+
+  bone.end = kept
+}
+
+// Returns the best triangle that has a bone in the table, and is missing at most `room`.
+fn Planner.next_candidate(edit self, blocks: [Block], room: Int) -> Size? {
+  for missing in 1..=min(room, most_bones - 1) {
+    for slot in reverse 0..@table.size {
+      if @table[slot].least_missing != missing { continue }
+      if @first_user(blocks, slot) is some(triangle) { return triangle }
+    }
+  }
+
+  none
+}
+
+// Returns the first triangle that uses a slot's bone and is missing its `least_missing`. If there's
+// none, it raises that.
+simd fn Planner.first_user(edit self, blocks: [Block], number: Size) -> Size? {
+  edit slot = @table[number]
+  var first = Int.max_value(), is_any_waiting = false
+  for bitmap in @bitmaps[slot.start..@bones[slot.bone].end] {
+    block = blocks[bitmap.block]
+    if block.first > first { break }
+    @steps += 1
+
+    missing = @states[bitmap.block].missing
+    waiting = both(block.users[bitmap.index], above_zero(missing))
+    is_any_waiting |= has_any(waiting)
+    if not is_any_waiting { slot.start += 1 }
+    if bits.first(both(waiting, bits.equal_to(missing, slot.least_missing))) is some(place) {
+      first = min(first, block.triangle(place))
+    }
+  }
+
+  if first < Int.max_value() { return first }
+  slot.least_missing = if is_any_waiting { slot.least_missing + 1 } else { most_bones }
+  none
+}
+
+simd fn Planner.first_waiting(edit self, blocks: [Block]) -> Size? {
+  var first = Int.max_value()
+  for number in @first_unfinished..blocks.size {
+    block = blocks[number]
+    if block.first > first { break }
+    @steps += 1
+
+    if bits.first(above_zero(@states[number].missing)) is some(place) {
+      first = min(first, block.triangle(place))
+    } else if number == @first_unfinished {
+      @first_unfinished += 1
+    }
+  }
+
+  if first < Int.max_value() { first } else { none }
+}
+
+simd fn Planner.end_batch(edit self) -> Draft {
+  var pieces = List<Piece>()
+  @noticed.sort()
+  for block in @noticed {
+    edit state = @states[block]
+    waiting = above_zero(state.missing)
+    places = bits.without(above_zero(state.sizes), waiting)
+    for digit in 0..4 { state.sizes[digit] = both(state.sizes[digit], waiting) }
+    state.missing = state.sizes
+    state.is_noticed = false
+    if has_any(places) { pieces.push(Piece { block, places }) }
+  }
+
+  table = @table.map(slot => slot.bone).sorted()
+  for bone in table { @bones[bone].is_in_table = false }
+  @table.clear()
+  @noticed.clear()
+  Draft { table, pieces }
+}

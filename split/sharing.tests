@@ -1,0 +1,53 @@
+import random
+import ../bench/meshes { random_triangle }
+
+fn vertex_with(bones: [u16]) -> u64 { bones.flat_map(bone => bone.le_bytes().list()).load_le64(0) }
+
+// Each vertex has a few bones from a window that slides along the mesh.
+fn sliding_vertices(edit rng: random.Rng, count: Size, bone_count: Int, window: Int) -> List<u64> {
+  List.filled_by(count, i => {
+    bones = List.filled_by(rng.between(1, 4), _ => u16(i * bone_count / count + rng.below(window)))
+    vertex_with(List.filled_by(4, place => bones.get(place) else bones[0]))
+  })
+}
+
+fn strip(vertex_count: Size) -> List<Triangle> {
+  List.filled_by(vertex_count - 2, i => [u32(i), u32(i + 1), u32(i + 2)])
+}
+
+fn expect_same_shares(vertices: [u64], triangles: [Triangle], table_size: TableSize) {
+  expect by_bitmaps(vertices, triangles, table_size) == by_groups(vertices, triangles, table_size)
+}
+
+test "both ways agree on random triangles" (seed: u64) {
+  var rng = random.new(seed)
+  vertices = sliding_vertices(edit rng, rng.between(1, 60), rng.below(100), rng.between(1, 50))
+  triangles = List.filled_by(rng.below(100), _ => random_triangle(edit rng, vertices.size))
+  expect_same_shares(vertices, triangles, rng.between(12, 50))
+}
+
+test "both ways agree on strips of several blocks" (seed: u64, is_shuffled: Bool) {
+  var rng = random.new(seed)
+  vertices = sliding_vertices(edit rng, rng.between(3, 1600), rng.below(200), rng.between(1, 12))
+  var triangles = strip(vertices.size)
+  if is_shuffled { rng.shuffle(edit triangles) }
+  expect_same_shares(vertices, triangles, rng.between(12, 64))
+}
+
+test "a mesh that has to be refused is left to the groups" {
+  vertices = [vertex_with([1; 4]), vertex_with([1, 2, 3, 1])]
+  expect by_bitmaps(vertices, [[0, 0, 0], [0, 1, 0]], 2) is none
+  expect by_bitmaps(vertices, [[0, 0, 0], [0, 2, 0]], 12) is none
+}
+
+test "a root bone that may have spent its allowance is left to the groups" {
+  links = List.filled_by(3000, i => vertex_with([0, u16(i / 3 + 1), u16(i / 3 + 2), 0]))
+  expect by_bitmaps(links, strip(links.size), 4) is none
+  expect_same_shares(links, strip(links.size), 12)
+}
+
+test "a mesh that would take too many steps is left to the groups" {
+  var rng = random.new(1)
+  vertices = sliding_vertices(edit rng, 4000, 0, 300)
+  expect by_bitmaps(vertices, strip(vertices.size), 12) is none
+}
