@@ -5,6 +5,7 @@ pub module
 
 import ./split/batches
 import ./split/groups
+import ./split/packing
 import ./trim/losses
 import ./trim/vertices
 
@@ -18,7 +19,7 @@ pub type SplitError = groups.SplitError
 pub type Batch = batches.Batch
 
 // The number of bytes that each vertex has in a batch's `vertex_bytes`.
-pub const vertex_size = batches.vertex_size
+pub const vertex_size = packing.vertex_size
 
 // A mesh's trimmed vertices, in their original order.
 pub type Skin { trimmed: vertices.Trimmed }

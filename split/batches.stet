@@ -1,10 +1,10 @@
 // Builds each batch's own vertices and triangles.
 
-import ../trim/vertices { Trimmed, unpack_bones }
+import ../trim/vertices { Trimmed }
 import ./groups { TableSize, Triangle }
-import ./sharing
-
-pub const vertex_size = 8
+import ./numbering { Numbering }
+import ./packing
+import ./sharing { Share }
 
 // A part of a mesh that can be drawn with one bone table.
 pub data Batch {
@@ -21,69 +21,60 @@ pub data Batch {
 }
 
 pub fn split(vertices: Trimmed, triangles: [Triangle], table_size: TableSize) -> List<Batch> {
-  shares = sharing.share_out(vertices.bones, triangles, table_size)
-  var builder = Builder { copies: List.filled(vertices.bones.size, u32(0)) }
-  var batches = List<Batch>()
-  for share in take shares {
-    batches.push(builder.build(vertices, triangles, take share.table, take share.triangles))
-  }
+  var crews = crews_for(sharing.share_out(vertices.bones, triangles, table_size))
+  crews.parallel_each((_, edit crew) => {
+    var numbering = Numbering.new(vertices.bones.size)
 
+    // The largest goes last, since each of the others has to be cleared away.
+    for edit job in reverse crew.jobs {
+      edit batch = job.batch
+      batch.triangles = numbering.renumber(triangles, batch.source_triangles)
+      batch.source_vertices = numbering.sources()
+      batch.vertex_bytes = packing.pack(vertices, batch.source_vertices, batch.bones) catch _ {
+        panic("the planner left a bone out of its batch's table")
+      }
+    }
+  })
+
+  var jobs = List<Job>()
+  for crew in take crews { jobs.append(take crew.jobs) }
+  jobs.sort_by(job => job.number)
+
+  var batches = List<Batch>()
+  for job in take jobs { batches.push(take job.batch) }
   batches
 }
 
-// Scratch space that one batch after another uses.
-type Builder {
-  // For each of the mesh's vertices, one more than its number in this batch, or 0 if it has none.
-  copies: List<u32>,
-  // Each bone's slot in this batch's table. Those of other bones are left from earlier batches.
-  slots: List<u8> = [],
-}
+type Job { number: Size, batch: Batch }
 
-fn Builder.build(
-  edit self,
-  vertices: Trimmed,
-  triangles: [Triangle],
-  take bones: List<u16>,
-  take source_triangles: List<u32>,
-) -> Batch {
-  var source_vertices = List<u32>(), renumbered = List<Triangle>()
-  for triangle in source_triangles {
-    var corners = [u32(0); 3]
-    for i, vertex in triangles[triangle] {
-      if @copies[vertex] == 0 {
-        source_vertices.push(vertex)
-        @copies[vertex] = u32(source_vertices.size)
-      }
+// The batches that one core builds, largest first.
+type Crew { jobs: List<Job> = [], triangle_count: Int = 0 }
 
-      corners[i] = @copies[vertex] - 1
+// Each crew needs four bytes for every vertex. More seldom help, since a character's largest batch
+// has over a quarter of its triangles.
+const most_crews = 4
+
+fn crews_for(take shares: List<Share>) -> List<Crew> {
+  var jobs = List<Job>()
+  for number, share in take shares {
+    batch = Batch {
+      bones: take share.table,
+      vertex_bytes: [],
+      triangles: [],
+      source_vertices: [],
+      source_triangles: take share.triangles,
     }
 
-    renumbered.push(corners)
+    jobs.push(Job { number, batch })
   }
 
-  for vertex in source_vertices { @copies[vertex] = 0 }
-  vertex_bytes = @interleave(vertices, source_vertices, bones)
-  Batch { bones, vertex_bytes, triangles: renumbered, source_vertices, source_triangles }
-}
-
-// Narrows the chosen vertices' bones to slots, and writes those beside their weights.
-fn Builder.interleave(edit self, vertices: Trimmed, chosen: [u32], table: [u16]) -> List<u8> {
-  for slot, bone in table {
-    if bone >= @slots.size { @slots.grow_to(Int(bone) + 1, 0) }
-    @slots[bone] = u8(slot)
+  jobs.sort_by(job => -job.batch.source_triangles.size)
+  var crews = List.filled(min(jobs.size, most_crews), Crew {})
+  for job in take jobs {
+    edit crew = crews.min_by(crew => crew.triangle_count) else panic("each job has a crew")
+    crew.triangle_count += job.batch.source_triangles.size
+    crew.jobs.push(job)
   }
 
-  var bytes = List.filled(chosen.size * vertex_size, u8(0))
-  for index, source in chosen {
-    edit packed = bytes.chunk(index, vertex_size)
-    for place, bone in unpack_bones(vertices.bones[source]) {
-      slot = @slots[bone]
-      if table[slot] != bone { panic("the planner left a bone out of its batch's table") }
-      packed[place] = slot
-    }
-
-    packed.store_le32(4, vertices.weights[source])
-  }
-
-  bytes
+  crews
 }

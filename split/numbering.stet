@@ -1,0 +1,61 @@
+// Numbers a batch's vertices in the order that its triangles first use them.
+
+import hint
+import ./groups { Triangle }
+
+// Scratch space that one batch after another uses.
+pub type Numbering {
+  // Each of the mesh's vertices has its number in this batch, or `unused`.
+  numbers: List<u32>,
+  // The first `count` are the mesh's numbers for this batch's vertices.
+  sources: List<u32> = [],
+  count: Size = 0,
+}
+
+const unused = u32.max_value()
+
+pub fn Numbering.new(vertex_count: Size) -> Numbering {
+  Numbering { numbers: List.filled(vertex_count, unused) }
+}
+
+pub fn Numbering.sources(self) -> [u32] { @sources[..@count] }
+
+// Starts a new batch, and returns the chosen triangles with its own numbers for their corners.
+pub fn Numbering.renumber(edit self, triangles: [Triangle], chosen: [u32]) -> List<Triangle> {
+  for vertex in @sources[..@count] { @numbers[vertex] = unused }
+  @sources.grow_to(min(3 * chosen.size, @numbers.size), 0)
+
+  var renumbered = List.filled(chosen.size, [u32(0); 3])
+  @count = number_corners(triangles, chosen, edit @numbers, edit @sources, edit renumbered)
+  renumbered
+}
+
+// Returns the number of vertices.
+fn number_corners(
+  triangles: [Triangle],
+  chosen: [u32],
+  edit numbers: [u32],
+  edit sources: [u32],
+  edit renumbered: [Triangle],
+) -> Size {
+  require renumbered.size == chosen.size, sources.size <= unused
+
+  hint.no_inline()
+
+  var count: Size = 0
+  for index, triangle in chosen {
+    for corner, vertex in triangles[triangle] {
+      var number = numbers[vertex]
+      if number == unused {
+        sources[count] = vertex
+        number = u32(count)
+        numbers[vertex] = number
+        count += 1
+      }
+
+      renumbered[index][corner] = number
+    }
+  }
+
+  count
+}
