@@ -3,6 +3,7 @@
 import ../trim/vertices { Trimmed }
 import ./groups { TableSize, Triangle }
 import ./numbering { Numbering }
+import ./order { Order }
 import ./packing
 import ./sharing { Share }
 
@@ -21,14 +22,15 @@ pub data Batch {
 }
 
 pub fn split(vertices: Trimmed, triangles: [Triangle], table_size: TableSize) -> List<Batch> {
-  var crews = crews_for(sharing.share_out(vertices.bones, triangles, table_size))
+  order = Order.of(triangles)
+  var crews = crews_for(sharing.share_out(vertices.bones, triangles, table_size, order))
   crews.parallel_each((_, edit crew) => {
     var numbering = Numbering.new(vertices.bones.size)
 
     // The largest goes last, since each of the others has to be cleared away.
     for edit job in reverse crew.jobs {
       edit batch = job.batch
-      batch.triangles = numbering.renumber(triangles, batch.source_triangles)
+      batch.triangles = numbering.renumber(triangles, batch.source_triangles, order)
       batch.source_vertices = numbering.sources()
       batch.vertex_bytes = packing.pack(vertices, batch.source_vertices, batch.bones) catch _ {
         panic("the planner left a bone out of its batch's table")

@@ -1,33 +1,50 @@
 // Records which triangles use each bone, as bitmaps of 512 triangles. One vector instruction can
 // then ask a question of a whole block of them.
 
+import hint
 import masks
 import parallel
-import ./bits { Bits, words }
+import ./bits { Bits }
 import ./groups { Triangle, most_bones }
+import ./order { Order }
 
 pub const block_size = bits.places
 
 pub data Block {
-  // The mesh's number for the triangle in the first place. The others follow it.
+  // The mesh's number for the triangle in the first place.
   first: Size,
+  // The numbers of all of its triangles, in ascending order. It's empty if they follow the first.
+  listed: List<u32>,
   // The bones that its triangles use, in ascending order, and the triangles that use each of those.
   bones: List<u16>,
   users: List<Bits>,
 }
 
-pub fn Block.triangle(self, place: Size) -> Size { @first + place }
-
-// The number of triangles that a core takes at a time.
-const run_size = 8 * block_size
+pub fn Block.triangle(self, place: Size) -> Size {
+  if @listed.is_empty() { @first + place } else { @listed[place] }
+}
 
 // Past this, a block's bitmaps would take over 64 bytes for each triangle.
 const most_block_bones = 512
 
-// Returns none if a triangle uses a vertex that doesn't exist, or if a block has too many bones.
-pub fn blocks_of(vertex_bones: [u64], triangles: [Triangle]) -> List<Block>? {
-  runs = parallel.filled_by(triangles.size.ceil_div(run_size), run => {
-    blocks_of_run(vertex_bones, triangles.chunk_up_to(run, run_size), first: run * run_size)
+// The number of triangles that a core takes at a time. A scattered run ends with many blocks that
+// aren't full, so it has to be longer.
+fn run_size(order: Order, triangle_count: Size) -> Size {
+  match order {
+    :surface => 8 * block_size
+    :scattered => triangle_count.ceil_div(4).clamp(16 * block_size, 256 * block_size)
+  }
+}
+
+// The blocks are in order of their first triangles. Returns none if a triangle uses a vertex that
+// doesn't exist, or if a block has too many bones.
+pub fn blocks_of(vertex_bones: [u64], triangles: [Triangle], order: Order) -> List<Block>? {
+  size = run_size(order, triangles.size)
+  runs = parallel.filled_by(triangles.size.ceil_div(size), run => {
+    match order {
+      :surface => blocks_in_order(vertex_bones, triangles.chunk_up_to(run, size), run * size)
+      :scattered => blocks_by_bone(vertex_bones, triangles.chunk_up_to(run, size), run * size)
+    }
   })
 
   var blocks = List<Block>()
@@ -36,16 +53,84 @@ pub fn blocks_of(vertex_bones: [u64], triangles: [Triangle]) -> List<Block>? {
   blocks
 }
 
-fn blocks_of_run(vertex_bones: [u64], triangles: [Triangle], first: Size) -> List<Block>? {
-  var scratch = Scratch {}, blocks = List<Block>()
+// The packed bones of each triangle's three corners.
+type Corners = [[u64; block_size]; 3]
+
+// Returns false if a vertex doesn't exist.
+inline fn gather(
+  vertex_bones: [u64],
+  triangle: Triangle,
+  place: Size,
+  edit corners: Corners,
+) -> Bool {
+  for corner in 0..3 {
+    corners[corner][place] = vertex_bones.get(triangle[corner]) else return false
+  }
+
+  true
+}
+
+fn blocks_in_order(vertex_bones: [u64], triangles: [Triangle], first: Size) -> List<Block>? {
+  var scratch = Scratch {}, corners: Corners = [[0; block_size]; 3], blocks = List<Block>()
   for start in 0..triangles.size by block_size {
     in_block = triangles[start..min(start + block_size, triangles.size)]
-    if not scratch.gather(vertex_bones, in_block) { return none }
-    if not scratch.find_users(in_block.size) { return none }
-    blocks.push(Block { first: first + start, bones: scratch.bones, users: scratch.users })
+    for place, triangle in in_block {
+      in_block.prefetch(place + 256)
+      if not gather(vertex_bones, triangle, place, edit corners) { return none }
+    }
+
+    blocks.push(try scratch.block_of(edit corners, in_block.size, first + start, listed: []))
   }
 
   blocks
+}
+
+// Triangles that are waiting to fill a block.
+type Bucket {
+  corners: Corners = [[0; block_size]; 3],
+  triangles: [u32; block_size] = [0; block_size],
+}
+
+const most_buckets = 32
+
+// How many triangles ahead to fetch vertices' bones.
+const lead = 16
+
+// A block of scattered triangles would have nearly every bone. So this puts triangles together if
+// their first corners' strongest bones have nearby numbers.
+fn blocks_by_bone(vertex_bones: [u64], triangles: [Triangle], first: Size) -> List<Block>? {
+  var scratch = Scratch {}, blocks = List<Block>()
+  var buckets = List<Bucket>(), counts: [Size; most_buckets] = [0; most_buckets]
+  buckets.reserve_exact(most_buckets)
+  for index, triangle in triangles {
+    if triangles.get(index + lead) is some(later) {
+      for vertex in later { vertex_bones.prefetch(vertex) }
+    }
+
+    strongest = u16.wrap(try vertex_bones.get(triangle[0]))
+    number = Int(strongest) / window_size % most_buckets
+    if number >= buckets.size { buckets.grow_to(number + 1, Bucket {}) }
+
+    edit bucket = buckets[number]
+    place = counts[number]
+    if not gather(vertex_bones, triangle, place, edit bucket.corners) { return none }
+    bucket.triangles[place] = u32(first + index)
+    counts[number] = (place + 1) % block_size
+    if place + 1 == block_size { blocks.push(try bucket.to_block(block_size, edit scratch)) }
+  }
+
+  for number, edit bucket in buckets {
+    if counts[number] > 0 {
+      blocks.push(try bucket.to_block(counts[number], edit scratch))
+    }
+  }
+
+  blocks.sort_by(block => block.first)
+  blocks
+}
+
+fn Bucket.to_block(edit self, count: Size, edit scratch: Scratch) -> Block? {
+  scratch.block_of(edit @corners, count, first: @triangles[0], listed: @triangles[..count])
 }
 
 // A vector has a 16-bit lane for each of this many triangles.
@@ -59,9 +144,7 @@ type Lanes = [u16; lanes]
 
 // Scratch space that one block after another uses.
 type Scratch {
-  // The packed bones of each triangle's three corners.
-  corners: [[u64; block_size]; 3] = [[0; block_size]; 3],
-  // The same, with a vector for each of a triangle's 12 bones.
+  // The corners, with a vector for each of a triangle's 12 bones.
   unpacked: [[Lanes; most_bones]; vectors] = [[[0; lanes]; most_bones]; vectors],
   // The bones of the current window that each triangle uses.
   in_window: [u16; block_size] = [0; block_size],
@@ -69,30 +152,24 @@ type Scratch {
   users: List<Bits> = [],
 }
 
-// Returns false if a vertex doesn't exist.
-fn Scratch.gather(edit self, vertex_bones: [u64], triangles: [Triangle]) -> Bool {
-  require 0 < triangles.size <= block_size
-
-  for place, triangle in triangles {
-    triangles.prefetch(place + 256)
-    for corner in 0..3 {
-      @corners[corner][place] = vertex_bones.get(triangle[corner]) else return false
-    }
-  }
+// Makes a block of the first `count` places, unless they have too many bones.
+fn Scratch.block_of(
+  edit self,
+  edit corners: Corners,
+  count: Size,
+  first: Size,
+  listed: [u32],
+) -> Block? {
+  hint.no_inline()
 
   // Empty places repeat a vertex, so that they add no bones.
-  spare = @corners[0][0]
-  for corner in 0..3 { @corners[corner][triangles.size..].fill(spare) }
-  true
-}
-
-// Makes the bitmaps of the first `count` places. Returns false if they have too many bones.
-fn Scratch.find_users(edit self, count: Size) -> Bool {
+  spare = corners[0][0]
+  for corner in 0..3 { corners[corner][count..].fill(spare) }
   present = bits.first_places(count)
   @bones.clear()
   @users.clear()
 
-  var next: Int = unpack(@corners, edit @unpacked)
+  var next: Int = unpack(corners, edit @unpacked)
   while u16.of(next) is some(lowest) {
     decreases 2 * (1 << 16) - next
 
@@ -105,20 +182,17 @@ fn Scratch.find_users(edit self, count: Size) -> Bool {
       left = masks.clear_first_set_bit(left)
     }
 
-    if @bones.size > most_block_bones { return false }
+    if @bones.size > most_block_bones { return none }
     @users.grow_to(@bones.size, present)
     keep_users(@in_window, used, edit @users[known..])
     next += window_size + Int(gap)
   }
 
-  true
+  Block { first, listed, bones: @bones, users: @users }
 }
 
 // Returns the lowest bone.
-simd fn unpack(
-  corners: [[u64; block_size]; 3],
-  edit unpacked: [[Lanes; most_bones]; vectors],
-) -> u16 {
+simd fn unpack(corners: Corners, edit unpacked: [[Lanes; most_bones]; vectors]) -> u16 {
   var lowest = [u16.max_value(); lanes]
   for vector, edit twelve in unpacked[..] {
     for corner in 0..3 {
@@ -174,8 +248,8 @@ simd fn keep_users(in_window: [u16; block_size], used: u16, edit bitmaps: [Bits]
     rest = masks.clear_first_set_bit(left)
     bone = u16.wrap(left ^ rest)
     left = rest
-    for word in 0..words {
-      users[word] &= masks.bitmask_x64(bit => in_window[64 * word + bit] & bone != 0)
+    for word, edit set in users[..] {
+      set &= masks.bitmask_x64(bit => in_window[64 * word + bit] & bone != 0)
     }
   }
 }

@@ -4,9 +4,12 @@ import ../bench/meshes { random_triangle }
 fn vertex_with(bones: [u16]) -> u64 { bones.flat_map(bone => bone.le_bytes().list()).load_le64(0) }
 
 fn expect_exact_bitmaps(vertices: [u64], triangles: [Triangle]) {
-  blocks = blocks_of(vertices, triangles) else panic("they're valid")
+  blocks = blocks_of(vertices, triangles, each(Order.all)) else panic("they're valid")
+  expect blocks.is_sorted_by(block => block.first)
+
   var bones_by_triangle = List.filled(triangles.size, List<u16>())
   for block in blocks {
+    expect block.triangle(0) == block.first and block.listed.is_sorted()
     for index, users in block.users {
       expect bits.has_any(users)
       bits.for_each(
@@ -38,17 +41,20 @@ test "the highest bones aren't mixed up with the lowest" {
 }
 
 test "meshes that end on each side of a block, and of a core's share" {
-  count = each(block_size - 1, block_size, block_size + 1, run_size + 1)
+  count = each(block_size - 1, block_size, block_size + 1, run_size(:scattered, 0) + 1)
   vertices = List.filled_by(count + 2, i => vertex_with([0, u16(i / 9), u16(i / 50), 900]))
   triangles = List<Triangle>.filled_by(count, i => [u32(i), u32(i + 2), u32(i + 1)])
   expect_exact_bitmaps(vertices, triangles)
 }
 
-expect blocks_of([0, 0], [[0, 1, 0], [1, 0, 2]]) is none
+test "a vertex that doesn't exist is declined" {
+  expect blocks_of([0, 0], [[0, 1, 0], each([2, 0, 1], [1, 2, 0], [1, 0, 2])], each(Order.all))
+    is none
+}
 
 test "a block with too many bones is declined" {
   count = each(most_block_bones, most_block_bones + 1)
   vertices = List.filled_by(count, i => vertex_with([u16(i); 4]))
   triangles = List<Triangle>.filled_by(block_size, i => [u32(i), u32(i), u32(count - 1)])
-  expect (blocks_of(vertices, triangles) is none) == (count > most_block_bones)
+  expect (blocks_of(vertices, triangles, :surface) is none) == (count > most_block_bones)
 }

@@ -1,17 +1,24 @@
 // Shares a mesh's triangles out among batches.
 
+import masks
 import parallel
-import ./bitmap_planner { Draft }
-import ./bitmaps { Block }
+import ./bitmap_planner { Piece }
+import ./bitmaps { Block, block_size }
 import ./bits
 import ./groups { TableSize, Triangle }
+import ./order { Order }
 import ./planner
 
 // A batch's table and the numbers of its triangles, both in ascending order.
 pub data Share { table: List<u16>, triangles: List<u32> }
 
-pub fn share_out(vertex_bones: [u64], triangles: [Triangle], table_size: TableSize) -> List<Share> {
-  if by_bitmaps(vertex_bones, triangles, table_size) is some(shares) { return shares }
+pub fn share_out(
+  vertex_bones: [u64],
+  triangles: [Triangle],
+  table_size: TableSize,
+  order: Order,
+) -> List<Share> {
+  if by_bitmaps(vertex_bones, triangles, table_size, order) is some(shares) { return shares }
   by_groups(vertex_bones, triangles, table_size)
 }
 
@@ -33,19 +40,65 @@ pub fn by_bitmaps(
   vertex_bones: [u64],
   triangles: [Triangle],
   table_size: TableSize,
+  order: Order,
 ) -> List<Share>? {
-  blocks = try bitmaps.blocks_of(vertex_bones, triangles)
+  blocks = try bitmaps.blocks_of(vertex_bones, triangles, order)
   drafts = try bitmap_planner.plan(blocks, vertex_bones, triangles, table_size)
-  parallel.map(drafts, draft => Share { table: draft.table, triangles: members(blocks, draft) })
+  parallel.map(drafts, draft => {
+    count = draft.pieces.sum(piece => bits.count(piece.places))
+    members = match order {
+      :surface => in_order(draft.pieces, count)
+      :scattered => sorted(blocks, draft.pieces, count, triangles.size)
+    }
+
+    Share { table: draft.table, triangles: members }
+  })
 }
 
-fn members(blocks: [Block], draft: Draft) -> List<u32> {
-  var found = List<u32>()
-  found.reserve_exact(draft.pieces.sum(piece => bits.count(piece.places)))
-  for piece in draft.pieces {
-    block = blocks[piece.block]
-    bits.for_each(piece.places, place => found.push(u32(block.triangle(place))))
+// Lists the triangles of pieces whose blocks follow one another through the mesh.
+simd fn in_order(pieces: [Piece], count: Size) -> List<u32> {
+  var members = List.filled(count, u32(0)), at: Size = 0
+  for piece in pieces {
+    for word, set in piece.places[..] {
+      first = u32(piece.block * block_size + 64 * word)
+      edit part = members[at..at + set.count_ones()]
+      at += part.size
+      if part.size == 64 {
+        for bit in 0..64 { part[bit] = first | u32(bit) }
+      } else {
+        var left = set
+        for edit member in part {
+          member = first | u32(masks.first_set_bit(left))
+          left = masks.clear_first_set_bit(left)
+        }
+      }
+    }
   }
 
-  found
+  members
+}
+
+// Lists the triangles of any pieces, in ascending order.
+simd fn sorted(blocks: [Block], pieces: [Piece], count: Size, triangle_count: Size) -> List<u32> {
+  // A bitmap of the whole mesh sorts them, unless most of its blocks would be empty.
+  block_count = triangle_count.ceil_div(block_size)
+  if count < block_count {
+    var members = List<u32>()
+    for piece in pieces {
+      bits.for_each(piece.places, place => members.push(blocks[piece.block].listed[place]))
+    }
+
+    return members.sorted()
+  }
+
+  var marked = List.filled_by(block_count, block => Piece { block, places: bits.empty })
+  for piece in pieces {
+    listed = blocks[piece.block].listed[..]
+    bits.for_each(piece.places, place => {
+      triangle = Int(listed[place])
+      marked[triangle / block_size].places[triangle % block_size / 64] |= u64(1) << (triangle % 64)
+    })
+  }
+
+  in_order(marked, count)
 }

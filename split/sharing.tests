@@ -16,7 +16,10 @@ fn strip(vertex_count: Size) -> List<Triangle> {
 }
 
 fn expect_same_shares(vertices: [u64], triangles: [Triangle], table_size: TableSize) {
-  expect by_bitmaps(vertices, triangles, table_size) == by_groups(vertices, triangles, table_size)
+  expected = by_groups(vertices, triangles, table_size)
+  for order in Order.all {
+    expect by_bitmaps(vertices, triangles, table_size, order) == expected
+  }
 }
 
 test "both ways agree on random triangles" (seed: u64) {
@@ -34,20 +37,27 @@ test "both ways agree on strips of several blocks" (seed: u64, is_shuffled: Bool
   expect_same_shares(vertices, triangles, rng.between(12, 64))
 }
 
+test "both ways agree on a batch that has few of a mesh's triangles" {
+  vertices = [vertex_with([1, 2, 3, 1]), vertex_with([40; 4]), vertex_with([20; 4])]
+  var triangles = List<Triangle>.filled(3 * block_size, [0, 0, 0])
+  (triangles[5], triangles[900]) = ([1, 1, 1], [2, 1, 1])
+  expect_same_shares(vertices, triangles, 3)
+}
+
 test "a mesh that has to be refused is left to the groups" {
   vertices = [vertex_with([1; 4]), vertex_with([1, 2, 3, 1])]
-  expect by_bitmaps(vertices, [[0, 0, 0], [0, 1, 0]], 2) is none
-  expect by_bitmaps(vertices, [[0, 0, 0], [0, 2, 0]], 12) is none
+  expect by_bitmaps(vertices, [[0, 0, 0], [0, 1, 0]], 2, each(Order.all)) is none
+  expect by_bitmaps(vertices, [[0, 0, 0], [0, 2, 0]], 12, each(Order.all)) is none
 }
 
 test "a root bone that may have spent its allowance is left to the groups" {
   links = List.filled_by(3000, i => vertex_with([0, u16(i / 3 + 1), u16(i / 3 + 2), 0]))
-  expect by_bitmaps(links, strip(links.size), 4) is none
+  expect by_bitmaps(links, strip(links.size), 4, each(Order.all)) is none
   expect_same_shares(links, strip(links.size), 12)
 }
 
 test "a mesh that would take too many steps is left to the groups" {
   var rng = random.new(1)
   vertices = sliding_vertices(edit rng, 4000, 0, 300)
-  expect by_bitmaps(vertices, strip(vertices.size), 12) is none
+  expect by_bitmaps(vertices, strip(vertices.size), 12, each(Order.all)) is none
 }
