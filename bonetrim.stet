@@ -6,12 +6,13 @@ pub module
 import ./split/batches
 import ./split/groups
 import ./split/packing
+import ./trim/input
 import ./trim/losses
 import ./trim/vertices
 
-pub type Influence = vertices.Influence
-pub type BonesPerVertex = vertices.BonesPerVertex
-pub type TrimError = vertices.TrimError
+pub type Influence = input.Influence
+pub type BonesPerVertex = input.BonesPerVertex
+pub type TrimError = input.TrimError
 pub type Loss = losses.Loss
 pub type Triangle = groups.Triangle
 pub type TableSize = groups.TableSize

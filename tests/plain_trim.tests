@@ -90,7 +90,7 @@ test "a list that has every bone, and some twice" {
   expect_plain_answers([[(1, 1.0)], long, [(2, 1.0), (1, 3.0)]], 4)
 }
 
-// Each core takes 16,384 vertices at a time.
+// Each core takes 2,048 vertices at a time.
 test "meshes that end on each side of a core's share" {
   var rng = random.new(1)
   few = List.filled_by(101, _ => random_pulls(edit rng))
@@ -100,4 +100,20 @@ test "meshes that end on each side of a core's share" {
   skin = skin_of(List.filled_by(size, i => few[i % 101]))
   expect skin.vertex_count() == size
   for i in 0..size { expect_alike(skin.vertex(i), expected[i % 101]) }
+}
+
+// Vector code loads strips whose lists have at most 32 influences.
+test "a bone that's twice in a list is noticed at any distance" {
+  length = each(2, 12, 32, 33)
+  lists = List.filled_by(length * length, i => {
+    var pulls = List.filled_by(length, bone => (u16(bone), F32(bone % 5 + 1)))
+    pulls[i / length].0 = u16(i % length)
+    pulls
+  })
+
+  expect_plain_answers(lists, 4)
+}
+
+test "bones of different vertices that have the same hash are kept apart" {
+  expect_plain_answers(List<Pulls>.filled_by(140, i => [(u16.wrap(-2048 * i), 2.0), (9, 1.0)]), 4)
 }

@@ -69,3 +69,10 @@ test "the first bad vertex of a large mesh is the one that's named" {
   lists[39_000] = [(1, -1.0)]
   expect skin_of(lists) fails :no_weight(20_001)
 }
+
+test "the first of two faults in one strip is the one that's named" {
+  overflow: Pulls = [(3, F32.max_value()), (3, F32.max_value())]
+  expect skin_of([[(1, 1.0)], [(1, 0.0)], overflow]) fails :no_weight(1)
+  expect skin_of([[(1, 1.0)], [], [(1, -1.0)]]) fails :no_weight(1)
+  expect skin_of([[(1, 1.0)], overflow, [(1, -1.0)], []]) fails :bad_weight(1, 3)
+}

@@ -30,10 +30,17 @@ spec fn copies(keys: [Key; 4], key: Key) -> Int {
   Int(keys[0] == key) + Int(keys[1] == key) + Int(keys[2] == key) + Int(keys[3] == key)
 }
 
-inline fn larger_first(a: Key, b: Key) -> (Key, Key) { (max(a, b), min(a, b)) }
+// The smaller is found from the larger, since a processor may have just one unit that can compare
+// 64-bit lanes.
+inline fn larger_first(a: Key, b: Key) -> (Key, Key) {
+  tested claim result == (max(a, b), min(a, b))
+
+  larger = max(a, b)
+  (larger, a ^ b ^ larger)
+}
 
 // Sorts four keys with five comparators.
-inline fn sort_four(keys: [Key; 4]) -> [Key; 4] {
+pub inline fn sort_four(keys: [Key; 4]) -> [Key; 4] {
   claim is_descending(result)
   claim every key: Key { copies(result, key) == copies(keys, key) }
 
