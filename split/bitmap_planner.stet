@@ -7,9 +7,10 @@
 //
 // This gives up wherever that might not hold, and on any mesh that has to be refused.
 
+import ../trim/vertices { unpack_bones }
 import ./bitmaps { Block }
 import ./bits { Bits, Counts, above_zero, both, has_any }
-import ./groups { TableSize, Triangle, most_bones }
+import ./groups { BoneSet, TableSize, Triangle, most_bones }
 import ./planner { allowance_per_user, base_allowance }
 
 // Some of a block's triangles.
@@ -35,15 +36,14 @@ pub fn plan(
 
     room = table_size - planner.table.size
     next = planner.next_candidate(blocks, room) else planner.first_waiting(blocks)
-    set = groups.bones_of(vertex_bones, triangles[next else break])
-    if set.bones().count(bone => not planner.bones[bone].is_in_table) > room {
+    missing = planner.missing_bones(vertex_bones, triangles[next else break])
+    if missing.bones().size > room {
       if planner.table.is_empty() { return none }
       drafts.push(planner.end_batch())
       continue
     }
 
-    for bone in set.bones() {
-      if planner.bones[bone].is_in_table { continue }
+    for bone in missing.bones() {
       planner.add_to_table(blocks, bone)
       if planner.bones[bone].allowance <= 0 { return none }
     }
@@ -89,12 +89,6 @@ type Slot { bone: u16, least_missing: Int, start: Size }
 // table. Both are 0 once it's in a finished batch, and it's waiting while it's missing any.
 type State { sizes: Counts, missing: Counts, is_noticed: Bool = false }
 
-simd fn State.new(block: Block) -> State {
-  var sizes = [bits.empty; 4]
-  for users in block.users { bits.count_up(edit sizes, users) }
-  State { sizes, missing: sizes }
-}
-
 fn Planner.new(blocks: [Block]) -> Planner {
   var bones = List<Bone>()
   for block in blocks {
@@ -117,8 +111,27 @@ fn Planner.new(blocks: [Block]) -> Planner {
     }
   }
 
-  Planner { bones, bitmaps: sorted, states: blocks.map(State.new) }
+  Planner {
+    bones,
+    bitmaps: sorted,
+    states: blocks.map(block => State { sizes: block.sizes, missing: block.sizes }),
+  }
 }
+
+fn Planner.missing_bones(self, vertex_bones: [u64], triangle: Triangle) -> BoneSet {
+  var missing = [u16(0); most_bones], count: Size = 0
+  for vertex in triangle {
+    for bone in unpack_bones(vertex_bones[vertex]) {
+      missing[count] = bone
+      count += Int(not @bones[bone].is_in_table)
+    }
+  }
+
+  BoneSet.of(missing[..count])
+}
+
+// How many bitmaps ahead to fetch. Most were last in another core's cache.
+const lead = 8
 
 simd fn Planner.add_to_table(edit self, blocks: [Block], number: u16) {
   edit bone = @bones[number]
@@ -129,6 +142,8 @@ simd fn Planner.add_to_table(edit self, blocks: [Block], number: u16) {
 
   var kept = bone.start
   for at in bone.start..bone.end {
+    if @bitmaps.get(at + lead) is some(later) { blocks[later.block].users.prefetch(later.index) }
+
     bitmap = @bitmaps[at]
     edit state = @states[bitmap.block]
     waiting = both(blocks[bitmap.block].users[bitmap.index], above_zero(state.missing))

@@ -4,7 +4,7 @@
 import hint
 import masks
 import parallel
-import ./bits { Bits }
+import ./bits { Bits, Counts }
 import ./groups { Triangle, most_bones }
 import ./order { Order }
 
@@ -18,6 +18,8 @@ pub data Block {
   // The bones that its triangles use, in ascending order, and the triangles that use each of those.
   bones: List<u16>,
   users: List<Bits>,
+  // How many different bones each triangle has. It's 0 for a place that has no triangle.
+  sizes: Counts,
 }
 
 pub fn Block.triangle(self, place: Size) -> Size {
@@ -165,7 +167,6 @@ fn Scratch.block_of(
   // Empty places repeat a vertex, so that they add no bones.
   spare = corners[0][0]
   for corner in 0..3 { corners[corner][count..].fill(spare) }
-  present = bits.first_places(count)
   @bones.clear()
   @users.clear()
 
@@ -183,12 +184,13 @@ fn Scratch.block_of(
     }
 
     if @bones.size > most_block_bones { return none }
-    @users.grow_to(@bones.size, present)
-    keep_users(@in_window, used, edit @users[known..])
+    @users.grow_to(@bones.size, bits.empty)
+    find_users(@in_window, used, edit @users[known..])
     next += window_size + Int(gap)
   }
 
-  Block { first, listed, bones: @bones, users: @users }
+  sizes = count_bones(edit @users, bits.first_places(count))
+  Block { first, listed, bones: @bones, users: @users, sizes }
 }
 
 // Returns the lowest bone.
@@ -240,18 +242,28 @@ simd fn look_through_window(
   (all_used, least(gaps))
 }
 
-// There's a bitmap for each of the window's bones that's used. This clears the places that don't
-// use that bone.
-simd fn keep_users(in_window: [u16; block_size], used: u16, edit bitmaps: [Bits]) {
+// Fills a bitmap for each of the window's bones that's used.
+simd fn find_users(in_window: [u16; block_size], used: u16, edit bitmaps: [Bits]) {
   var left = u64(used)
   for edit users in bitmaps {
     rest = masks.clear_first_set_bit(left)
     bone = u16.wrap(left ^ rest)
     left = rest
-    for word, edit set in users[..] {
-      set &= masks.bitmask_x64(bit => in_window[64 * word + bit] & bone != 0)
+    for word in 0..bits.words {
+      users[word] = masks.bitmask_x64(bit => in_window[64 * word + bit] & bone != 0)
     }
   }
+}
+
+// Clears the places that aren't present, and counts the bones of the rest.
+simd fn count_bones(edit bitmaps: [Bits], present: Bits) -> Counts {
+  var sizes = [bits.empty; 4]
+  for edit users in bitmaps {
+    users = bits.both(users, present)
+    bits.count_up(edit sizes, users)
+  }
+
+  sizes
 }
 
 inline fn least(numbers: Lanes) -> u16 {

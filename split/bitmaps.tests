@@ -1,5 +1,6 @@
 import random
 import ../bench/meshes { random_triangle }
+import ../trim/vertices { unpack_bones }
 
 fn vertex_with(bones: [u16]) -> u64 { bones.flat_map(bone => bone.le_bytes().list()).load_le64(0) }
 
@@ -20,7 +21,8 @@ fn expect_exact_bitmaps(vertices: [u64], triangles: [Triangle]) {
   }
 
   for triangle, bones in bones_by_triangle {
-    expect bones == groups.bones_of(vertices, triangles[triangle]).bones()
+    listed = triangles[triangle].flat_map(vertex => unpack_bones(vertices[vertex]).list())
+    expect bones == Set.of(listed).keys().sorted()
   }
 }
 

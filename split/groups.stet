@@ -73,7 +73,7 @@ pub fn find(vertex_bones: [u64], triangles: [Triangle], table_size: TableSize) -
       continue
     }
 
-    set = set_of(corners)
+    set = bones_of(corners)
     if set.size > table_size { fail SplitError.table_too_small(triangle, set.size) }
     group = numbers.get_or_insert(set, u32(numbers.size))
     recent = Recent { corners, group }
@@ -99,11 +99,7 @@ inline fn are_same(a: [u64; 3], b: [u64; 3]) -> Bool {
   (a[0] == b[0]) & (a[1] == b[1]) & (a[2] == b[2])
 }
 
-pub fn bones_of(vertex_bones: [u64], triangle: Triangle) -> BoneSet {
-  set_of([vertex_bones[triangle[0]], vertex_bones[triangle[1]], vertex_bones[triangle[2]]])
-}
-
-fn set_of(corners: [u64; 3]) -> BoneSet {
+fn bones_of(corners: [u64; 3]) -> BoneSet {
   var bones = [u16(0); most_bones]
   for i, packed in corners { bones[4 * i..4 * i + 4].copy_from(unpack_bones(packed)) }
   BoneSet.of(bones)
