@@ -43,9 +43,10 @@ fn run_size(order: Order, triangle_count: Size) -> Size {
 pub fn blocks_of(vertex_bones: [u64], triangles: [Triangle], order: Order) -> List<Block>? {
   size = run_size(order, triangles.size)
   runs = parallel.filled_by(triangles.size.ceil_div(size), run => {
+    (first, end) = (run * size, min(run * size + size, triangles.size))
     match order {
-      :surface => blocks_in_order(vertex_bones, triangles.chunk_up_to(run, size), run * size)
-      :scattered => blocks_by_bone(vertex_bones, triangles.chunk_up_to(run, size), run * size)
+      :surface => blocks_in_order(vertex_bones, triangles, first, end)
+      :scattered => blocks_by_bone(vertex_bones, triangles, first, end)
     }
   })
 
@@ -55,84 +56,119 @@ pub fn blocks_of(vertex_bones: [u64], triangles: [Triangle], order: Order) -> Li
   blocks
 }
 
-// The packed bones of each triangle's three corners.
-type Corners = [[u64; block_size]; 3]
-
-// Returns false if a vertex doesn't exist.
-inline fn gather(
+fn blocks_in_order(
   vertex_bones: [u64],
-  triangle: Triangle,
-  place: Size,
-  edit corners: Corners,
-) -> Bool {
-  for corner in 0..3 {
-    corners[corner][place] = vertex_bones.get(triangle[corner]) else return false
-  }
-
-  true
-}
-
-fn blocks_in_order(vertex_bones: [u64], triangles: [Triangle], first: Size) -> List<Block>? {
-  var scratch = Scratch {}, corners: Corners = [[0; block_size]; 3], blocks = List<Block>()
-  for start in 0..triangles.size by block_size {
-    in_block = triangles[start..min(start + block_size, triangles.size)]
-    for place, triangle in in_block {
-      in_block.prefetch(place + 256)
-      if not gather(vertex_bones, triangle, place, edit corners) { return none }
-    }
-
-    blocks.push(try scratch.block_of(edit corners, in_block.size, first + start, listed: []))
+  triangles: [Triangle],
+  first: Size,
+  end: Size,
+) -> List<Block>? {
+  var scratch = Scratch {}, blocks = List<Block>()
+  blocks.reserve((end - first).ceil_div(block_size))
+  for start in first..end by block_size {
+    in_block = triangles[start..min(start + block_size, end)]
+    if not gather(vertex_bones, in_block, edit scratch.corners) { return none }
+    blocks.push(try scratch.block_of(in_block.size, start, listed: []))
   }
 
   blocks
 }
 
-// Triangles that are waiting to fill a block.
-type Bucket {
-  corners: Corners = [[0; block_size]; 3],
-  triangles: [u32; block_size] = [0; block_size],
-}
+const bucket_count = 32
 
-const most_buckets = 32
-
-// How many triangles ahead to fetch vertices' bones.
-const lead = 16
+// The numbers of triangles that are waiting to fill a block.
+type Buckets { triangles: [[u32; block_size]; bucket_count], sizes: [Size; bucket_count] }
 
 // A block of scattered triangles would have nearly every bone. So this puts triangles together if
 // their first corners' strongest bones have nearby numbers.
-fn blocks_by_bone(vertex_bones: [u64], triangles: [Triangle], first: Size) -> List<Block>? {
+fn blocks_by_bone(
+  vertex_bones: [u64],
+  triangles: [Triangle],
+  first: Size,
+  end: Size,
+) -> List<Block>? {
   var scratch = Scratch {}, blocks = List<Block>()
-  var buckets = List<Bucket>(), counts: [Size; most_buckets] = [0; most_buckets]
-  buckets.reserve_exact(most_buckets)
-  for index, triangle in triangles {
-    if triangles.get(index + lead) is some(later) {
-      for vertex in later { vertex_bones.prefetch(vertex) }
-    }
+  var buckets = Buckets { triangles: [[0; block_size]; bucket_count], sizes: [0; bucket_count] }
+  var next = first
+  blocks.reserve((end - first) / block_size + bucket_count)
+  loop {
+    full = try buckets.deal(vertex_bones, triangles[..end], edit next)
+    size = replace(edit buckets.sizes[full], 0)
+    if size == 0 { break }
 
-    strongest = u16.wrap(try vertex_bones.get(triangle[0]))
-    number = Int(strongest) / window_size % most_buckets
-    if number >= buckets.size { buckets.grow_to(number + 1, Bucket {}) }
-
-    edit bucket = buckets[number]
-    place = counts[number]
-    if not gather(vertex_bones, triangle, place, edit bucket.corners) { return none }
-    bucket.triangles[place] = u32(first + index)
-    counts[number] = (place + 1) % block_size
-    if place + 1 == block_size { blocks.push(try bucket.to_block(block_size, edit scratch)) }
-  }
-
-  for number, edit bucket in buckets {
-    if counts[number] > 0 {
-      blocks.push(try bucket.to_block(counts[number], edit scratch))
-    }
+    listed = buckets.triangles[full][..size]
+    if not gather_listed(vertex_bones, triangles, listed, edit scratch.corners) { return none }
+    blocks.push(try scratch.block_of(size, listed[0], listed))
   }
 
   blocks.sort_by(block => block.first)
   blocks
 }
 
-fn Bucket.to_block(edit self, count: Size, edit scratch: Scratch) -> Block? {
-  scratch.block_of(edit @corners, count, first: @triangles[0], listed: @triangles[..count])
+// How many triangles ahead to fetch a vertex's bones.
+const lead = 32
+
+// Puts triangles in their buckets from `next` on, until one is full or there are no more. Returns
+// the fullest bucket, or none if a vertex doesn't exist.
+fn Buckets.deal(edit self, vertex_bones: [u64], triangles: [Triangle], edit next: Size) -> Size? {
+  require triangles.size <= u32.max_value()
+
+  hint.no_inline()
+
+  start = replace(edit next, triangles.size)
+  for triangle in start..triangles.size {
+    if triangle + lead < triangles.size { vertex_bones.prefetch(triangles[triangle + lead][0]) }
+
+    strongest = u16.wrap(try vertex_bones.get(triangles[triangle][0]))
+    bucket = Int(strongest) / window_size % bucket_count
+    size = @sizes[bucket]
+    @triangles[bucket][size] = u32(triangle)
+    @sizes[bucket] = size + 1
+    if size + 1 == block_size {
+      next = triangle + 1
+      return bucket
+    }
+  }
+
+  @sizes.find_max_by(size => size)
+}
+
+// The packed bones of each triangle's three corners.
+type Corners = [[u64; block_size]; 3]
+
+// Returns false if a vertex doesn't exist.
+fn gather(vertex_bones: [u64], triangles: [Triangle], edit corners: Corners) -> Bool {
+  require triangles.size <= block_size
+
+  hint.no_inline()
+
+  for place, triangle in triangles {
+    triangles.prefetch(place + block_size)
+    for corner in 0..3 {
+      corners[corner][place] = vertex_bones.get(triangle[corner]) else return false
+    }
+  }
+
+  true
+}
+
+// Does the same for the listed triangles.
+fn gather_listed(
+  vertex_bones: [u64],
+  triangles: [Triangle],
+  listed: [u32],
+  edit corners: Corners,
+) -> Bool {
+  require listed.size <= block_size
+
+  hint.no_inline()
+
+  for place, triangle in listed {
+    for corner, vertex in triangles[triangle] {
+      corners[corner][place] = vertex_bones.get(vertex) else return false
+    }
+  }
+
+  true
 }
 
 // A vector has a 16-bit lane for each of this many triangles.
@@ -146,7 +182,8 @@ type Lanes = [u16; lanes]
 
 // Scratch space that one block after another uses.
 type Scratch {
-  // The corners, with a vector for each of a triangle's 12 bones.
+  corners: Corners = [[0; block_size]; 3],
+  // The same, with a vector for each of a triangle's 12 bones.
   unpacked: [[Lanes; most_bones]; vectors] = [[[0; lanes]; most_bones]; vectors],
   // The bones of the current window that each triangle uses.
   in_window: [u16; block_size] = [0; block_size],
@@ -155,22 +192,16 @@ type Scratch {
 }
 
 // Makes a block of the first `count` places, unless they have too many bones.
-fn Scratch.block_of(
-  edit self,
-  edit corners: Corners,
-  count: Size,
-  first: Size,
-  listed: [u32],
-) -> Block? {
+fn Scratch.block_of(edit self, count: Size, first: Size, listed: [u32]) -> Block? {
   hint.no_inline()
 
   // Empty places repeat a vertex, so that they add no bones.
-  spare = corners[0][0]
-  for corner in 0..3 { corners[corner][count..].fill(spare) }
+  spare = @corners[0][0]
+  for corner in 0..3 { @corners[corner][count..].fill(spare) }
   @bones.clear()
   @users.clear()
 
-  var next: Int = unpack(corners, edit @unpacked)
+  var next: Int = unpack(@corners, edit @unpacked)
   while u16.of(next) is some(lowest) {
     decreases 2 * (1 << 16) - next
 

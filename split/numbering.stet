@@ -56,6 +56,7 @@ fn number_with_branches(
 
   var count: Size = 0
   for index, triangle in chosen {
+    triangles.prefetch(Int(triangle) + 256)
     for corner, vertex in triangles[triangle] {
       var number = numbers[vertex]
       if number == unused {
