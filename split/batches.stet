@@ -6,6 +6,7 @@ import ./numbering { Numbering }
 import ./order { Order }
 import ./packing
 import ./sharing { Share }
+import ./whole
 
 // A part of a mesh that can be drawn with one bone table.
 pub data Batch {
@@ -23,6 +24,10 @@ pub data Batch {
 
 pub fn split(vertices: Trimmed, triangles: [Triangle], table_size: TableSize) -> List<Batch> {
   order = Order.of(triangles)
+  if whole.is_one_batch(vertices, triangles, table_size) {
+    return [whole_batch(vertices, triangles, order)]
+  }
+
   var crews = crews_for(sharing.share_out(vertices.bones, triangles, table_size, order))
   crews.parallel_each((_, edit crew) => {
     var numbering = Numbering.new(vertices.bones.size)
@@ -32,9 +37,7 @@ pub fn split(vertices: Trimmed, triangles: [Triangle], table_size: TableSize) ->
       edit batch = job.batch
       batch.triangles = numbering.renumber(triangles, batch.source_triangles, order)
       batch.source_vertices = numbering.sources()
-      batch.vertex_bytes = packing.pack(vertices, batch.source_vertices, batch.bones) catch _ {
-        panic("the planner left a bone out of its batch's table")
-      }
+      batch.vertex_bytes = pack(vertices, batch.source_vertices, batch.bones)
     }
   })
 
@@ -45,6 +48,27 @@ pub fn split(vertices: Trimmed, triangles: [Triangle], table_size: TableSize) ->
   var batches = List<Batch>()
   for job in take jobs { batches.push(take job.batch) }
   batches
+}
+
+fn whole_batch(vertices: Trimmed, triangles: [Triangle], order: Order) -> Batch {
+  var numbering = Numbering.new(vertices.bones.size)
+  source_triangles = List.filled_by(triangles.size, triangle => u32(triangle))
+  renumbered = numbering.renumber(triangles, source_triangles, order)
+  bones = whole.table_of(vertices, numbering.sources())
+  vertex_bytes = pack(vertices, numbering.sources(), bones)
+  Batch {
+    bones,
+    vertex_bytes,
+    triangles: renumbered,
+    source_vertices: numbering.sources(),
+    source_triangles,
+  }
+}
+
+fn pack(vertices: Trimmed, chosen: [u32], table: [u16]) -> List<u8> {
+  packing.pack(vertices, chosen, table) catch _ {
+    panic("a bone was left out of its batch's table")
+  }
 }
 
 type Job { number: Size, batch: Batch }

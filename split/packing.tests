@@ -6,7 +6,12 @@ fn random_vertices(edit rng: random.Rng, count: Size, table: [u16]) -> Trimmed {
     List.filled_by(4, _ => table[rng.below(table.size)].le_bytes().list()).flatten().load_le64(0)
   })
 
-  Trimmed { bones, weights: List.filled_by(count, _ => u32.wrap(rng.next())), lost: [] }
+  Trimmed {
+    bones,
+    weights: List.filled_by(count, _ => u32.wrap(rng.next())),
+    lost: [],
+    highest_bone: 65_535,
+  }
 }
 
 fn expect_plain_bytes(edit rng: random.Rng, count: Size, table: [u16]) {
@@ -36,6 +41,12 @@ test "batches that end on each side of a block, and of a core's share" {
 
 test "a bone that isn't in the table is noticed" {
   bone = u64(each(0, 4, 7, 65_535))
-  vertices = Trimmed { bones: [0x0005_0005_0005_0000 | bone], weights: [255], lost: [] }
+  vertices = Trimmed {
+    bones: [0x0005_0005_0005_0000 | bone],
+    weights: [255],
+    lost: [],
+    highest_bone: 65_535,
+  }
+
   expect pack(vertices, [0], [5, 6, 8]) fails NotInTable {}
 }

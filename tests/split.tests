@@ -97,3 +97,24 @@ test "all 256 slots can be used" {
   expect batches.map(batch => batch.bones.size) == if bone_count == 256 { [256] } else { [256, 3] }
   expect_same_mesh(skin, triangles, 256, batches)
 }
+
+test "a mesh whose bone numbers fit the table is checked, and has only the bones that it uses" {
+  skin = skin_of([[(0, 1.0)], [(4, 1.0), (2, 1.0)], [(5, 1.0)], [(1, 1.0)]])
+  triangles: List<Triangle> = [[2, 1, 1], [1, 3, 2]]
+  table_size = each(4..8)
+  batches = skin.split(triangles, table_size)
+  expect batches.map(batch => batch.bones) == [[1, 2, 4, 5]]
+  expect_same_mesh(skin, triangles, table_size, batches)
+
+  expect skin.split([], table_size).is_empty()
+  bad: Triangle = each([4, 0, 0], [0, 4, 0], [0, 0, 4])
+  expect skin.split(triangles + [bad], table_size) fails :no_such_vertex(2, 4)
+}
+
+test "one more bone than the table holds is noticed in any place, on any vertex" {
+  var lists = List<Pulls>.filled_by(2100, i => [(u16(i % 5), 1.0)])
+  odd = each(0, 2099)
+  lists[odd] = [(0, 9.0), (1, 7.0), (2, 5.0), (5, each(F32(10), F32(8), F32(6), F32(4)))]
+  triangles = List<Triangle>.filled_by(lists.size, i => [u32(i); 3])
+  expect skin_of(lists).split(triangles, 5).size == 2
+}

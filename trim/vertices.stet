@@ -13,6 +13,7 @@ pub data Trimmed {
   // Their four weights, of 8 bits each.
   weights: List<u32>,
   lost: List<F32>,
+  highest_bone: u16,
 }
 
 pub inline fn unpack_bones(bones: u64) -> [u16; 4] {
@@ -35,8 +36,9 @@ pub fn trim(influences: [Influence], counts: [u32], keep: BonesPerVertex) -> Tri
   padded_size = counts.size.round_up(ranking.pack_size)
   var bones = List.filled(padded_size, u64(0)), weights = List.filled(padded_size, u32(0))
   var lost = List.filled(padded_size, F32(0))
-  parallel.each_index(run_starts.size - 1, run => {
-    trim_run(
+  var highest_bones = List.filled(run_starts.size - 1, u16(0))
+  parallel.each_index(highest_bones.size, run => {
+    highest_bones[run] = trim_run(
       influences[run_starts[run]..run_starts[run + 1]],
       counts.chunk_up_to(run, run_size),
       run * run_size,
@@ -50,10 +52,11 @@ pub fn trim(influences: [Influence], counts: [u32], keep: BonesPerVertex) -> Tri
   bones.truncate(counts.size)
   weights.truncate(counts.size)
   lost.truncate(counts.size)
-  Trimmed { bones, weights, lost }
+  Trimmed { bones, weights, lost, highest_bone: highest_bones.max() else 0 }
 }
 
-// Trims the vertices from `first_vertex` on. The outputs have room to spare, up to `pack_size`.
+// Trims the vertices from `first_vertex` on, and returns the highest bone that they keep. The
+// outputs have room to spare, up to `pack_size`.
 fn trim_run(
   influences: [Influence],
   counts: [u32],
@@ -62,7 +65,7 @@ fn trim_run(
   edit bones: [u64],
   edit weights: [u32],
   edit lost: [F32],
-) {
+) -> u16 {
   var loader = Loader.new(), ranked = Ranking.new(), at: Size = 0
   for first in 0..counts.size by strip_size {
     strip_counts = counts[first..min(first + strip_size, counts.size)]
@@ -79,6 +82,17 @@ fn trim_run(
     end = min(first + strip_size, bones.size)
     ranked.pack(edit bones[first..end], edit weights[first..end], edit lost[first..end])
   }
+
+  highest_bone(bones[..counts.size])
+}
+
+simd fn highest_bone(bones: [u64]) -> u16 {
+  var highest = u16(0)
+  for packed in bones {
+    for place in 0..4 { highest = max(highest, u16.wrap(packed >> (16 * place))) }
+  }
+
+  highest
 }
 
 simd fn total_of(counts: [u32]) -> Size {
