@@ -15,97 +15,163 @@ pub type Numbering {
 
 const unused = u32.max_value()
 
+// The number of triangles that are given room at a time. Clearing a whole list first would push the
+// start of it out of the cache.
+const step = 256
+
 pub fn Numbering.new(vertex_count: Size) -> Numbering {
   Numbering { numbers: List.filled(vertex_count, unused) }
 }
 
 pub fn Numbering.sources(self) -> [u32] { @sources[..@count] }
 
-// Starts a new batch, and returns the chosen triangles with its own numbers for their corners.
+// Starts a new batch, and returns the chosen triangles with its own numbers for their corners. They
+// have to be in ascending order, with none twice.
 pub fn Numbering.renumber(
   edit self,
   triangles: [Triangle],
   chosen: [u32],
   order: Order,
 ) -> List<Triangle> {
-  for vertex in @sources[..@count] { @numbers[vertex] = unused }
-  @sources.grow_to(min(3 * chosen.size, @numbers.size + 1), 0)
+  edit numbers = @numbers[..]
+  for vertex in @sources[..@count] { numbers[vertex] = unused }
+  @sources.clear()
+  @sources.reserve(min(3 * chosen.size, numbers.size) + 3 * step)
 
-  var renumbered = List.filled(chosen.size, [u32(0); 3])
-  @count = match order {
-    :surface =>
-      number_with_branches(triangles, chosen, edit @numbers, edit @sources, edit renumbered)
-    :scattered =>
-      number_without_branches(triangles, chosen, edit @numbers, edit @sources, edit renumbered)
+  var renumbered = List<Triangle>(), count: Size = 0
+  renumbered.reserve_exact(chosen.size)
+  for start in 0..chosen.size by step {
+    next = chosen[start..min(start + step, chosen.size)]
+    renumbered.grow_by(next.size, [0; 3])
+    @sources.grow_to(count + 3 * next.size, 0)
+
+    edit written = renumbered[start..]
+    edit found = @sources[count..]
+    (first, last) = (Int(next[0]), Int(next[next.size - 1]))
+    count += if order is :scattered {
+      number_scattered(triangles, chosen[start..], count, edit numbers, edit found, edit written)
+    } else if last - first == next.size - 1 {
+      number_run(triangles[first..last + 1], count, edit numbers, edit found, edit written)
+    } else {
+      number_listed(triangles, next, count, edit numbers, edit found, edit written)
+    }
   }
 
+  @count = count
   renumbered
 }
 
-// Returns the number of vertices. Along a surface, the processor can usually guess which are new.
-fn number_with_branches(
-  triangles: [Triangle],
-  chosen: [u32],
+// Each of the loops below gives new vertices the numbers from `known` on, lists them in `found`,
+// and returns how many there were.
+
+// Along a surface, the processor can usually guess which corners are new.
+inline fn number_of(
+  vertex: u32,
   edit numbers: [u32],
-  edit sources: [u32],
+  edit found: [u32],
+  known: Size,
+  edit count: Size,
+) -> u32 {
+  var number = numbers[vertex]
+  if number == unused {
+    found[count] = vertex
+    number = u32(known + count)
+    numbers[vertex] = number
+    count += 1
+  }
+
+  number
+}
+
+fn number_run(
+  run: [Triangle],
+  known: Size,
+  edit numbers: [u32],
+  edit found: [u32],
   edit renumbered: [Triangle],
 ) -> Size {
-  require renumbered.size == chosen.size, sources.size <= unused
+  require renumbered.size == run.size, found.size >= 3 * run.size, known + found.size <= unused
 
   hint.no_inline()
 
   var count: Size = 0
-  for index, triangle in chosen {
-    triangles.prefetch(Int(triangle) + 256)
-    for corner, vertex in triangles[triangle] {
-      var number = numbers[vertex]
-      if number == unused {
-        sources[count] = vertex
-        number = u32(count)
-        numbers[vertex] = number
-        count += 1
-      }
+  for index, triangle in run {
+    invariant count <= 3 * index
 
-      renumbered[index][corner] = number
+    run.prefetch(index + step)
+    renumbered.prefetch(index + step)
+    for corner, vertex in triangle {
+      renumbered[index][corner] = number_of(vertex, edit numbers, edit found, known, edit count)
     }
   }
 
   count
 }
 
-// How many triangles ahead to fetch vertices' numbers.
-const lead = 16
-
-// Does the same where it can't guess. `sources` needs a spare place.
-fn number_without_branches(
+fn number_listed(
   triangles: [Triangle],
   chosen: [u32],
+  known: Size,
   edit numbers: [u32],
-  edit sources: [u32],
+  edit found: [u32],
   edit renumbered: [Triangle],
 ) -> Size {
-  require renumbered.size == chosen.size, sources.size <= unused
+  require renumbered.size == chosen.size,
+    found.size >= 3 * chosen.size,
+    known + found.size <= unused
 
   hint.no_inline()
 
+  var count: Size = 0
   for index, triangle in chosen {
-    if chosen.get(index + 2 * lead) is some(later) { triangles.prefetch(later) }
-    renumbered[index] = triangles[triangle]
+    invariant count <= 3 * index
+
+    triangles.prefetch(Int(triangle) + step)
+    renumbered.prefetch(index + step)
+    for corner, vertex in triangles[triangle] {
+      renumbered[index][corner] = number_of(vertex, edit numbers, edit found, known, edit count)
+    }
   }
 
+  count
+}
+
+// How many triangles ahead to fetch vertices' numbers. The triangles are fetched twice as early.
+const lead = 24
+
+// This has no branches, since nothing could guess them for scattered triangles. It only numbers as
+// many of the chosen as there's room for.
+fn number_scattered(
+  triangles: [Triangle],
+  chosen: [u32],
+  known: Size,
+  edit numbers: [u32],
+  edit found: [u32],
+  edit renumbered: [Triangle],
+) -> Size {
+  require renumbered.size <= chosen.size, found.size >= 3 * renumbered.size
+  require known + found.size <= unused
+
+  hint.no_inline()
+
+  // Fetching ahead only pays for a mesh that's too large for the cache.
+  reach = if numbers.size > 1 << 17 { chosen.size - 2 * lead } else { 0 }
   var count: Size = 0
   for index in 0..renumbered.size {
-    if renumbered.get(index + lead) is some(later) {
-      for vertex in later { numbers.prefetch(vertex) }
+    invariant count <= 3 * index
+
+    if index < reach {
+      triangles.prefetch(chosen[index + 2 * lead])
+      for vertex in triangles[chosen[index + lead]] { numbers.prefetch(vertex) }
     }
 
-    for edit corner in renumbered[index] {
-      known = numbers[corner]
-      sources[count] = corner
-      number = min(known, u32(count))
-      numbers[corner] = number
-      corner = number
-      count += Int(known == unused)
+    for corner, vertex in triangles[chosen[index]] {
+      before = Int(numbers[vertex])
+      number = u32(min(before, known + count))
+      found[count] = vertex
+      numbers[vertex] = number
+      renumbered[index][corner] = number
+      count += Int(before >= unused)
     }
   }
 

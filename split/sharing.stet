@@ -57,25 +57,40 @@ pub fn by_bitmaps(
 
 // Lists the triangles of pieces whose blocks follow one another through the mesh.
 simd fn in_order(pieces: [Piece], count: Size) -> List<u32> {
-  var members = List.filled(count, u32(0)), at: Size = 0
+  var members = List<u32>(), in_block = [u32(0); block_size + 64]
+  members.reserve_exact(count)
   for piece in pieces {
+    var at: Size = 0
     for word, set in piece.places[..] {
       first = u32(piece.block * block_size + 64 * word)
-      edit part = members[at..at + set.count_ones()]
-      at += part.size
-      if part.size == 64 {
-        for bit in 0..64 { part[bit] = first | u32(bit) }
-      } else {
-        var left = set
-        for edit member in part {
-          member = first | u32(masks.first_set_bit(left))
-          left = masks.clear_first_set_bit(left)
-        }
-      }
+      list_word(set, first, edit in_block[at..at + 64])
+      at += set.count_ones()
     }
+
+    members.extend(in_block[..at])
   }
 
   members
+}
+
+// Writes a number for each bit that's set. It may write more, which saves guessing where they end.
+inline fn list_word(set: u64, first: u32, edit numbers: [u32]) {
+  require numbers.size == 64
+
+  if set == u64.max_value() {
+    for bit in 0..64 { numbers[bit] = first | u32(bit) }
+    return
+  }
+
+  var left = set, at: Size = 0
+  while left != 0 and at <= 56 {
+    for i in 0..8 {
+      numbers[at + i] = first | u32(masks.first_set_bit(left))
+      left = masks.clear_first_set_bit(left)
+    }
+
+    at += 8
+  }
 }
 
 // Lists the triangles of any pieces, in ascending order.
