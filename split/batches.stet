@@ -1,11 +1,15 @@
-// Builds each batch's own vertices and triangles.
+// Plans a mesh's batches, and builds each one's own vertices and triangles.
 
+import parallel
 import ../trim/vertices { Trimmed }
+import ./bitmap_planner { Draft, Planner }
+import ./bitmaps { Block }
 import ./groups { TableSize, Triangle }
+import ./members
 import ./numbering { Numbering }
 import ./order { Order }
 import ./packing
-import ./sharing { Share }
+import ./planner
 import ./whole
 
 // A part of a mesh that can be drawn with one bone table.
@@ -22,85 +26,108 @@ pub data Batch {
   source_triangles: List<u32>,
 }
 
+// What's being split.
+type Mesh { vertices: read Trimmed, triangles: [Triangle], order: Order }
+
+// There are three ways to the same answer, and this takes the fastest that works for the mesh.
 pub fn split(vertices: Trimmed, triangles: [Triangle], table_size: TableSize) -> List<Batch> {
-  order = Order.of(triangles)
-  if whole.is_one_batch(vertices, triangles, table_size) {
-    return [whole_batch(vertices, triangles, order)]
-  }
+  mesh = Mesh { vertices, triangles, order: Order.of(triangles) }
+  if whole.is_one_batch(vertices, triangles, table_size) { return [mesh.as_one_batch()] }
+  if mesh.split_by_bitmaps(table_size) is some(batches) { return batches }
+  mesh.split_by_groups(table_size)
+}
 
-  var crews = crews_for(sharing.share_out(vertices.bones, triangles, table_size, order))
-  crews.parallel_each((_, edit crew) => {
-    var numbering = Numbering.new(vertices.bones.size)
+fn Mesh.as_one_batch(self) -> Batch {
+  var numbering = Numbering.new(@vertices.bones.size)
+  var batch = @numbered(List.filled_by(@triangles.size, triangle => u32(triangle)), edit numbering)
+  @pack(edit batch, table: whole.table_of(@vertices, batch.source_vertices))
+  batch
+}
 
-    // The largest goes last, since each of the others has to be cleared away.
-    for edit job in reverse crew.jobs {
-      edit batch = job.batch
-      batch.triangles = numbering.renumber(triangles, batch.source_triangles, order)
-      batch.source_vertices = numbering.sources()
-      batch.vertex_bytes = pack(vertices, batch.source_vertices, batch.bones)
-    }
-  })
+// A core builds batches with at least this many triangles at a time, since it has to clear scratch
+// space for all of the mesh's vertices.
+fn Mesh.job_size(self) -> Size { @triangles.size / most_jobs + 1024 }
 
-  var jobs = List<Job>()
-  for crew in take crews { jobs.append(take crew.jobs) }
-  jobs.sort_by(job => job.number)
+const most_jobs = 8
 
-  var batches = List<Batch>()
-  for job in take jobs { batches.push(take job.batch) }
+fn Mesh.split_by_bitmaps(self, table_size: TableSize) -> List<Batch>? {
+  blocks = try bitmaps.blocks_of(@vertices.bones, @triangles, @order)
+  var planning = Planner.new(blocks, table_size)
+  @plan_and_build(blocks, edit planning, left: @triangles.size)
+}
+
+// Another core builds each job's batches while this one plans the rest.
+fn Mesh.plan_and_build(self, blocks: [Block], edit planning: Planner, left: Size) -> List<Batch>? {
+  decreases left
+
+  drafts = try planning.plan_more(blocks, @vertices.bones, @triangles, @job_size())
+  planned = drafts.sum(draft => draft.size)
+  if planned == 0 or planned >= left { return @build_drafts(blocks, drafts) }
+
+  (later, first) = parallel.both_complete(
+    () => @plan_and_build(blocks, edit planning, left - planned),
+    () => @build_drafts(blocks, drafts),
+  )
+
+  var batches = first
+  batches.append(try later)
   batches
 }
 
-fn whole_batch(vertices: Trimmed, triangles: [Triangle], order: Order) -> Batch {
-  var numbering = Numbering.new(vertices.bones.size)
-  source_triangles = List.filled_by(triangles.size, triangle => u32(triangle))
-  renumbered = numbering.renumber(triangles, source_triangles, order)
-  bones = whole.table_of(vertices, numbering.sources())
-  vertex_bytes = pack(vertices, numbering.sources(), bones)
+fn Mesh.build_drafts(self, blocks: [Block], drafts: [Draft]) -> List<Batch> {
+  var numbering = Numbering.new(@vertices.bones.size)
+  drafts.map(draft => {
+    var batch = @numbered(members.of(draft, blocks, @order, @triangles.size), edit numbering)
+    @pack(edit batch, draft.table)
+    batch
+  })
+}
+
+// This works on any mesh, and says what's wrong with a bad one.
+fn Mesh.split_by_groups(self, table_size: TableSize) -> List<Batch> {
+  found = groups.find(@vertices.bones, @triangles, table_size)
+  plan = planner.plan(found.sets, table_size)
+
+  var batches = List.filled(plan.tables.size, Batch {
+    bones: [],
+    vertex_bytes: [],
+    triangles: [],
+    source_vertices: [],
+    source_triangles: [],
+  })
+
+  for triangle, group in found.of_triangle {
+    batches[plan.batch_of_group[group]].source_triangles.push(u32(triangle))
+  }
+
+  job_size = batches.size / most_jobs + 1
+  batches.parallel_chunks(job_size, (first, edit job) => {
+    var numbering = Numbering.new(@vertices.bones.size)
+    for index, edit batch in job {
+      batch = @numbered(batch.source_triangles.take(), edit numbering)
+      @pack(edit batch, plan.tables[first + index])
+    }
+  })
+
+  batches
+}
+
+// Makes all of a batch but its table and its bytes.
+fn Mesh.numbered(self, take source_triangles: List<u32>, edit numbering: Numbering) -> Batch {
+  triangles = numbering.renumber(@triangles, source_triangles, @order)
   Batch {
-    bones,
-    vertex_bytes,
-    triangles: renumbered,
+    bones: [],
+    vertex_bytes: [],
+    triangles,
     source_vertices: numbering.sources(),
     source_triangles,
   }
 }
 
-fn pack(vertices: Trimmed, chosen: [u32], table: [u16]) -> List<u8> {
-  packing.pack(vertices, chosen, table) catch _ {
+fn Mesh.pack(self, edit batch: Batch, take table: List<u16>) {
+  batch.vertex_bytes = packing.pack(@vertices, batch.source_vertices, table) catch _ {
     panic("a bone was left out of its batch's table")
   }
-}
 
-type Job { number: Size, batch: Batch }
-
-// The batches that one core builds, largest first.
-type Crew { jobs: List<Job> = [], triangle_count: Int = 0 }
-
-// Each crew needs four bytes for every vertex. More seldom help, since a character's largest batch
-// has over a quarter of its triangles.
-const most_crews = 4
-
-fn crews_for(take shares: List<Share>) -> List<Crew> {
-  var jobs = List<Job>()
-  for number, share in take shares {
-    batch = Batch {
-      bones: take share.table,
-      vertex_bytes: [],
-      triangles: [],
-      source_vertices: [],
-      source_triangles: take share.triangles,
-    }
-
-    jobs.push(Job { number, batch })
-  }
-
-  jobs.sort_by(job => -job.batch.source_triangles.size)
-  var crews = List.filled(min(jobs.size, most_crews), Crew {})
-  for job in take jobs {
-    edit crew = crews.min_by(crew => crew.triangle_count) else panic("each job has a crew")
-    crew.triangle_count += job.batch.source_triangles.size
-    crew.jobs.push(job)
-  }
-
-  crews
+  batch.bones = table
 }

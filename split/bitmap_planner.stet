@@ -16,44 +16,16 @@ import ./planner { allowance_per_user, base_allowance }
 // Some of a block's triangles.
 pub data Piece { block: Size, places: Bits }
 
-// A batch's table and its triangles. The bones and the blocks are in ascending order.
-pub data Draft { table: List<u16>, pieces: List<Piece> }
+// A batch's table, its triangles and their number. The bones and the blocks are in ascending order.
+pub data Draft { table: List<u16>, pieces: List<Piece>, size: Size }
 
 // A step is a look at one bitmap. A character takes less than one for each triangle, but a mesh
 // with no structure would take quadratic time, so it's given up on.
 const base_steps = 1 << 16
 const steps_per_triangle = 8
 
-pub fn plan(
-  blocks: [Block],
-  vertex_bones: [u64],
-  triangles: [Triangle],
+pub type Planner {
   table_size: TableSize,
-) -> List<Draft>? {
-  var planner = Planner.new(blocks), drafts = List<Draft>()
-  loop {
-    if planner.steps > base_steps + steps_per_triangle * triangles.size { return none }
-
-    room = table_size - planner.table.size
-    next = planner.next_candidate(blocks, room) else planner.first_waiting(blocks)
-    missing = planner.missing_bones(vertex_bones, triangles[next else break])
-    if missing.bones().size > room {
-      if planner.table.is_empty() { return none }
-      drafts.push(planner.end_batch())
-      continue
-    }
-
-    for bone in missing.bones() {
-      planner.add_to_table(blocks, bone)
-      if planner.bones[bone].allowance <= 0 { return none }
-    }
-  }
-
-  if not planner.table.is_empty() { drafts.push(planner.end_batch()) }
-  drafts
-}
-
-type Planner {
   bones: List<Bone>,
   // Every bitmap, in order of its bone and then of its block.
   bitmaps: List<Bitmap>,
@@ -89,7 +61,7 @@ type Slot { bone: u16, least_missing: Int, start: Size }
 // table. Both are 0 once it's in a finished batch, and it's waiting while it's missing any.
 type State { sizes: Counts, missing: Counts, is_noticed: Bool = false }
 
-fn Planner.new(blocks: [Block]) -> Planner {
+pub fn Planner.new(blocks: [Block], table_size: TableSize) -> Planner {
   var bones = List<Bone>()
   for block in blocks {
     if block.bones.last() is some(highest) { bones.grow_to(Int(highest) + 1, Bone {}) }
@@ -112,10 +84,59 @@ fn Planner.new(blocks: [Block]) -> Planner {
   }
 
   Planner {
+    table_size,
     bones,
     bitmaps: sorted,
     states: blocks.map(block => State { sizes: block.sizes, missing: block.sizes }),
   }
+}
+
+// Plans the next few batches, until they have at least `wanted` triangles or there are no more.
+// Returns none if it gives up.
+pub fn Planner.plan_more(
+  edit self,
+  blocks: [Block],
+  vertex_bones: [u64],
+  triangles: [Triangle],
+  wanted: Size,
+) -> List<Draft>? {
+  var drafts = List<Draft>(), planned = 0
+  while planned < wanted {
+    decreases wanted - planned
+
+    if not @fill_table(blocks, vertex_bones, triangles) { return none }
+    draft = @end_batch()
+    if draft.size == 0 { break }
+    planned += draft.size
+    drafts.push(draft)
+  }
+
+  drafts
+}
+
+// Returns false if it gives up.
+fn Planner.fill_table(
+  edit self,
+  blocks: [Block],
+  vertex_bones: [u64],
+  triangles: [Triangle],
+) -> Bool {
+  // Each triangle that's chosen takes at least one slot.
+  for _ in 0..@table_size {
+    if @steps > base_steps + steps_per_triangle * triangles.size { return false }
+
+    room = @table_size - @table.size
+    next = @next_candidate(blocks, room) else @first_waiting(blocks)
+    missing = @missing_bones(vertex_bones, triangles[next else break])
+    if missing.bones().size > room { return not @table.is_empty() }
+
+    for bone in missing.bones() {
+      @add_to_table(blocks, bone)
+      if @bones[bone].allowance <= 0 { return false }
+    }
+  }
+
+  true
 }
 
 fn Planner.missing_bones(self, vertex_bones: [u64], triangle: Triangle) -> BoneSet {
@@ -232,5 +253,5 @@ simd fn Planner.end_batch(edit self) -> Draft {
   for bone in table { @bones[bone].is_in_table = false }
   @table.clear()
   @noticed.clear()
-  Draft { table, pieces }
+  Draft { table, pieces, size: pieces.sum(piece => bits.count(piece.places)) }
 }

@@ -15,10 +15,25 @@ fn strip(vertex_count: Size) -> List<Triangle> {
   List.filled_by(vertex_count - 2, i => [u32(i), u32(i + 1), u32(i + 2)])
 }
 
-fn expect_same_shares(vertices: [u64], triangles: [Triangle], table_size: TableSize) {
-  expected = by_groups(vertices, triangles, table_size)
+fn trimmed(bones: [u64]) -> Trimmed {
+  Trimmed { bones, weights: bones.map(four => u32.wrap(four)), lost: [], highest_bone: 65_535 }
+}
+
+fn by_bitmaps(
+  bones: [u64],
+  triangles: [Triangle],
+  table_size: TableSize,
+  order: Order,
+) -> List<Batch>? {
+  vertices = trimmed(bones)
+  Mesh { vertices, triangles, order }.split_by_bitmaps(table_size)
+}
+
+fn expect_same_batches(bones: [u64], triangles: [Triangle], table_size: TableSize) {
+  vertices = trimmed(bones)
+  expected = Mesh { vertices, triangles, order: :surface }.split_by_groups(table_size)
   for order in Order.all {
-    expect by_bitmaps(vertices, triangles, table_size, order) == expected
+    expect by_bitmaps(bones, triangles, table_size, order) == expected
   }
 }
 
@@ -26,7 +41,7 @@ test "both ways agree on random triangles" (seed: u64) {
   var rng = random.new(seed)
   vertices = sliding_vertices(edit rng, rng.between(1, 60), rng.below(100), rng.between(1, 50))
   triangles = List.filled_by(rng.below(100), _ => random_triangle(edit rng, vertices.size))
-  expect_same_shares(vertices, triangles, rng.between(12, 50))
+  expect_same_batches(vertices, triangles, rng.between(12, 50))
 }
 
 test "both ways agree on strips of several blocks" (seed: u64, is_shuffled: Bool) {
@@ -34,14 +49,14 @@ test "both ways agree on strips of several blocks" (seed: u64, is_shuffled: Bool
   vertices = sliding_vertices(edit rng, rng.between(3, 1600), rng.below(200), rng.between(1, 12))
   var triangles = strip(vertices.size)
   if is_shuffled { rng.shuffle(edit triangles) }
-  expect_same_shares(vertices, triangles, rng.between(12, 64))
+  expect_same_batches(vertices, triangles, rng.between(12, 64))
 }
 
 test "both ways agree on a batch that has few of a mesh's triangles" {
   vertices = [vertex_with([1, 2, 3, 1]), vertex_with([40; 4]), vertex_with([20; 4])]
-  var triangles = List<Triangle>.filled(3 * block_size, [0, 0, 0])
+  var triangles = List<Triangle>.filled(3 * bitmaps.block_size, [0, 0, 0])
   (triangles[5], triangles[900]) = ([1, 1, 1], [2, 1, 1])
-  expect_same_shares(vertices, triangles, 3)
+  expect_same_batches(vertices, triangles, 3)
 }
 
 test "a mesh that has to be refused is left to the groups" {
@@ -53,7 +68,7 @@ test "a mesh that has to be refused is left to the groups" {
 test "a root bone that may have spent its allowance is left to the groups" {
   links = List.filled_by(3000, i => vertex_with([0, u16(i / 3 + 1), u16(i / 3 + 2), 0]))
   expect by_bitmaps(links, strip(links.size), 4, each(Order.all)) is none
-  expect_same_shares(links, strip(links.size), 12)
+  expect_same_batches(links, strip(links.size), 12)
 }
 
 test "a mesh that would take too many steps is left to the groups" {

@@ -1,58 +1,17 @@
-// Shares a mesh's triangles out among batches.
+// Lists the numbers of a planned batch's triangles.
 
 import masks
-import parallel
-import ./bitmap_planner { Piece }
+import ./bitmap_planner { Draft, Piece }
 import ./bitmaps { Block, block_size }
 import ./bits
-import ./groups { TableSize, Triangle }
 import ./order { Order }
-import ./planner
 
-// A batch's table and the numbers of its triangles, both in ascending order.
-pub data Share { table: List<u16>, triangles: List<u32> }
-
-pub fn share_out(
-  vertex_bones: [u64],
-  triangles: [Triangle],
-  table_size: TableSize,
-  order: Order,
-) -> List<Share> {
-  if by_bitmaps(vertex_bones, triangles, table_size, order) is some(shares) { return shares }
-  by_groups(vertex_bones, triangles, table_size)
-}
-
-// This works on any mesh, and says what's wrong with a bad one.
-pub fn by_groups(vertex_bones: [u64], triangles: [Triangle], table_size: TableSize) -> List<Share> {
-  found = groups.find(vertex_bones, triangles, table_size)
-  plan = planner.plan(found.sets, table_size)
-
-  var shares = plan.tables.map(table => Share { table, triangles: [] })
-  for triangle, group in found.of_triangle {
-    shares[plan.batch_of_group[group]].triangles.push(u32(triangle))
+// They're in ascending order. `order` is the one that the blocks were made for.
+pub fn of(draft: Draft, blocks: [Block], order: Order, triangle_count: Size) -> List<u32> {
+  match order {
+    :surface => in_order(draft.pieces, draft.size)
+    :scattered => sorted(blocks, draft.pieces, draft.size, triangle_count)
   }
-
-  shares
-}
-
-// This is many times faster. It gives the same answer as `by_groups`, or else none.
-pub fn by_bitmaps(
-  vertex_bones: [u64],
-  triangles: [Triangle],
-  table_size: TableSize,
-  order: Order,
-) -> List<Share>? {
-  blocks = try bitmaps.blocks_of(vertex_bones, triangles, order)
-  drafts = try bitmap_planner.plan(blocks, vertex_bones, triangles, table_size)
-  parallel.map(drafts, draft => {
-    count = draft.pieces.sum(piece => bits.count(piece.places))
-    members = match order {
-      :surface => in_order(draft.pieces, count)
-      :scattered => sorted(blocks, draft.pieces, count, triangles.size)
-    }
-
-    Share { table: draft.table, triangles: members }
-  })
 }
 
 // Lists the triangles of pieces whose blocks follow one another through the mesh.
