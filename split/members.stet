@@ -1,5 +1,6 @@
 // Lists the numbers of a planned batch's triangles.
 
+import hint
 import masks
 import ./bitmap_planner { Draft, Piece }
 import ./bitmaps { Block, block_size }
@@ -42,13 +43,13 @@ inline fn list_word(set: u64, first: u32, edit numbers: [u32]) {
   }
 
   var left = set, at: Size = 0
-  while left != 0 and at <= 56 {
-    for i in 0..8 {
+  while left != 0 and at <= 60 {
+    for i in 0..4 {
       numbers[at + i] = first | u32(masks.first_set_bit(left))
       left = masks.clear_first_set_bit(left)
     }
 
-    at += 8
+    at += 4
   }
 }
 
@@ -65,14 +66,21 @@ simd fn sorted(blocks: [Block], pieces: [Piece], count: Size, triangle_count: Si
     return members.sorted()
   }
 
-  var marked = List.filled_by(block_count, block => Piece { block, places: bits.empty })
-  for piece in pieces {
-    listed = blocks[piece.block].listed[..]
-    bits.for_each(piece.places, place => {
-      triangle = Int(listed[place])
-      marked[triangle / block_size].places[triangle % block_size / 64] |= u64(1) << (triangle % 64)
-    })
-  }
+  var words = List.filled(block_count * bits.words, u64(0))
+  for piece in pieces { mark(blocks[piece.block].listed, piece.places, edit words) }
+  marked = List.filled_by(block_count, block => {
+    var places = bits.empty
+    places.copy_from(words.chunk(block, bits.words))
+    Piece { block, places }
+  })
 
   in_order(marked, count)
+}
+
+simd fn mark(listed: [u32], places: bits.Bits, edit words: [u64]) {
+  hint.no_inline()
+  bits.for_each(places, place => {
+    triangle = listed[place]
+    words[triangle / 64] |= u64(1) << (triangle % 64)
+  })
 }

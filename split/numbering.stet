@@ -38,7 +38,7 @@ pub fn Numbering.renumber(
   @sources.clear()
   @sources.reserve(min(3 * chosen.size, numbers.size) + 3 * step)
 
-  var renumbered = List<Triangle>(), count: Size = 0
+  var renumbered = List<Triangle>(), count: Size = 0, newly_found: Size = 3 * step
   renumbered.reserve_exact(chosen.size)
   for start in 0..chosen.size by step {
     next = chosen[start..min(start + step, chosen.size)]
@@ -48,13 +48,17 @@ pub fn Numbering.renumber(
     edit written = renumbered[start..]
     edit found = @sources[count..]
     (first, last) = (Int(next[0]), Int(next[next.size - 1]))
-    count += if order is :scattered {
+
+    // Scattered triangles' corners can be guessed too, once nearly all have been seen before.
+    newly_found = if order is :scattered and newly_found > step / 4 {
       number_scattered(triangles, chosen[start..], count, edit numbers, edit found, edit written)
     } else if last - first == next.size - 1 {
       number_run(triangles[first..last + 1], count, edit numbers, edit found, edit written)
     } else {
       number_listed(triangles, next, count, edit numbers, edit found, edit written)
     }
+
+    count += newly_found
   }
 
   @count = count
