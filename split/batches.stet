@@ -86,7 +86,7 @@ fn Mesh.build_drafts(self, blocks: [Block], drafts: [Draft]) -> List<Batch> {
 // This works on any mesh, and says what's wrong with a bad one.
 fn Mesh.split_by_groups(self, table_size: TableSize) -> List<Batch> {
   found = groups.find(@vertices.bones, @triangles, table_size)
-  plan = planner.plan(found.sets, table_size)
+  plan = planner.plan(found.sets(), table_size)
 
   var batches = List.filled(plan.tables.size, Batch {
     bones: [],

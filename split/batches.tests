@@ -1,5 +1,6 @@
 import random
 import ../bench/meshes { random_triangle }
+import ./bits
 
 fn vertex_with(bones: [u16]) -> u64 { bones.flat_map(bone => bone.le_bytes().list()).load_le64(0) }
 
@@ -54,7 +55,7 @@ test "both ways agree on strips of several blocks" (seed: u64, is_shuffled: Bool
 
 test "both ways agree on a batch that has few of a mesh's triangles" {
   vertices = [vertex_with([1, 2, 3, 1]), vertex_with([40; 4]), vertex_with([20; 4])]
-  var triangles = List<Triangle>.filled(3 * bitmaps.block_size, [0, 0, 0])
+  var triangles = List<Triangle>.filled(3 * bits.places, [0, 0, 0])
   (triangles[5], triangles[900]) = ([1, 1, 1], [2, 1, 1])
   expect_same_batches(vertices, triangles, 3)
 }

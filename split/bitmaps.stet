@@ -5,10 +5,11 @@ import hint
 import masks
 import parallel
 import ./bits { Bits, Counts }
+import ./corners {
+  Corners, Unpacked, block_size, gather, gather_listed, lanes, least, unpack, vectors,
+}
 import ./groups { Triangle, most_bones }
 import ./order { Order }
-
-pub const block_size = bits.places
 
 pub data Block {
   // The mesh's number for the triangle in the first place.
@@ -132,59 +133,13 @@ fn Buckets.deal(edit self, vertex_bones: [u64], triangles: [Triangle], edit next
   @sizes.find_max_by(size => size)
 }
 
-// The packed bones of each triangle's three corners.
-type Corners = [[u64; block_size]; 3]
-
-// Returns false if a vertex doesn't exist.
-fn gather(vertex_bones: [u64], triangles: [Triangle], edit corners: Corners) -> Bool {
-  require triangles.size <= block_size
-
-  hint.no_inline()
-
-  for place, triangle in triangles {
-    triangles.prefetch(place + block_size)
-    for corner in 0..3 {
-      corners[corner][place] = vertex_bones.get(triangle[corner]) else return false
-    }
-  }
-
-  true
-}
-
-// Does the same for the listed triangles.
-fn gather_listed(
-  vertex_bones: [u64],
-  triangles: [Triangle],
-  listed: [u32],
-  edit corners: Corners,
-) -> Bool {
-  require listed.size <= block_size
-
-  hint.no_inline()
-
-  for place, triangle in listed {
-    for corner, vertex in triangles[triangle] {
-      corners[corner][place] = vertex_bones.get(vertex) else return false
-    }
-  }
-
-  true
-}
-
-// A vector has a 16-bit lane for each of this many triangles.
-const lanes = 32
-const vectors = block_size / lanes
-
 // Bones are looked for in a window of this many numbers at a time, with a bit of a lane for each.
 const window_size = 16
-
-type Lanes = [u16; lanes]
 
 // Scratch space that one block after another uses.
 type Scratch {
   corners: Corners = [[0; block_size]; 3],
-  // The same, with a vector for each of a triangle's 12 bones.
-  unpacked: [[Lanes; most_bones]; vectors] = [[[0; lanes]; most_bones]; vectors],
+  unpacked: Unpacked = [[[0; lanes]; most_bones]; vectors],
   // The bones of the current window that each triangle uses.
   in_window: [u16; block_size] = [0; block_size],
   bones: List<u16> = [],
@@ -224,32 +179,11 @@ fn Scratch.block_of(edit self, count: Size, first: Size, listed: [u32]) -> Block
   Block { first, listed, bones: @bones, users: @users, sizes }
 }
 
-// Returns the lowest bone.
-simd fn unpack(corners: Corners, edit unpacked: [[Lanes; most_bones]; vectors]) -> u16 {
-  var lowest = [u16.max_value(); lanes]
-  for vector, edit twelve in unpacked[..] {
-    for corner in 0..3 {
-      var bones = [[u16(0); lanes]; 4]
-      for lane in 0..lanes {
-        packed = corners[corner][vector * lanes + lane]
-        for place in 0..4 { bones[place][lane] = u16.wrap(packed >> (16 * place)) }
-      }
-
-      for place in 0..4 {
-        twelve[4 * corner + place] = bones[place]
-        for lane in 0..lanes { lowest[lane] = min(lowest[lane], bones[place][lane]) }
-      }
-    }
-  }
-
-  least(lowest)
-}
-
 // Fills `in_window` for the window that starts at `lowest`. Returns which of its bones are used at
 // all, and the gap from its end to the next bone that is. Bone numbers wrap around here, so if
 // there are no more, the gap leads past the last number.
 simd fn look_through_window(
-  unpacked: [[Lanes; most_bones]; vectors],
+  unpacked: Unpacked,
   lowest: u16,
   edit in_window: [u16; block_size],
 ) -> (u16, u16) {
@@ -295,10 +229,4 @@ simd fn count_bones(edit bitmaps: [Bits], present: Bits) -> Counts {
   }
 
   sizes
-}
-
-inline fn least(numbers: Lanes) -> u16 {
-  var found = u16.max_value()
-  for lane in 0..lanes { found = min(found, numbers[lane]) }
-  found
 }

@@ -1,7 +1,8 @@
-// Groups triangles that use exactly the same bones. A mesh has far fewer groups than triangles, so
-// it's the groups that are planned into batches.
+// Groups triangles that use exactly the same bones. It's groups that the planner counts.
 
+import parallel
 import ../trim/vertices { unpack_bones }
+import ./corners { Corners, Unpacked, block_size, lanes, vectors }
 
 // Three vertex numbers.
 pub type Triangle = [u32; 3]
@@ -48,59 +49,157 @@ pub fn BoneSet.of(bones: [u16]) -> BoneSet {
 
 pub fn BoneSet.bones(self) -> [u16] { @places[..@size] }
 
+// A triangle's 12 bones in ascending order, four to a word. Each repeat is replaced by the lowest
+// bone, so equal sets have equal keys.
+type Key = [u64; 3]
+
 // The groups are numbered in the order that they first appear.
-pub data Groups { sets: List<BoneSet>, of_triangle: List<u32> }
+pub type Groups {
+  keys: List<Key>,
+  pub readonly first_triangles: List<u32>,
+  pub readonly of_triangle: List<u32>,
+}
 
-// Remembers the group that was found for three corners' bones. Most triangles have the same corners
-// as one that came a little earlier, and so skip the sort and the Map.
-type Recent { corners: [u64; 3], group: u32? }
+pub fn Groups.sets(self) -> List<BoneSet> { parallel.map(@keys, bones_of) }
 
-const recent_bits = 13
+// The number of triangles whose keys are made at once, and the number that a core takes of those.
+const round_size = 16 * run_size
+const run_size = 4 * block_size
 
 pub fn find(vertex_bones: [u64], triangles: [Triangle], table_size: TableSize) -> Groups {
-  var numbers = Map<BoneSet, u32>(), of_triangle = List.filled(triangles.size, u32(0))
-  var recents = List.filled(1 << recent_bits, Recent { corners: [0; 3], group: none })
-  for triangle, vertices in triangles {
-    for vertex in vertices {
-      if vertex >= vertex_bones.size { fail SplitError.no_such_vertex(triangle, vertex) }
-    }
+  var groups = Groups { keys: [], first_triangles: [], of_triangle: [] }
+  groups.of_triangle.reserve_exact(triangles.size)
 
-    corners =
-      sort_three(vertex_bones[vertices[0]], vertex_bones[vertices[1]], vertex_bones[vertices[2]])
-    edit recent = recents[hash(corners) >> (64 - recent_bits)]
-    if recent.group is some(group) and are_same(recent.corners, corners) {
-      of_triangle[triangle] = group
-      continue
-    }
+  // A hash table, of one more than each group's number. At least half of it stays 0.
+  var slots = List.filled(2 * triangles.size, u32(0))
+  var keys = List<Key>.filled(min(triangles.size, round_size).round_up(lanes), [0; 3])
+  for first in 0..triangles.size by round_size {
+    end = min(first + round_size, triangles.size)
+    keys[..(end - first).round_up(lanes)].parallel_chunks(run_size, (start, edit run) => {
+      make_keys(vertex_bones, triangles[..end], first + start, table_size, edit run)
+    })
 
-    set = bones_of(corners)
-    if set.size > table_size { fail SplitError.table_too_small(triangle, set.size) }
-    group = numbers.get_or_insert(set, u32(numbers.size))
-    recent = Recent { corners, group }
-    of_triangle[triangle] = group
+    groups.add(keys[..end - first], edit slots)
   }
 
-  Groups { sets: numbers.keys(), of_triangle }
+  groups
 }
 
-inline fn sort_three(a: u64, b: u64, c: u64) -> [u64; 3] {
-  (low, high) = (min(a, b), max(a, b))
-  [min(low, c), max(low, min(high, c)), max(high, c)]
+// How many keys ahead to fetch a slot.
+const lead = 16
+
+// Puts the next triangles in their groups.
+fn Groups.add(edit self, keys: [Key], edit slots: [u32]) {
+  for index, key in keys {
+    if index + lead < keys.size { slots.prefetch(slot_for(keys[index + lead], slots.size)) }
+
+    var slot = slot_for(key, slots.size)
+    for _ in 0..slots.size {
+      if slots[slot] == 0 or are_same(@keys[slots[slot] - 1], key) { break }
+      slot = if slot + 1 < slots.size { slot + 1 } else { 0 }
+    }
+
+    if slots[slot] == 0 {
+      @keys.push(key)
+      @first_triangles.push(u32(@of_triangle.size))
+      slots[slot] = u32(@keys.size)
+    }
+
+    @of_triangle.push(slots[slot] - 1)
+  }
 }
 
-// Only the high bits are well mixed.
-inline fn hash(corners: [u64; 3]) -> u64 {
-  corners[0] *% 0x9e37_79b9_7f4a_7c15
-    +% corners[1] *% 0xc2b2_ae3d_27d4_eb4f
-    +% corners[2] *% 0x1656_67b1_9e37_79f9
+inline fn slot_for(key: Key, slot_count: Size) -> Size {
+  var hash = u64(0)
+  for word in key {
+    hash = (hash ^ word) *% 0x9e37_79b9_7f4a_7c15
+    hash ^= hash >> 32
+  }
+
+  Int((hash *% 0xc2b2_ae3d_27d4_eb4f).mul_high(u64(slot_count)))
 }
 
-inline fn are_same(a: [u64; 3], b: [u64; 3]) -> Bool {
-  (a[0] == b[0]) & (a[1] == b[1]) & (a[2] == b[2])
+inline fn are_same(a: Key, b: Key) -> Bool { (a[0] == b[0]) & (a[1] == b[1]) & (a[2] == b[2]) }
+
+// Checks the triangles from `first` on, and makes their keys. There's room for whole vectors of
+// those.
+fn make_keys(
+  vertex_bones: [u64],
+  triangles: [Triangle],
+  first: Size,
+  table_size: TableSize,
+  edit keys: [Key],
+) {
+  var gathered: Corners = [[0; block_size]; 3]
+  var unpacked: Unpacked = [[[0; lanes]; most_bones]; vectors]
+  for start in 0..keys.size by block_size {
+    at = first + start
+    in_block = triangles[at..min(at + block_size, triangles.size)]
+    if not corners.gather(vertex_bones, in_block, edit gathered) or table_size < most_bones {
+      for index, triangle in in_block { check(vertex_bones, triangle, at + index, table_size) }
+    }
+
+    _ = corners.unpack(gathered, edit unpacked)
+    sort_into_keys(unpacked, edit keys[start..min(start + block_size, keys.size)])
+  }
 }
 
-fn bones_of(corners: [u64; 3]) -> BoneSet {
+fn check(vertex_bones: [u64], triangle: Triangle, number: Size, table_size: TableSize) {
+  var bones = [u64(0); 3]
+  for corner, vertex in triangle {
+    bones[corner] = vertex_bones.get(vertex) else fail SplitError.no_such_vertex(number, vertex)
+  }
+
+  size = bones_of(bones).size
+  if size > table_size { fail SplitError.table_too_small(number, size) }
+}
+
+simd fn sort_into_keys(unpacked: Unpacked, edit keys: [Key]) {
+  require keys.size <= block_size
+
+  for vector in 0..keys.size / lanes {
+    var bones = unpacked[vector]
+    sort_lanes(edit bones)
+    for place in reverse 1..most_bones {
+      for lane in 0..lanes {
+        is_repeat = bones[place][lane] == bones[place - 1][lane]
+        bones[place][lane] = if is_repeat { bones[0][lane] } else { bones[place][lane] }
+      }
+    }
+
+    sort_lanes(edit bones)
+    var words = [[u64(0); lanes]; 3]
+    for word in 0..3 {
+      for lane in 0..lanes {
+        for place in 0..4 {
+          words[word][lane] |= u64(bones[4 * word + place][lane]) << (16 * place)
+        }
+      }
+    }
+
+    for lane in 0..lanes {
+      keys[vector * lanes + lane] = [words[0][lane], words[1][lane], words[2][lane]]
+    }
+  }
+}
+
+// An odd-even transposition sort, down each lane.
+inline fn sort_lanes(edit bones: [[u16; lanes]; most_bones]) {
+  for _ in 0..most_bones / 2 {
+    for pair in 0..most_bones / 2 { order_pair(edit bones, 2 * pair) }
+    for pair in 0..most_bones / 2 - 1 { order_pair(edit bones, 2 * pair + 1) }
+  }
+}
+
+inline fn order_pair(edit bones: [[u16; lanes]; most_bones], place: Size) {
+  for lane in 0..lanes {
+    (a, b) = (bones[place][lane], bones[place + 1][lane])
+    (bones[place][lane], bones[place + 1][lane]) = (min(a, b), max(a, b))
+  }
+}
+
+fn bones_of(words: [u64; 3]) -> BoneSet {
   var bones = [u16(0); most_bones]
-  for i, packed in corners { bones[4 * i..4 * i + 4].copy_from(unpack_bones(packed)) }
+  for i, packed in words { bones[4 * i..4 * i + 4].copy_from(unpack_bones(packed)) }
   BoneSet.of(bones)
 }

@@ -3,8 +3,9 @@
 import hint
 import masks
 import ./bitmap_planner { Draft, Piece }
-import ./bitmaps { Block, block_size }
+import ./bitmaps { Block }
 import ./bits
+import ./corners { block_size }
 import ./order { Order }
 
 // They're in ascending order. `order` is the one that the blocks were made for.

@@ -1,0 +1,82 @@
+// Collects the bones of a block of triangles, and lays them out for vector code.
+
+import hint
+import ./bits
+import ./groups { Triangle, most_bones }
+
+pub const block_size = bits.places
+
+// The packed bones of each triangle's three corners.
+pub type Corners = [[u64; block_size]; 3]
+
+// Returns false if a vertex doesn't exist.
+pub fn gather(vertex_bones: [u64], triangles: [Triangle], edit corners: Corners) -> Bool {
+  require triangles.size <= block_size
+
+  hint.no_inline()
+
+  for place, triangle in triangles {
+    triangles.prefetch(place + block_size)
+    for corner in 0..3 {
+      corners[corner][place] = vertex_bones.get(triangle[corner]) else return false
+    }
+  }
+
+  true
+}
+
+// Does the same for the listed triangles.
+pub fn gather_listed(
+  vertex_bones: [u64],
+  triangles: [Triangle],
+  listed: [u32],
+  edit corners: Corners,
+) -> Bool {
+  require listed.size <= block_size
+
+  hint.no_inline()
+
+  for place, triangle in listed {
+    for corner, vertex in triangles[triangle] {
+      corners[corner][place] = vertex_bones.get(vertex) else return false
+    }
+  }
+
+  true
+}
+
+// A vector has a 16-bit lane for each of this many triangles.
+pub const lanes = 32
+pub const vectors = block_size / lanes
+
+type Lanes = [u16; lanes]
+
+// A vector for each of a triangle's 12 bones.
+pub type Unpacked = [[Lanes; most_bones]; vectors]
+
+// Returns the lowest bone.
+pub simd fn unpack(corners: Corners, edit unpacked: Unpacked) -> u16 {
+  var lowest = [u16.max_value(); lanes]
+  for vector, edit twelve in unpacked[..] {
+    for corner in 0..3 {
+      var bones = [[u16(0); lanes]; 4]
+      for lane in 0..lanes {
+        packed = corners[corner][vector * lanes + lane]
+        for place in 0..4 { bones[place][lane] = u16.wrap(packed >> (16 * place)) }
+      }
+
+      for place in 0..4 {
+        twelve[4 * corner + place] = bones[place]
+        for lane in 0..lanes { lowest[lane] = min(lowest[lane], bones[place][lane]) }
+      }
+    }
+  }
+
+  least(lowest)
+}
+
+pub inline fn least(numbers: Lanes) -> u16 {
+  var found = u16.max_value()
+  for lane in 0..lanes { found = min(found, numbers[lane]) }
+  found
+}
