@@ -4,12 +4,13 @@ import parallel
 import ../trim/vertices { Trimmed }
 import ./bitmap_planner { Draft, Planner }
 import ./bitmaps { Block }
-import ./groups { TableSize, Triangle }
+import ./group_planner
+import ./groups { Groups, TableSize, Triangle }
 import ./members
 import ./numbering { Numbering }
 import ./order { Order }
 import ./packing
-import ./planner
+import ./planner { Allowances, Plan }
 import ./whole
 
 // A part of a mesh that can be drawn with one bone table.
@@ -27,7 +28,12 @@ pub data Batch {
 }
 
 // What's being split.
-type Mesh { vertices: read Trimmed, triangles: [Triangle], order: Order }
+type Mesh {
+  vertices: read Trimmed,
+  triangles: [Triangle],
+  order: Order,
+  allowances: Allowances = Allowances {},
+}
 
 // There are three ways to the same answer, and this takes the fastest that works for the mesh.
 pub fn split(vertices: Trimmed, triangles: [Triangle], table_size: TableSize) -> List<Batch> {
@@ -52,11 +58,12 @@ const most_jobs = 8
 
 fn Mesh.split_by_bitmaps(self, table_size: TableSize) -> List<Batch>? {
   blocks = try bitmaps.blocks_of(@vertices.bones, @triangles, @order)
-  var planning = Planner.new(blocks, table_size)
+  var planning = Planner.new(blocks, table_size, @allowances)
   @plan_and_build(blocks, edit planning, left: @triangles.size)
 }
 
 // Another core builds each job's batches while this one plans the rest.
+// allow(deep-input): each call takes a job, and there are at most `most_jobs`.
 fn Mesh.plan_and_build(self, blocks: [Block], edit planning: Planner, left: Size) -> List<Batch>? {
   decreases left
 
@@ -83,10 +90,12 @@ fn Mesh.build_drafts(self, blocks: [Block], drafts: [Draft]) -> List<Batch> {
   })
 }
 
-// This works on any mesh, and says what's wrong with a bad one.
+// This works on any mesh, and says what's wrong with a bad one. It's slower, since it has to find
+// the triangles that have the same bones.
 fn Mesh.split_by_groups(self, table_size: TableSize) -> List<Batch> {
   found = groups.find(@vertices.bones, @triangles, table_size)
-  plan = planner.plan(found.sets(), table_size)
+  plan = @plan_groups_by_bitmaps(found, table_size)
+    else planner.plan(found.sets(), table_size, @allowances)
 
   var batches = List.filled(plan.tables.size, Batch {
     bones: [],
@@ -110,6 +119,12 @@ fn Mesh.split_by_groups(self, table_size: TableSize) -> List<Batch> {
   })
 
   batches
+}
+
+fn Mesh.plan_groups_by_bitmaps(self, found: Groups, table_size: TableSize) -> Plan? {
+  firsts = found.first_triangles.map(triangle => @triangles[triangle])
+  blocks = try bitmaps.blocks_of(@vertices.bones, firsts, @order)
+  group_planner.plan(blocks, found, table_size, @allowances)
 }
 
 // Makes all of a batch but its table and its bytes.

@@ -30,9 +30,20 @@ fn by_bitmaps(
   Mesh { vertices, triangles, order }.split_by_bitmaps(table_size)
 }
 
+// planner.stet is the plain version, which the other two planners have to agree with.
+fn expect_same_plans(mesh: Mesh, table_size: TableSize) {
+  found = groups.find(mesh.vertices.bones, mesh.triangles, table_size)
+  expected = planner.plan(found.sets(), table_size, mesh.allowances)
+  for order in Order.all {
+    expect Mesh { ..mesh, order }.plan_groups_by_bitmaps(found, table_size) == expected
+  }
+}
+
 fn expect_same_batches(bones: [u64], triangles: [Triangle], table_size: TableSize) {
   vertices = trimmed(bones)
-  expected = Mesh { vertices, triangles, order: :surface }.split_by_groups(table_size)
+  mesh = Mesh { vertices, triangles, order: :surface }
+  expect_same_plans(mesh, table_size)
+  expected = mesh.split_by_groups(table_size)
   for order in Order.all {
     expect by_bitmaps(bones, triangles, table_size, order) == expected
   }
@@ -76,4 +87,36 @@ test "a mesh that would take too many steps is left to the groups" {
   var rng = random.new(1)
   vertices = sliding_vertices(edit rng, 4000, 0, 300)
   expect by_bitmaps(vertices, strip(vertices.size), 12, each(Order.all)) is none
+}
+
+test "the planners agree when bones have small allowances" (seed: u64, is_shuffled: Bool) {
+  var rng = random.new(seed)
+  count = rng.between(3, [60, 900][rng.below(2)])
+  var bones = sliding_vertices(edit rng, count, rng.below(100), rng.between(1, 16))
+  if rng.chance(0.5) { bones = bones.map(four => four <<% 16) }  // All have bone 0.
+
+  var triangles = strip(count)
+  if is_shuffled { rng.shuffle(edit triangles) }
+  allowances = Allowances {
+    base: rng.between(1, 200),
+    per_user: rng.between(1, 3),
+    short_look: rng.between(1, 20),
+  }
+
+  vertices = trimmed(bones)
+  mesh = Mesh { vertices, triangles, order: Order.of(triangles), allowances }
+  table_size = rng.between(12, 24)
+
+  expect_same_plans(mesh, table_size)
+  if mesh.split_by_bitmaps(table_size) is some(batches) {
+    expect batches == mesh.split_by_groups(table_size)
+  }
+}
+
+test "groups that would take too many steps are left to the plain planner" {
+  var rng = random.new(1)
+  vertices = trimmed(sliding_vertices(edit rng, 20_000, 0, 300))
+  triangles = strip(20_000)
+  found = groups.find(vertices.bones, triangles, 12)
+  expect Mesh { vertices, triangles, order: :surface }.plan_groups_by_bitmaps(found, 12) is none
 }

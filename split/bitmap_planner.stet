@@ -10,8 +10,9 @@
 import ../trim/vertices { unpack_bones }
 import ./bitmaps { Block }
 import ./bits { Bits, Counts, above_zero, both, has_any }
+import ./bone_index { BoneIndex }
 import ./groups { BoneSet, TableSize, Triangle, most_bones }
-import ./planner { allowance_per_user, base_allowance }
+import ./planner { Allowances }
 
 // Some of a block's triangles.
 pub data Piece { block: Size, places: Bits }
@@ -26,9 +27,10 @@ const steps_per_triangle = 8
 
 pub type Planner {
   table_size: TableSize,
+  allowances: Allowances,
+  // A bitmap that has no waiting triangle is removed from this as it's seen.
+  index: BoneIndex,
   bones: List<Bone>,
-  // Every bitmap, in order of its bone and then of its block.
-  bitmaps: List<Bitmap>,
   // One for each block. Those before `first_unfinished` have no triangle that's waiting.
   states: List<State>,
   first_unfinished: Size = 0,
@@ -38,19 +40,13 @@ pub type Planner {
   steps: Int = 0,
 }
 
-// Where to find a bitmap.
-type Bitmap { block: u32, index: u32 }
-
 type Bone {
-  // Its part of `bitmaps`. One that has no waiting triangle is removed as it's seen.
-  start: Size = 0,
-  end: Size = 0,
   is_in_table: Bool = false,
   table_count: Int = 0,
-  // The least that planner.stet's allowance could be. That has enough for `allowance_per_user`
+  // The least that planner.stet's allowance could be. That has enough for `per_user`
   // tables. Each later table costs the groups that were waiting at the one before, and there are no
   // more of those than there were triangles.
-  allowance: Int = base_allowance,
+  allowance: Int,
 }
 
 // Of the triangles whose newest bone this is, none that's waiting is missing fewer than
@@ -61,32 +57,13 @@ type Slot { bone: u16, least_missing: Int, start: Size }
 // table. Both are 0 once it's in a finished batch, and it's waiting while it's missing any.
 type State { sizes: Counts, missing: Counts, is_noticed: Bool = false }
 
-pub fn Planner.new(blocks: [Block], table_size: TableSize) -> Planner {
-  var bones = List<Bone>()
-  for block in blocks {
-    if block.bones.last() is some(highest) { bones.grow_to(Int(highest) + 1, Bone {}) }
-    for bone in block.bones { bones[bone].end += 1 }
-  }
-
-  var total: Size = 0
-  for edit bone in bones {
-    count = bone.end
-    (bone.start, bone.end) = (total, total)
-    total += count
-  }
-
-  var sorted = List.filled(total, Bitmap { block: 0, index: 0 })
-  for number, block in blocks {
-    for index, bone in block.bones {
-      sorted[bones[bone].end] = Bitmap { block: u32(number), index: u32(index) }
-      bones[bone].end += 1
-    }
-  }
-
+pub fn Planner.new(blocks: [Block], table_size: TableSize, allowances: Allowances) -> Planner {
+  index = BoneIndex.new(blocks)
   Planner {
     table_size,
-    bones,
-    bitmaps: sorted,
+    allowances,
+    bones: List.filled(index.ranges.size, Bone { allowance: allowances.base }),
+    index,
     states: blocks.map(block => State { sizes: block.sizes, missing: block.sizes }),
   }
 }
@@ -151,36 +128,21 @@ fn Planner.missing_bones(self, vertex_bones: [u64], triangle: Triangle) -> BoneS
   BoneSet.of(missing[..count])
 }
 
-// How many bitmaps ahead to fetch. Most were last in another core's cache.
-const lead = 8
-
 simd fn Planner.add_to_table(edit self, blocks: [Block], number: u16) {
   edit bone = @bones[number]
   bone.is_in_table = true
   bone.table_count += 1
-  @table.push(Slot { bone: number, least_missing: 1, start: bone.start })
-  @steps += bone.end - bone.start
-
-  var kept = bone.start
-  for at in bone.start..bone.end {
-    if @bitmaps.get(at + lead) is some(later) { blocks[later.block].users.prefetch(later.index) }
-
-    bitmap = @bitmaps[at]
-    edit state = @states[bitmap.block]
-    waiting = both(blocks[bitmap.block].users[bitmap.index], above_zero(state.missing))
-    if not has_any(waiting) { continue }
-    @bitmaps[kept] = bitmap
-    kept += 1
+  @table.push(Slot { bone: number, least_missing: 1, start: @index.ranges[number].start })
+  @steps += @index.retain(blocks, number, (block, users) => {
+    edit state = @states[block]
+    waiting = both(users, above_zero(state.missing))
+    if not has_any(waiting) { return false }
 
     bits.count_down(edit state.missing, waiting)
-    if bone.table_count >= allowance_per_user { bone.allowance -= bits.count(waiting) }
-    if not state.is_noticed {
-      state.is_noticed = true
-      @noticed.push(bitmap.block)
-    }
-  }
-
-  bone.end = kept
+    if bone.table_count >= @allowances.per_user { bone.allowance -= bits.count(waiting) }
+    if not replace(edit state.is_noticed, true) { @noticed.push(block) }
+    true
+  })
 }
 
 // Returns the best triangle that has a bone in the table, and is missing at most `room`.
@@ -200,7 +162,7 @@ fn Planner.next_candidate(edit self, blocks: [Block], room: Int) -> Size? {
 simd fn Planner.first_user(edit self, blocks: [Block], number: Size) -> Size? {
   edit slot = @table[number]
   var first = Int.max_value(), is_any_waiting = false
-  for bitmap in @bitmaps[slot.start..@bones[slot.bone].end] {
+  for bitmap in @index.bitmaps[slot.start..@index.ranges[slot.bone].end] {
     block = blocks[bitmap.block]
     if block.first > first { break }
     @steps += 1

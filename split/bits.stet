@@ -20,6 +20,22 @@ pub inline fn first_places(count: Size) -> Bits {
   bits
 }
 
+pub inline fn set(edit bits: Bits, place: Size) { bits[place / 64] |= u64(1) << (place % 64) }
+
+pub inline fn has(bits: Bits, place: Size) -> Bool { bits[place / 64] >> (place % 64) & 1 == 1 }
+
+pub inline fn only(place: Size) -> Bits {
+  var bits = empty
+  set(edit bits, place)
+  bits
+}
+
+pub inline fn either(a: Bits, b: Bits) -> Bits {
+  var bits = empty
+  for word in 0..words { bits[word] = a[word] | b[word] }
+  bits
+}
+
 pub inline fn both(a: Bits, b: Bits) -> Bits {
   var bits = empty
   for word in 0..words { bits[word] = a[word] & b[word] }
@@ -48,9 +64,9 @@ pub inline fn first(bits: Bits) -> Size? {
 
 // Visits the places that are set, in ascending order.
 pub inline fn for_each(bits: Bits, visit: fn(Size)) {
-  for word, set in bits {
-    var left = set
-    for _ in 0..set.count_ones() {
+  for word in 0..words {
+    var left = bits[word]
+    for _ in 0..left.count_ones() {
       visit(64 * word + masks.first_set_bit(left))
       left = masks.clear_first_set_bit(left)
     }

@@ -60,6 +60,8 @@ pub type Groups {
   pub readonly of_triangle: List<u32>,
 }
 
+pub fn Groups.set(self, group: Size) -> BoneSet { bones_of(@keys[group]) }
+
 pub fn Groups.sets(self) -> List<BoneSet> { parallel.map(@keys, bones_of) }
 
 // The number of triangles whose keys are made at once, and the number that a core takes of those.
@@ -69,9 +71,10 @@ const run_size = 4 * block_size
 pub fn find(vertex_bones: [u64], triangles: [Triangle], table_size: TableSize) -> Groups {
   var groups = Groups { keys: [], first_triangles: [], of_triangle: [] }
   groups.of_triangle.reserve_exact(triangles.size)
+  groups.keys.reserve_exact(triangles.size)
 
-  // A hash table, of one more than each group's number. At least half of it stays 0.
-  var slots = List.filled(2 * triangles.size, u32(0))
+  // At least a third of these stay empty.
+  var slots = List.filled(triangles.size + triangles.size / 2, Slot {})
   var keys = List<Key>.filled(min(triangles.size, round_size).round_up(lanes), [0; 3])
   for first in 0..triangles.size by round_size {
     end = min(first + round_size, triangles.size)
@@ -88,36 +91,48 @@ pub fn find(vertex_bones: [u64], triangles: [Triangle], table_size: TableSize) -
 // How many keys ahead to fetch a slot.
 const lead = 16
 
-// Puts the next triangles in their groups.
-fn Groups.add(edit self, keys: [Key], edit slots: [u32]) {
-  for index, key in keys {
-    if index + lead < keys.size { slots.prefetch(slot_for(keys[index + lead], slots.size)) }
+// An entry in a hash table. `number` is one more than a group's, or 0 if the slot is empty. `check`
+// is more of its hash, which saves fetching the keys of nearly all the wrong groups.
+type Slot { number: u32 = 0, check: u32 = 0 }
 
-    var slot = slot_for(key, slots.size)
+// Puts the next triangles in their groups.
+fn Groups.add(edit self, keys: [Key], edit slots: [Slot]) {
+  hashes = keys.map(hash_of)
+  for index, key in keys {
+    if hashes.get(index + lead) is some(later) { slots.prefetch(slot_for(later, slots.size)) }
+
+    check = u32.wrap(hashes[index])
+    var at = slot_for(hashes[index], slots.size)
     for _ in 0..slots.size {
-      if slots[slot] == 0 or are_same(@keys[slots[slot] - 1], key) { break }
-      slot = if slot + 1 < slots.size { slot + 1 } else { 0 }
+      slot = slots[at]
+      if slot.number == 0 or (slot.check == check and are_same(@keys[slot.number - 1], key)) {
+        break
+      }
+
+      at = if at + 1 < slots.size { at + 1 } else { 0 }
     }
 
-    if slots[slot] == 0 {
+    if slots[at].number == 0 {
       @keys.push(key)
       @first_triangles.push(u32(@of_triangle.size))
-      slots[slot] = u32(@keys.size)
+      slots[at] = Slot { number: u32(@keys.size), check }
     }
 
-    @of_triangle.push(slots[slot] - 1)
+    @of_triangle.push(slots[at].number - 1)
   }
 }
 
-inline fn slot_for(key: Key, slot_count: Size) -> Size {
+inline fn hash_of(key: Key) -> u64 {
   var hash = u64(0)
   for word in key {
     hash = (hash ^ word) *% 0x9e37_79b9_7f4a_7c15
     hash ^= hash >> 32
   }
 
-  Int((hash *% 0xc2b2_ae3d_27d4_eb4f).mul_high(u64(slot_count)))
+  hash *% 0xc2b2_ae3d_27d4_eb4f
 }
+
+inline fn slot_for(hash: u64, slot_count: Size) -> Size { Int(hash.mul_high(u64(slot_count))) }
 
 inline fn are_same(a: Key, b: Key) -> Bool { (a[0] == b[0]) & (a[1] == b[1]) & (a[2] == b[2]) }
 
@@ -136,7 +151,9 @@ fn make_keys(
     at = first + start
     in_block = triangles[at..min(at + block_size, triangles.size)]
     if not corners.gather(vertex_bones, in_block, edit gathered) or table_size < most_bones {
-      for index, triangle in in_block { check(vertex_bones, triangle, at + index, table_size) }
+      for index, triangle in in_block {
+        check_triangle(vertex_bones, triangle, at + index, table_size)
+      }
     }
 
     _ = corners.unpack(gathered, edit unpacked)
@@ -144,7 +161,7 @@ fn make_keys(
   }
 }
 
-fn check(vertex_bones: [u64], triangle: Triangle, number: Size, table_size: TableSize) {
+fn check_triangle(vertex_bones: [u64], triangle: Triangle, number: Size, table_size: TableSize) {
   var bones = [u64(0); 3]
   for corner, vertex in triangle {
     bones[corner] = vertex_bones.get(vertex) else fail SplitError.no_such_vertex(number, vertex)

@@ -9,7 +9,11 @@ import ./groups { BoneSet, TableSize, most_bones }
 // Each table is in ascending order.
 pub data Plan { tables: List<List<u16>>, batch_of_group: List<u32> }
 
-pub fn plan(sets: [BoneSet], table_size: TableSize) -> Plan {
+pub fn plan(
+  sets: [BoneSet],
+  table_size: TableSize,
+  allowances: Allowances = Allowances {},
+) -> Plan {
   require every set in sets { set.bones().size <= table_size }
 
   tested claim every table in result.tables { table.size <= table_size }
@@ -17,7 +21,7 @@ pub fn plan(sets: [BoneSet], table_size: TableSize) -> Plan {
     every bone in set.bones() { result.tables[result.batch_of_group[group]].has(bone) }
   }
 
-  var planner = Planner.new(sets, table_size)
+  var planner = Planner.new(sets, table_size, allowances)
   for group in 0..sets.size {
     if planner.groups[group].is_placed { continue }
     if not planner.fits(sets[group]) { planner.end_batch() }
@@ -34,12 +38,12 @@ pub fn plan(sets: [BoneSet], table_size: TableSize) -> Plan {
 // Adding a bone to a table looks at every group that uses it. In a mesh whose bones are each in
 // thousands of tables, that would take quadratic time. So a bone has an allowance, and once that's
 // spent, only its first few users are looked at. That can make more batches, but never wrong ones.
-pub const base_allowance = 1 << 18
-pub const allowance_per_user = 16
-const short_look = 64
+// Only tests choose other numbers.
+pub data Allowances { base: Int = 1 << 18, per_user: Int = 16, short_look: Int = 64 }
 
 type Planner {
   table_size: TableSize,
+  short_look: Int,
   bones: List<Bone>,
   groups: List<Group>,
   batch_of_group: List<u32>,
@@ -56,25 +60,29 @@ type Bone {
   // The groups that use it, with the first at the end. Placed ones are removed as they're seen.
   users: List<u32> = [],
   // How many more users may be looked at before this bone is only given short looks.
-  allowance: Int = base_allowance,
+  allowance: Int,
 }
 
 // `missing` counts its bones that aren't in the open batch's table. It's too high if a short look
 // didn't reach the group, so it only decides the order in which groups are tried.
 type Group { is_placed: Bool, size: u8, missing: u8 }
 
-fn Planner.new(sets: [BoneSet], table_size: TableSize) -> Planner {
+fn Planner.new(sets: [BoneSet], table_size: TableSize, allowances: Allowances) -> Planner {
   var bones = List<Bone>()
   for group, set in reverse sets {
     for bone in set.bones() {
-      if bone >= bones.size { bones.grow_to(Int(bone) + 1, Bone {}) }
+      if bone >= bones.size {
+        bones.grow_to(Int(bone) + 1, Bone { allowance: allowances.base })
+      }
+
       bones[bone].users.push(u32(group))
-      bones[bone].allowance += allowance_per_user
+      bones[bone].allowance += allowances.per_user
     }
   }
 
   Planner {
     table_size,
+    short_look: allowances.short_look,
     bones,
     groups: sets.map(set => {
       size = u8(set.bones().size)
@@ -93,7 +101,9 @@ fn Planner.fits(self, set: BoneSet) -> Bool {
 
 // A group that's missing more than this isn't worth trying. It allows for a count that's a little
 // too high, as when a root bone that every group uses has spent its allowance.
-fn Planner.most_missing(self) -> Int { @table_size - @table.size + 2 }
+fn Planner.most_missing(self) -> Int { @table_size - @table.size + leeway }
+
+pub const leeway = 2
 
 fn Planner.place(edit self, sets: [BoneSet], group: u32) {
   @groups[group].is_placed = true
@@ -110,7 +120,7 @@ fn Planner.add_to_table(edit self, bone: u16) {
 
   most_missing = @most_missing()
   edit users = @bones[bone].users
-  first = if @bones[bone].allowance > 0 { 0 } else { max(users.size - short_look, 0) }
+  first = if @bones[bone].allowance > 0 { 0 } else { max(users.size - @short_look, 0) }
   @bones[bone].allowance -= users.size - first
 
   var still_waiting = first
