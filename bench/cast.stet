@@ -3,10 +3,11 @@
 // Its arguments are the number of times to pack the cast, and a style to give every character in
 // place of the usual mix. The checksum covers every answer, so two builds can be compared.
 
-import bonetrim { Batch, Skin, TableSize }
+import bonetrim { TableSize }
 import parallel
 import random
 import ./characters { Style }
+import ./checksums { Checksum }
 import ./meshes { Mesh }
 
 const table_sizes: [TableSize; 3] = [32, 64, 256]
@@ -41,32 +42,6 @@ fn pack(mesh: Mesh, edit times: Times) -> Int {
   }
 
   made
-}
-
-type Checksum { value: u64 = 0 }
-
-fn Checksum.add(edit self, number: Int) {
-  @value = (@value.rotate_left(23) ^ u64(number)) *% 0x9e37_79b9_7f4a_7c15
-}
-
-fn Checksum.add_skin(edit self, skin: Skin) {
-  for index in 0..skin.vertex_count() {
-    vertex = skin.vertex(index)
-    for place in 0..4 { @add(Int(vertex.bones[place]) * 256 + vertex.weights[place]) }
-    @add(vertex.lost.bits())
-  }
-
-  for loss in skin.worst_losses(100) { @add(loss.vertex) }
-}
-
-fn Checksum.add_batch(edit self, batch: Batch) {
-  for bone in batch.bones { @add(bone) }
-  for byte in batch.vertex_bytes { @add(byte) }
-  for vertex in batch.source_vertices { @add(vertex) }
-  for triangle in batch.source_triangles { @add(triangle) }
-  for corners in batch.triangles {
-    for corner in corners { @add(corner) }
-  }
 }
 
 fn checksum_of(cast: [Mesh]) -> u64 {

@@ -113,6 +113,16 @@ test "the planners agree when bones have small allowances" (seed: u64, is_shuffl
   }
 }
 
+test "triangles are planned by bitmaps right up to the table where a look could be short" {
+  // Each table has the root and two links, and each link is a group. So the root's second table
+  // costs 5 of its allowance, which is thought to be 6, and its third is the last.
+  vertices = trimmed(List.filled_by(6, link => vertex_with([0, u16(link + 1), 0, 0])))
+  triangles = List<Triangle>.filled_by(6, link => [u32(link); 3])
+  base = each(6, 7)
+  mesh = Mesh { vertices, triangles, order: :surface, allowances: Allowances { base, per_user: 1 } }
+  expect mesh.split_by_bitmaps(3) == if base > 6 { mesh.split_by_groups(3) } else { none }
+}
+
 test "groups that would take too many steps are left to the plain planner" {
   var rng = random.new(1)
   vertices = trimmed(sliding_vertices(edit rng, 20_000, 0, 300))

@@ -43,10 +43,11 @@ pub type Planner {
 type Bone {
   is_in_table: Bool = false,
   table_count: Int = 0,
-  // The least that planner.stet's allowance could be. That has enough for `per_user`
-  // tables. Each later table costs the groups that were waiting at the one before, and there are no
-  // more of those than there were triangles.
+  // The least that planner.stet's allowance could be. That has enough for `per_user` tables, on top
+  // of its base. Each later table costs the groups that were waiting at the one before, and there
+  // are no more of those than there were triangles.
   allowance: Int,
+  next_cost: Int = 0,
 }
 
 // Of the triangles whose newest bone this is, none that's waiting is missing fewer than
@@ -108,8 +109,8 @@ fn Planner.fill_table(
     if missing.bones().size > room { return not @table.is_empty() }
 
     for bone in missing.bones() {
-      @add_to_table(blocks, bone)
       if @bones[bone].allowance <= 0 { return false }
+      @add_to_table(blocks, bone)
     }
   }
 
@@ -132,6 +133,7 @@ simd fn Planner.add_to_table(edit self, blocks: [Block], number: u16) {
   edit bone = @bones[number]
   bone.is_in_table = true
   bone.table_count += 1
+  bone.allowance -= replace(edit bone.next_cost, 0)
   @table.push(Slot { bone: number, least_missing: 1, start: @index.ranges[number].start })
   @steps += @index.retain(blocks, number, (block, users) => {
     edit state = @states[block]
@@ -139,7 +141,7 @@ simd fn Planner.add_to_table(edit self, blocks: [Block], number: u16) {
     if not has_any(waiting) { return false }
 
     bits.count_down(edit state.missing, waiting)
-    if bone.table_count >= @allowances.per_user { bone.allowance -= bits.count(waiting) }
+    if bone.table_count >= @allowances.per_user { bone.next_cost += bits.count(waiting) }
     if not replace(edit state.is_noticed, true) { @noticed.push(block) }
     true
   })
