@@ -6,21 +6,19 @@ import ./order { Order }
 
 // Scratch space that one batch after another uses.
 pub type Numbering {
-  // Each of the mesh's vertices has its number in this batch, or `unused`.
+  // Each of the mesh's vertices has one more than its number in this batch, or 0 if it has none.
   numbers: List<u32>,
   // The first `count` are the mesh's numbers for this batch's vertices.
   sources: List<u32> = [],
   count: Size = 0,
 }
 
-const unused = u32.max_value()
-
 // The number of triangles that are given room at a time. Clearing a whole list first would push the
 // start of it out of the cache.
 const step = 256
 
 pub fn Numbering.new(vertex_count: Size) -> Numbering {
-  Numbering { numbers: List.filled(vertex_count, unused) }
+  Numbering { numbers: List.filled(vertex_count, 0) }
 }
 
 pub fn Numbering.sources(self) -> [u32] { @sources[..@count] }
@@ -34,7 +32,7 @@ pub fn Numbering.renumber(
   order: Order,
 ) -> List<Triangle> {
   edit numbers = @numbers[..]
-  for vertex in @sources[..@count] { numbers[vertex] = unused }
+  for vertex in @sources[..@count] { numbers[vertex] = 0 }
   @sources.clear()
   @sources.reserve(min(3 * chosen.size, numbers.size) + 3 * step)
 
@@ -77,14 +75,14 @@ inline fn number_of(
   edit count: Size,
 ) -> u32 {
   var number = numbers[vertex]
-  if number == unused {
+  if number == 0 {
     found[count] = vertex
+    count += 1
     number = u32(known + count)
     numbers[vertex] = number
-    count += 1
   }
 
-  number
+  number - 1
 }
 
 fn number_run(
@@ -94,7 +92,9 @@ fn number_run(
   edit found: [u32],
   edit renumbered: [Triangle],
 ) -> Size {
-  require renumbered.size == run.size, found.size >= 3 * run.size, known + found.size <= unused
+  require renumbered.size == run.size,
+    found.size >= 3 * run.size,
+    known + found.size <= u32.max_value()
 
   hint.no_inline()
 
@@ -122,7 +122,7 @@ fn number_listed(
 ) -> Size {
   require renumbered.size == chosen.size,
     found.size >= 3 * chosen.size,
-    known + found.size <= unused
+    known + found.size <= u32.max_value()
 
   hint.no_inline()
 
@@ -154,7 +154,7 @@ fn number_scattered(
   edit renumbered: [Triangle],
 ) -> Size {
   require renumbered.size <= chosen.size, found.size >= 3 * renumbered.size
-  require known + found.size <= unused
+  require known + found.size <= u32.max_value()
 
   hint.no_inline()
 
@@ -170,12 +170,12 @@ fn number_scattered(
     }
 
     for corner, vertex in triangles[chosen[index]] {
-      before = Int(numbers[vertex])
-      number = u32(min(before, known + count))
+      before = numbers[vertex]
       found[count] = vertex
+      count += Int(before == 0)
+      number = if before == 0 { u32(known + count) } else { before }
       numbers[vertex] = number
-      renumbered[index][corner] = number
-      count += Int(before >= unused)
+      renumbered[index][corner] = number - 1
     }
   }
 
