@@ -33,7 +33,7 @@ spec fn copies(keys: [Key; 4], key: Key) -> Int {
 // The smaller is found from the larger, since a processor may have just one unit that can compare
 // 64-bit lanes.
 inline fn larger_first(a: Key, b: Key) -> (Key, Key) {
-  tested claim result == (max(a, b), min(a, b))
+  claim result == (max(a, b), min(a, b))
 
   larger = max(a, b)
   (larger, a ^ b ^ larger)
