@@ -1,7 +1,6 @@
 // Records which triangles use each bone, as bitmaps of 512 triangles. One vector instruction can
 // then ask a question of a whole block of them.
 
-import hint
 import masks
 import parallel
 import ./bits { Bits, Counts }
@@ -115,10 +114,13 @@ const lead = 32
 
 // Puts triangles in their buckets from `next` on, until one is full or there are no more. Returns
 // the fullest bucket, or none if a vertex doesn't exist.
-fn Buckets.deal(edit self, vertex_bones: [u64], triangles: [Triangle], edit next: Size) -> Size? {
+simd fn Buckets.deal(
+  edit self,
+  vertex_bones: [u64],
+  triangles: [Triangle],
+  edit next: Size,
+) -> Size? {
   require triangles.size <= u32.max_value()
-
-  hint.no_inline()
 
   start = replace(edit next, triangles.size)
   for triangle in start..triangles.size {
@@ -153,8 +155,6 @@ type Scratch {
 
 // Makes a block of the first `count` places, unless they have too many bones.
 fn Scratch.block_of(edit self, count: Size, first: Size, listed: [u32]) -> Block? {
-  hint.no_inline()
-
   // Empty places repeat a vertex, so that they add no bones.
   spare = @corners[0][0]
   for corner in 0..3 { @corners[corner][count..].fill(spare) }

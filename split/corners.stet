@@ -1,6 +1,5 @@
 // Collects the bones of a block of triangles, and lays them out for vector code.
 
-import hint
 import ./bits
 import ./groups { Triangle, most_bones }
 
@@ -9,11 +8,9 @@ pub const block_size = bits.places
 // The packed bones of each triangle's three corners.
 pub type Corners = [[u64; block_size]; 3]
 
-// Returns false if a vertex doesn't exist.
-pub fn gather(vertex_bones: [u64], triangles: [Triangle], edit corners: Corners) -> Bool {
+// Returns false if a vertex doesn't exist. `simd` keeps this loop from being inlined.
+pub simd fn gather(vertex_bones: [u64], triangles: [Triangle], edit corners: Corners) -> Bool {
   require triangles.size <= block_size
-
-  hint.no_inline()
 
   for place, triangle in triangles {
     triangles.prefetch(place + block_size)
@@ -26,15 +23,13 @@ pub fn gather(vertex_bones: [u64], triangles: [Triangle], edit corners: Corners)
 }
 
 // Does the same for the listed triangles.
-pub fn gather_listed(
+pub simd fn gather_listed(
   vertex_bones: [u64],
   triangles: [Triangle],
   listed: [u32],
   edit corners: Corners,
 ) -> Bool {
   require listed.size <= block_size
-
-  hint.no_inline()
 
   for place, triangle in listed {
     for corner, vertex in triangles[triangle] {

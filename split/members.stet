@@ -1,6 +1,5 @@
 // Lists the numbers of a planned batch's triangles.
 
-import hint
 import masks
 import ./bitmap_planner { Draft, Piece }
 import ./bitmaps { Block }
@@ -79,7 +78,6 @@ simd fn sorted(blocks: [Block], pieces: [Piece], count: Size, triangle_count: Si
 }
 
 simd fn mark(listed: [u32], places: bits.Bits, edit words: [u64]) {
-  hint.no_inline()
   bits.for_each(places, place => {
     triangle = listed[place]
     words[triangle / 64] |= u64(1) << (triangle % 64)

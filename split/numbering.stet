@@ -1,6 +1,5 @@
 // Numbers a batch's vertices in the order that its triangles first use them.
 
-import hint
 import ./groups { Triangle }
 import ./order { Order }
 
@@ -64,7 +63,8 @@ pub fn Numbering.renumber(
 }
 
 // Each of the loops below gives new vertices the numbers from `known` on, lists them in `found`,
-// and returns how many there were.
+// and returns how many there were. They're `simd` only so that they aren't inlined, which would
+// leave them short of registers.
 
 // Along a surface, the processor can usually guess which corners are new.
 inline fn number_of(
@@ -85,7 +85,7 @@ inline fn number_of(
   number - 1
 }
 
-fn number_run(
+simd fn number_run(
   run: [Triangle],
   known: Size,
   edit numbers: [u32],
@@ -95,8 +95,6 @@ fn number_run(
   require renumbered.size == run.size,
     found.size >= 3 * run.size,
     known + found.size <= u32.max_value()
-
-  hint.no_inline()
 
   var count: Size = 0
   for index, triangle in run {
@@ -112,7 +110,7 @@ fn number_run(
   count
 }
 
-fn number_listed(
+simd fn number_listed(
   triangles: [Triangle],
   chosen: [u32],
   known: Size,
@@ -123,8 +121,6 @@ fn number_listed(
   require renumbered.size == chosen.size,
     found.size >= 3 * chosen.size,
     known + found.size <= u32.max_value()
-
-  hint.no_inline()
 
   var count: Size = 0
   for index, triangle in chosen {
@@ -145,7 +141,7 @@ const lead = 24
 
 // This has no branches, since nothing could guess them for scattered triangles. It only numbers as
 // many of the chosen as there's room for.
-fn number_scattered(
+simd fn number_scattered(
   triangles: [Triangle],
   chosen: [u32],
   known: Size,
@@ -155,8 +151,6 @@ fn number_scattered(
 ) -> Size {
   require renumbered.size <= chosen.size, found.size >= 3 * renumbered.size
   require known + found.size <= u32.max_value()
-
-  hint.no_inline()
 
   // Fetching ahead only pays for a mesh that's too large for the cache.
   reach = if numbers.size > 1 << 17 { chosen.size - 2 * lead } else { 0 }

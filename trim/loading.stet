@@ -1,6 +1,5 @@
 // Checks a strip of vertices' lists, and turns them into keys that have each bone once.
 
-import hint
 import masks
 import ./input { Influence, TrimError }
 import ./network { Key, weight_of }
@@ -54,7 +53,7 @@ pub fn Loader.load_quickly(edit self, influences: [Influence], counts: [u32]) ->
   mark_owners(@lengths, edit @starts, edit @owners)
   if not make_keys(@bones[..size], @weights[..size], edit @keys[..size]) { return false }
 
-  var is_doubtful = [false; strip_size + 1]
+  var is_doubtful = [false; strip_size]
   if not find_repeats(edit @bones, @owners, influences.size, longest, edit is_doubtful) {
     return true
   }
@@ -68,10 +67,8 @@ pub fn Loader.load_quickly(edit self, influences: [Influence], counts: [u32]) ->
 }
 
 // A vector can't be loaded from records whose fields have different types.
-fn separate(influences: [Influence], edit bones: [u16], edit weights: [F32]) {
+simd fn separate(influences: [Influence], edit bones: [u16], edit weights: [F32]) {
   require bones.size == influences.size, weights.size == influences.size
-
-  hint.no_inline()
 
   var at: Size = 0
   while at + 8 <= influences.size {
@@ -131,7 +128,7 @@ simd fn find_repeats(
   owners: [u16],
   count: Size,
   longest: u32,
-  edit is_doubtful: [Bool; strip_size + 1],
+  edit is_doubtful: [Bool; strip_size],
 ) -> Bool {
   require owners.size == bones.size
 
