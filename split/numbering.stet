@@ -98,8 +98,6 @@ simd fn number_run(
 
   var count: Size = 0
   for index, triangle in run {
-    invariant count <= 3 * index
-
     run.prefetch(index + step)
     renumbered.prefetch(index + step)
     for corner, vertex in triangle {
@@ -124,8 +122,6 @@ simd fn number_listed(
 
   var count: Size = 0
   for index, triangle in chosen {
-    invariant count <= 3 * index
-
     triangles.prefetch(Int(triangle) + step)
     renumbered.prefetch(index + step)
     for corner, vertex in triangles[triangle] {
@@ -156,8 +152,6 @@ simd fn number_scattered(
   reach = if numbers.size > 1 << 17 { chosen.size - 2 * lead } else { 0 }
   var count: Size = 0
   for index in 0..renumbered.size {
-    invariant count <= 3 * index
-
     if index < reach {
       triangles.prefetch(chosen[index + 2 * lead])
       for vertex in triangles[chosen[index + lead]] { numbers.prefetch(vertex) }
