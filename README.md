@@ -52,28 +52,41 @@ fn main() {
 demo/main.stet packs a small arm and reads the bytes back. Build it with `stet build demo/main.stet -o tmp/demo`, and run `tmp/demo`.
 
 ## How it works, and how fast
-Eight vertices go through the sorting networks at once, one in each vector lane (trim/). Triangles with the same bones are then grouped, and each batch greedily takes the groups that need the fewest new bones (split/). That gives few batches, but not always the fewest.
+Eight vertices go through the sorting networks at once, one in each vector lane (trim/). Each batch then greedily takes the triangles that need the fewest new bones (split/). That gives few batches, but not always the fewest.
 
-These times are from bench/main.stet, on four x86-64 cores with AVX-512. Each mesh has a million vertices and two million triangles, and the table has 64 slots. `trim` uses all cores, and is about 3.5 times slower on one, where AVX2 is nearly as fast as AVX-512.
+split/planner.stet defines which triangles share a batch. `split` gets its answer by the first of these ways that works for the mesh:
+1. If the bone numbers all fit the table, there's one batch and nothing to plan (whole.stet).
+2. Bitmaps of each bone's triangles make the same choices for 512 triangles at a time, while other cores build the batches (bitmap_planner.stet). Most characters go this way.
+3. If a bone is in dozens of a large mesh's tables, triangles with the same bones are grouped first (group_planner.stet). That's 10 or more times slower.
+4. planner.stet itself takes a mesh with no structure.
+
+These times are from four x86-64 cores with AVX-512, on a shared machine whose speed varies by up to half. All of the meshes are made up.
+
+bench/cast.stet packs 202 characters with 11.7 million vertices in all, one after another. Each is trimmed, asked for its 100 worst losses, and split for 32, 64 and 256 slots. That takes 0.47 s: 60 ms to trim, 5 ms for the losses and about 135 ms for each size of table. On one core it takes 0.9 s, and AVX2 is up to a third slower than AVX-512.
+
+In bench/main.stet, each mesh has a million vertices and two million triangles, and the table has 64 slots.
 
 | Mesh | Bones | `trim` | `split` | Batches |
 |-|-:|-:|-:|-:|
-| A limb | 200 | 4 ms | 20 ms | 4 |
-| Cloth | 256 | 5 ms | 20 ms | 7 |
-| The same, with its triangles shuffled | 256 | 5 ms | 150 ms | 9 |
-| Cloth with a bone for every 15 vertices | 65,536 | 5 ms | 350 ms | 3,550 |
+| A limb | 200 | 2 ms | 5 ms | 4 |
+| Cloth | 256 | 4 ms | 7 ms | 7 |
+| The same, with its triangles shuffled | 256 | 4 ms | 26 ms | 9 |
+| Cloth with a bone for every 15 vertices | 65,536 | 4 ms | 70 ms | 3,550 |
 | Random bones and corners | 256 | 8 ms | 8 s | 195,577 |
+
+A `Skin` takes 16 bytes for each vertex, and a character's batches about 45. Packing a character of a million vertices peaks at 55 to 85 MB above its input, or 75 to 115 MB if its triangles are shuffled.
 
 ## What's proved, and what's tested
 **Proved,** for one lane's steps:
 - Given four keys in order and four more, the sorting network keeps the four largest in order, and doesn't lose or invent one. A key is a weight and its bone in one integer.
 - Four fixed-point shares that are in order and total 255 round to bytes that add up to exactly 255. The bytes stay in order, and each is less than 1 from its share.
 
-**Checked on every call:** each slot that's written to a batch holds that vertex's bone.
+**Checked on every call:** each bone of a vertex that's written to a batch is in that batch's table.
 
 **Only tested:** everything around those steps, and so each rule as a whole.
-- That packed weights add up to 255 and that no dropped bone outweighs a kept one. This also rests on making keys and shares from floats, and on moving them in and out of lanes. `trim` is compared with a plain version.
+- That packed weights add up to 255 and that no dropped bone outweighs a kept one. This also rests on making keys and shares from floats, on noticing a bone that's listed twice, and on moving keys in and out of lanes. `trim` is compared with a plain version.
 - That each triangle is in one batch, whose table has its bones and isn't too large, and that a copied vertex keeps its bones and weights. The tests read the batches back as a renderer would.
+- That the four ways to split give the same batches. The faster planners are compared with planner.stet, and `split` with a plain version.
 - That the report has the worst losses. It's compared with a full sort.
 
-test/large.stet checks the weights and the batches of million-vertex meshes in a built program, with the real vector code and threads.
+test/large.stet checks the weights and the batches of meshes of up to a million vertices in a built program, with the real vector code and threads. It also compares their checksums with those from before the package was tuned.
