@@ -1,7 +1,7 @@
 // Packs large meshes in a built program, which has the vector code and the threads that the other
 // tests don't use, and checks each rule on the result.
 
-import bonetrim { Batch, Skin, TableSize }
+import bonetrim { Batch, BonesPerVertex, Influence, Loss, Skin, TableSize }
 import ../bench/characters
 import ../bench/checksums { Checksum }
 import ../bench/meshes { Mesh }
@@ -10,7 +10,7 @@ fn check(holds: Bool, rule: Str) {
   if not holds { panic("this doesn't hold: {rule}") }
 }
 
-fn check_vertices(mesh: Mesh, skin: Skin) {
+fn check_vertices(mesh: Mesh, skin: Skin, keep: Int) {
   var at = 0
   for index, count in mesh.counts {
     influences = mesh.influences[at..at + count]
@@ -20,6 +20,8 @@ fn check_vertices(mesh: Mesh, skin: Skin) {
     check(vertex.weights.sum(byte => Int(byte)) == 255, "the weights add up to 255")
 
     kept = vertex.bones[..vertex.weights.count(byte => byte > 0)]
+    check(Set.of(kept).size == kept.size <= keep, "no bone is kept twice, and few enough are kept")
+
     weights = kept.map(bone => weight_on(influences, bone))
     weakest = weights.min() else panic("a vertex kept no bone")
     dropped = influences.filter(influence => not kept.has(influence.bone))
@@ -35,15 +37,28 @@ fn check_vertices(mesh: Mesh, skin: Skin) {
     for place, weight in weights {
       exact = 255.0 * F64(weight) / weights.sum(each => F64(each))
       check(
-        (F64(vertex.weights[place]) - exact).abs() < 1.0 + F64(4 - kept.size),
+        (F64(vertex.weights[place]) - exact).abs() < 1.0 + F64(keep - kept.size),
         "a byte is near its share",
       )
     }
   }
 }
 
-fn weight_on(influences: [bonetrim.Influence], bone: u16) -> F32 {
+fn weight_on(influences: [Influence], bone: u16) -> F32 {
   influences.sum(influence => if influence.bone == bone { influence.weight } else { 0.0 })
+}
+
+fn check_losses(skin: Skin) {
+  sorted = List
+    .filled_by(skin.vertex_count(), vertex => Loss { vertex, lost: skin.vertex(vertex).lost })
+    .filter(loss => loss.lost > 0.0)
+    .sorted_by(loss => -loss.lost)
+
+  // The first cut is made for up to an eighth of the vertices.
+  eighth = skin.vertex_count() / 8
+  for count in [1, 8, 9, 100, eighth, eighth + 1, skin.vertex_count()] {
+    check(skin.worst_losses(count) == sorted.first_items(count), "the worst losses are reported")
+  }
 }
 
 fn check_batches(mesh: Mesh, skin: Skin, batches: [Batch], table_size: Int) {
@@ -74,9 +89,16 @@ fn check_batches(mesh: Mesh, skin: Skin, batches: [Batch], table_size: Int) {
   check(times_drawn.all(times => times == 1), "each triangle is in one batch")
 }
 
-fn check_mesh(mesh: Mesh, table_size: TableSize, most_batches: Int, expected: u64) {
-  skin = bonetrim.trim(mesh.influences, mesh.counts)
-  check_vertices(mesh, skin)
+fn check_mesh(
+  mesh: Mesh,
+  table_size: TableSize,
+  most_batches: Int,
+  expected: u64,
+  keep: BonesPerVertex = 4,
+) {
+  skin = bonetrim.trim(mesh.influences, mesh.counts, keep)
+  check_vertices(mesh, skin, keep)
+  check_losses(skin)
 
   batches = skin.split(mesh.triangles, table_size)
   check_batches(mesh, skin, batches, table_size)
@@ -93,12 +115,90 @@ fn with_root(mesh: Mesh) -> Mesh {
   var rooted = Mesh { triangles: mesh.triangles }, at = 0
   for count in mesh.counts {
     rooted.influences.extend(mesh.influences[at..at + count])
-    rooted.influences.push(bonetrim.Influence { bone: 0, weight: 2.0 })
+    rooted.influences.push(Influence { bone: 0, weight: 2.0 })
     rooted.counts.push(count + 1)
     at += count
   }
 
   rooted
+}
+
+// Joins some neighbors' lists, so that they repeat bones, and some are too long for vector code.
+fn with_joined_lists(mesh: Mesh) -> Mesh {
+  var joined = Mesh { triangles: mesh.triangles }, at = 0
+  for vertex, count in mesh.counts {
+    neighbors = if vertex % 1009 == 0 { 9 } else if vertex % 7 == 0 { 2 } else { 1 }
+    size = mesh.counts[vertex..].first_items(neighbors).sum(each => Int(each))
+    joined.influences.extend(mesh.influences[at..at + size])
+    joined.counts.push(u32(size))
+    at += count
+  }
+
+  joined
+}
+
+fn list_of(edit mesh: Mesh, vertex: Size) -> edit [Influence] {
+  start = mesh.counts[..vertex].sum(count => Int(count))
+  mesh.influences[start..start + mesh.counts[vertex]]
+}
+
+fn check_trim_refuses(mesh: Mesh, expected: bonetrim.TrimError) {
+  _ = bonetrim.trim(mesh.influences, mesh.counts) catch e {
+    check(e == expected, "the first bad vertex is named")
+    return
+  }
+
+  panic("a bad vertex was accepted")
+}
+
+// Each fault is before the last one, so a core may well find the wrong one first.
+fn check_bad_vertices(take mesh: Mesh) {
+  last = mesh.counts.size - 1
+  bad_weights = [F32.nan(), F32.infinity(), -F32.infinity(), F32(-1), -F32.from_bits(1)]
+  for step, vertex in [last, 150_001, 4096, 4095, 127] {
+    edit list = list_of(edit mesh, vertex)
+    list[list.size - 1].weight = bad_weights[step]
+    bone = list[list.size - 1].bone
+    check_trim_refuses(mesh, :bad_weight(vertex, bone))
+
+    for edit influence in list_of(edit mesh, vertex - 1) { influence.weight = 0.0 }
+    check_trim_refuses(mesh, :no_weight(vertex - 1))
+  }
+
+  repeating = mesh.counts.find_where(count => count > 1) else panic("most lists are longer")
+  list_of(edit mesh, repeating).fill(Influence { bone: 9, weight: F32.max_value() })
+  check_trim_refuses(mesh, :bad_weight(repeating, 9))
+
+  mesh.counts[last] += 1
+  check_trim_refuses(mesh, :wrong_counts(mesh.influences.size + 1, mesh.influences.size))
+}
+
+fn check_split_refuses(skin: Skin, mesh: Mesh, size: TableSize, expected: bonetrim.SplitError) {
+  _ = skin.split(mesh.triangles, size) catch e {
+    check(e == expected, "the first bad triangle is named")
+    return
+  }
+
+  panic("a bad triangle was accepted")
+}
+
+fn check_bad_triangles(take mesh: Mesh) {
+  skin = bonetrim.trim(mesh.influences, mesh.counts)
+  needed = mesh.triangles.map(corners => {
+    Set.of(corners.flat_map(corner => skin.vertex(corner).bones.list())).size
+  })
+
+  most = needed.max() else panic("it has triangles")
+  first = needed.find(most) else panic("it's one of them")
+  check_split_refuses(skin, mesh, most - 1, :table_too_small(first, most))
+
+  for step, triangle in [mesh.triangles.size - 1, 200_001, 8192, 511, 0] {
+    vertex = if step % 2 == 0 { u32(skin.vertex_count()) } else { u32.max_value() }
+    mesh.triangles[triangle][step % 3] = vertex
+    for table_size in [16, 256] {
+      check_split_refuses(skin, mesh, table_size, :no_such_vertex(triangle, vertex))
+    }
+  }
 }
 
 // The checksums were made before the package was tuned, when split/planner.stet planned every mesh.
@@ -128,4 +228,24 @@ fn main() {
     most_batches: 193,
     expected: 0xc63e_82f1_c3a5_f516,
   )
+
+  check_mesh(large_rig, 3, most_batches: 3399, expected: 0x6ce3_e083_04d7_34cd, keep: 1)
+  check_mesh(
+    meshes.shuffled(large_rig),
+    6,
+    most_batches: 2269,
+    expected: 0x4892_e0a4_71df_38cc,
+    keep: 2,
+  )
+  check_mesh(
+    with_joined_lists(large_rig),
+    24,
+    most_batches: 77,
+    expected: 0xaf68_893a_ce28_75e5,
+    keep: 3,
+  )
+
+  check_bad_vertices(large_rig)
+  check_bad_triangles(small_rig)
+  check_bad_triangles(meshes.shuffled(large_rig))
 }
