@@ -5,24 +5,37 @@
 
 // A weight and its bone in one integer, so that a comparator is just a maximum and a minimum.
 //
-// It's the bits of the weight as an F64, which are in the same order as weights that aren't
-// negative. An F32 leaves the low 29 of those bits clear, so the bone goes there. It's inverted, so
-// that the lower bone wins a tie.
+// It's the bits of the weight, which are in the same order as weights that aren't negative, and
+// then the bone. That's inverted, so that the lower bone wins a tie.
 pub type Key = Int
-
-const bone_bits = 0xffff
 
 // Fills the gaps in a short list. It weighs nothing, and no key is below it.
 pub const padding: Key = 0
 
-// The weight has to be finite, and can't be below zero. It may be -0.0.
+// Its weight is finite, and isn't below zero.
+pub spec fn is_key(key: Key) -> Bool { 0 <= key < 0x7f80_0000 << 16 }
+
+// The weight may be -0.0.
 pub inline fn key_of(bone: u16, weight: F32) -> Key {
-  Int.wrap(F64(weight.abs()).bits()) | Int(~bone)
+  claim bone_of(result) == bone
+  claim if 0.0 <= weight <= F32.max_value() { is_key(result) and weight_of(result) == F64(weight) }
+
+  Int(weight.abs().bits()) << 16 | Int(~bone)
 }
 
 pub inline fn bone_of(key: Key) -> u16 { ~u16.wrap(key) }
 
-pub inline fn weight_of(key: Key) -> F64 { F64.from_bits(u64.wrap(key & ~bone_bits)) }
+pub inline fn weight_of(key: Key) -> F64 { F64(F32.from_bits(u32.wrap(key >> 16))) }
+
+pub proof fn keys_are_in_order_of_weight(larger: Key, smaller: Key) {
+  require is_key(larger), is_key(smaller), larger >= smaller
+
+  claim 0.0 <= weight_of(smaller) <= weight_of(larger) <= 1e39
+  claim weight_of(larger) == 0.0 or weight_of(larger) >= 1e-46
+
+  (high, low) = (F32.from_bits(u32.wrap(larger >> 16)), F32.from_bits(u32.wrap(smaller >> 16)))
+  prove 0.0 <= low <= high <= F32.max_value()
+}
 
 pub spec fn is_descending(keys: [Key; 4]) -> Bool { keys[0] >= keys[1] >= keys[2] >= keys[3] }
 

@@ -8,23 +8,42 @@ const whole = 255 * unit
 
 type Share = i32 where 0 <= it <= whole
 
-spec fn are_valid(shares: [i32; 4]) -> Bool {
+pub spec fn are_valid(shares: [i32; 4]) -> Bool {
   shares[0] + shares[1] + shares[2] + shares[3] == whole
     and shares[0] >= shares[1] >= shares[2] >= shares[3] >= 0
 }
 
-// The weights have to be in descending order, and the first has to be above zero. It gets what the
-// others leave, so the shares add up exactly however the floats round.
+// They're in descending order, and the first is an F32 that's above zero.
+pub spec fn can_share(weights: [F64; 4]) -> Bool {
+  1e39 >= weights[0] >= weights[1] >= weights[2] >= weights[3] >= 0.0 and weights[0] >= 1e-46
+}
+
+// The first gets what the others leave, so the shares add up exactly however the floats round.
 pub inline fn to_shares(weights: [F64; 4]) -> [i32; 4] {
-  tested claim if weights[0] >= weights[1] >= weights[2] >= weights[3] >= 0.0
-      and 1e-46 <= weights[0] <= 1e39 {
-    are_valid(result)
+  claim if can_share(weights) {
+    are_valid(result) and every i in 1..4 { weights[i] > 0.0 or result[i] == 0 }
   }
 
   scale = F64(whole) / (weights[0] + weights[1] + weights[2] + weights[3])
   second = to_share(weights[1] * scale)
   third = to_share(weights[2] * scale)
   fourth = to_share(weights[3] * scale)
+  proof if can_share(weights) {
+    prove 0.0 < scale <= 1e56
+    prove weights[0] * scale
+      >= weights[1] * scale
+      >= weights[2] * scale
+      >= weights[3] * scale
+      >= 0.0
+    prove weights[0] * scale + weights[1] * scale + weights[2] * scale + weights[3] * scale
+      <= F64(whole) + 0.1
+    prove F64(second) <= weights[1] * scale
+    prove F64(third) <= weights[2] * scale
+    prove F64(fourth) <= weights[3] * scale
+    prove second >= third >= fourth
+    prove 2 * second + third + fourth <= whole
+  }
+
   [whole - second - third - fourth, second, third, fourth]
 }
 
