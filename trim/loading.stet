@@ -30,6 +30,21 @@ pub type Loader {
   key_count: u32 = 0,
 }
 
+// The keys of one of the strip's vertices.
+pub spec fn Loader.keys_of(self, vertex: Int) -> [Key] {
+  if not (0 <= vertex < strip_size) or @starts[vertex] + @lengths[vertex] > @keys.size { return [] }
+  @keys[@starts[vertex]..@starts[vertex] + @lengths[vertex]]
+}
+
+// Ranking can read the first `count` vertices' keys, and the other vertices have none.
+pub spec fn Loader.is_ready(self, count: Int) -> Bool {
+  every vertex in 0..strip_size {
+    @keys_of(vertex).size == @lengths[vertex]
+      and (vertex < count or @lengths[vertex] == 0)
+      and every key in @keys_of(vertex) { network.is_key(key) }
+  }
+}
+
 pub fn Loader.new() -> Loader { Loader {} }
 
 // Loads a strip with vector code. Returns false if it has a long list or a bad weight, but doesn't

@@ -92,3 +92,53 @@ pub inline fn merge(strongest: [Key; 4], more: [Key; 4]) -> Merged {
   (third, fourth) = larger_first(low_even, low_odd)
   Merged { kept: [first, second, third, fourth], dropped: [loser_0, loser_1, loser_2, loser_3] }
 }
+
+// These four are in descending order, are from the list or are padding, and beat the rest of it.
+pub spec fn are_strongest(four: [Key; 4], keys: [Key]) -> Bool {
+  opaque
+
+  is_descending(four)
+    and (every place in 0..4 {
+      is_key(four[place]) and (four[place] == padding or keys.has(four[place]))
+    })
+    and every key in keys { copies(four, key) > 0 or key <= four[3] }
+}
+
+// `four` has a list's keys from `at` on, and then padding.
+pub spec fn are_next(four: [Key; 4], keys: [Key], at: Int) -> Bool {
+  at >= 0 and every place in 0..4 {
+    four[place] == if at + place < keys.size { keys[at + place] } else { padding }
+  }
+}
+
+pub proof fn sorting_starts(four: [Key; 4], keys: [Key]) {
+  require are_next(four, keys, 0), every key in keys { is_key(key) }
+
+  claim are_strongest(sort_four(four), keys[..min(4, keys.size)])
+
+  sorted = sort_four(four)
+  prove every place in 0..4 { copies(four, sorted[place]) > 0 } by { cases place }
+  prove every place in 0..4 { copies(sorted, four[place]) > 0 } by { cases place }
+}
+
+pub proof fn merging_goes_on(strongest: [Key; 4], more: [Key; 4], keys: [Key], at: Int) {
+  require are_next(more, keys, at), every key in keys { is_key(key) }
+  require are_strongest(strongest, keys[..min(at, keys.size)])
+
+  claim are_strongest(merge(strongest, more).kept, keys[..min(at + 4, keys.size)])
+
+  merged = merge(strongest, more)
+  prove is_descending(strongest)
+  prove merged.kept[3] >= strongest[3]
+  prove every place in 0..4 {
+    copies(strongest, merged.kept[place]) + copies(more, merged.kept[place]) > 0
+  } by {
+    cases place
+  }
+
+  prove every key: Key {
+    if copies(strongest, key) + copies(more, key) > 0 {
+      copies(merged.kept, key) > 0 or key <= merged.kept[3]
+    }
+  }
+}

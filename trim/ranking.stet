@@ -3,7 +3,7 @@
 
 import ./input { BonesPerVertex }
 import ./loading { Loader, strip_size }
-import ./network { Key, bone_of, padding, weight_of }
+import ./network { Key, are_strongest, bone_of, padding, weight_of }
 import ./rounding
 
 // The number of vertices in a block, whose keys fill a vector.
@@ -14,6 +14,7 @@ const blocks = strip_size / lanes
 pub const pack_size = 2 * lanes
 
 type Lane = Int where 0 <= it < lanes
+pub type Place = Int where 0 <= it < 4
 
 // One key from each vertex of a block.
 type Row = [Key; lanes]
@@ -28,40 +29,104 @@ pub type Ranking {
 
 pub fn Ranking.new() -> Ranking { Ranking {} }
 
+pub spec fn Ranking.keys_of(self, vertex: Int) -> [Key; 4] {
+  require 0 <= vertex < strip_size
+
+  column(@strongest[vertex / lanes], vertex % lanes)
+}
+
+pub spec fn Ranking.shares_of(self, vertex: Int) -> [i32; 4] {
+  require 0 <= vertex < strip_size
+
+  [@shares[0][vertex], @shares[1][vertex], @shares[2][vertex], @shares[3][vertex]]
+}
+
+// The shares are valid, and only go to the first `keep` keys, if those have any weight.
+pub spec fn are_shared(shares: [i32; 4], keys: [Key; 4], keep: Int) -> Bool {
+  opaque
+
+  rounding.are_valid(shares) and every place in 1..4 {
+    shares[place] == 0 or (place < keep and weight_of(keys[place]) > 0.0)
+  }
+}
+
+pub spec fn Ranking.has_weight(self, vertex: Int) -> Bool {
+  require 0 <= vertex < strip_size
+
+  weight_of(@keys_of(vertex)[0]) > 0.0
+}
+
+pub spec fn Ranking.is_ranked(self, loader: Loader, vertex: Int, keep: Int) -> Bool {
+  require 0 <= vertex < strip_size
+
+  are_strongest(@keys_of(vertex), loader.keys_of(vertex))
+    and if @has_weight(vertex) { are_shared(@shares_of(vertex), @keys_of(vertex), keep) }
+}
+
 // Runs the first `count` vertices through the networks. Returns whether they all have some weight.
 pub simd fn Ranking.rank(edit self, loader: Loader, count: Size, keep: BonesPerVertex) -> Bool {
   require count <= strip_size
+  proved require loader.is_ready(count)
+
+  claim every vertex in 0..count { @is_ranked(loader, vertex, keep) }
+  claim if result {
+    every vertex in 0..count { @has_weight(vertex) }
+  }
 
   var weighted = [0; lanes]
   for block in 0..count.ceil_div(lanes) {
-    var lengths = [0; lanes], longest = 0
-    for lane in 0..lanes { lengths[lane] = loader.lengths[block * lanes + lane] }
-    for lane in 0..lanes { longest = max(longest, lengths[lane]) }
-
-    var strongest = four_rows(loader, block, lengths, at: 0), dropped = [0.0; lanes], at: Size = 4
-    for lane in 0..lanes {
-      sorted = network.sort_four(column(strongest, lane))
-      for place in 0..4 { strongest[place][lane] = sorted[place] }
+    invariant every vertex in 0..block * lanes { @is_ranked(loader, vertex, keep) }
+    invariant every lane in 0..lanes { 0 <= weighted[lane] <= block }
+    invariant weighted.sum() <= min(block * lanes, count)
+    invariant if weighted.sum() == min(block * lanes, count) {
+      every vertex in 0..min(block * lanes, count) { @has_weight(vertex) }
     }
 
-    while at < longest {
-      more = four_rows(loader, block, lengths, at)
-      for lane in 0..lanes {
-        merged = network.merge(column(strongest, lane), column(more, lane))
-        for place in 0..4 { strongest[place][lane] = merged.kept[place] }
-        dropped[lane] += total(weights_of(merged.dropped))
-      }
-
-      at += 4
-    }
-
+    spec before = self
+    spec counted = weighted
+    (strongest, dropped) = strongest_of(loader, block)
     @strongest[block] = strongest
     @dropped[block] = dropped
     for lane in 0..lanes { weighted[lane] +%= Int(weight_of(strongest[0][lane]) > 0.0) }
+    prove every lane in 0..lanes {
+      weighted[lane] == counted[lane] + Int(@has_weight(block * lanes + lane))
+    } by {
+      cases lane
+    }
+
+    prove every lane in 0..lanes {
+      block * lanes + lane < count or weighted[lane] == counted[lane]
+    } by {
+      prove are_strongest(column(strongest, lane), loader.keys_of(block * lanes + lane))
+      prove block * lanes + lane < count or strongest[0][lane] == padding
+    }
+
+    prove weighted.sum() <= counted.sum() + min(lanes, count - block * lanes)
+    prove every lane in 0..lanes {
+      if block * lanes + lane < count
+          and weighted.sum() == counted.sum() + min(lanes, count - block * lanes) {
+        weighted[lane] == counted[lane] + 1
+      }
+    } by {
+      cases lane
+    }
+
+    prove every vertex in 0..block * lanes { @has_weight(vertex) == before.has_weight(vertex) }
+    prove every vertex in block * lanes..min(block * lanes + lanes, count) {
+      if weighted.sum() == counted.sum() + min(lanes, count - block * lanes) { @has_weight(vertex) }
+    } by {
+      prove weighted[vertex % lanes] == counted[vertex % lanes] + 1
+    }
+
     for lane in 0..lanes {
-      var allowed = weights_of(column(strongest, lane))
-      for place in 1..4 { allowed[place] *= F64(Int(place < keep)) }
-      shares = rounding.to_shares(allowed)
+      invariant every vertex in 0..block * lanes { @shares_of(vertex) == before.shares_of(vertex) }
+      invariant every done in 0..lanes {
+        if done < lane {
+          @shares_of(block * lanes + done) == shares_for(column(strongest, done), keep)
+        }
+      }
+
+      shares = shares_for(column(strongest, lane), keep)
       for place in 0..4 { @shares[place][block * lanes + lane] = shares[place] }
     }
   }
@@ -69,8 +134,122 @@ pub simd fn Ranking.rank(edit self, loader: Loader, count: Size, keep: BonesPerV
   weighted.sum() == count
 }
 
+// Returns the four strongest keys of each of a block's vertices, and the weight of the others.
+inline fn strongest_of(loader: Loader, block: Size) -> ([Row; 4], [F64; lanes]) {
+  proved require block < blocks and loader.is_ready(strip_size)
+
+  claim every lane in 0..lanes {
+    are_strongest(column(result.0, lane), loader.keys_of(block * lanes + lane))
+  }
+
+  var lengths = [0; lanes], longest = 0
+  for lane in 0..lanes { lengths[lane] = loader.lengths[block * lanes + lane] }
+  for lane in 0..lanes { longest = max(longest, lengths[lane]) }
+
+  var strongest = four_rows(loader, block, lengths, at: 0), dropped = [0.0; lanes], at: Size = 4
+  spec first = strongest
+  for lane in 0..lanes {
+    invariant every other in 0..lanes {
+      column(strongest, other)
+        == if other < lane { network.sort_four(column(first, other)) } else { column(first, other) }
+    }
+
+    sorted = network.sort_four(column(strongest, lane))
+    for place in 0..4 { strongest[place][lane] = sorted[place] }
+  }
+
+  prove every lane in 0..lanes {
+    are_strongest(
+      column(strongest, lane),
+      loader.keys_of(block * lanes + lane)[..min(4, lengths[lane])],
+    )
+  } by {
+    network.sorting_starts(column(first, lane), loader.keys_of(block * lanes + lane))
+  }
+
+  while at < longest {
+    invariant every lane in 0..lanes {
+      are_strongest(
+        column(strongest, lane),
+        loader.keys_of(block * lanes + lane)[..min(at, lengths[lane])],
+      )
+    }
+
+    more = four_rows(loader, block, lengths, at)
+    spec before = strongest
+    for lane in 0..lanes {
+      invariant every other in 0..lanes {
+        column(strongest, other)
+          == if other < lane {
+            network.merge(column(before, other), column(more, other)).kept
+          } else {
+            column(before, other)
+          }
+      }
+
+      merged = network.merge(column(strongest, lane), column(more, lane))
+      for place in 0..4 { strongest[place][lane] = merged.kept[place] }
+      dropped[lane] += total(weights_of(merged.dropped))
+    }
+
+    prove every lane in 0..lanes {
+      are_strongest(
+        column(strongest, lane),
+        loader.keys_of(block * lanes + lane)[..min(at + 4, lengths[lane])],
+      )
+    } by {
+      network.merging_goes_on(
+        column(before, lane),
+        column(more, lane),
+        loader.keys_of(block * lanes + lane),
+        at,
+      )
+    }
+
+    at += 4
+  }
+
+  (strongest, dropped)
+}
+
+inline fn shares_for(keys: [Key; 4], keep: BonesPerVertex) -> [i32; 4] {
+  claim if network.is_descending(keys)
+      and network.is_key(keys[0])
+      and keys[3] >= 0
+      and weight_of(keys[0]) > 0.0 {
+    are_shared(result, keys, keep)
+  }
+
+  var allowed = weights_of(keys)
+  for place in 1..4 { allowed[place] *= F64(Int(place < keep)) }
+  proof if network.is_descending(keys)
+      and network.is_key(keys[0])
+      and keys[3] >= 0
+      and weight_of(keys[0]) > 0.0 {
+    network.keys_are_in_order_of_weight(keys[0], keys[1])
+    network.keys_are_in_order_of_weight(keys[1], keys[2])
+    network.keys_are_in_order_of_weight(keys[2], keys[3])
+    prove every place in 0..4 {
+      allowed[place] == if place < keep { weight_of(keys[place]) } else { 0.0 }
+    } by {
+      cases place
+    }
+
+    prove rounding.can_share(allowed)
+  }
+
+  rounding.to_shares(allowed)
+}
+
 // Four keys from each of a block's lists, or padding where a list has ended.
 inline fn four_rows(loader: Loader, block: Size, lengths: [Int; lanes], at: Size) -> [Row; 4] {
+  proved require block < blocks and loader.is_ready(strip_size)
+  proved require every lane in 0..lanes { lengths[lane] == loader.lengths[block * lanes + lane] }
+
+  claim every lane in 0..lanes {
+    network.are_next(column(result, lane), loader.keys_of(block * lanes + lane), at)
+  }
+
   var lists = [[padding; 4]; lanes], rows = [[padding; lanes]; 4]
   for lane in 0..lanes {
     start = at + loader.starts[block * lanes + lane]
@@ -91,17 +270,54 @@ inline fn four_rows(loader: Loader, block: Size, lengths: [Int; lanes], at: Size
   rows
 }
 
+// One of the four bytes or bones that are packed in a word.
+pub spec fn byte_at(weights: u32, place: Place) -> u8 { u8.wrap(weights >> (8 * place)) }
+pub spec fn bone_at(bones: u64, place: Place) -> u16 { u16.wrap(bones >> (16 * place)) }
+
+// The weights are the shares, rounded.
+pub spec fn are_rounded(weights: u32, shares: [i32; 4]) -> Bool {
+  opaque
+
+  if rounding.are_valid(shares) {
+    Int(byte_at(weights, 0)) + byte_at(weights, 1) + byte_at(weights, 2) + byte_at(weights, 3)
+        == 255
+      and byte_at(weights, 0) >= byte_at(weights, 1) >= byte_at(weights, 2) >= byte_at(weights, 3)
+      and every place in 0..4 { shares[place] > 0 or byte_at(weights, place) == 0 }
+  }
+}
+
+// Each place has its key's bone, or the first one if it has no weight.
+pub spec fn are_kept(bones: u64, weights: u32, keys: [Key; 4]) -> Bool {
+  opaque
+
+  every place in 0..4 {
+    bone_at(bones, place) == bone_of(keys[if byte_at(weights, place) > 0 { place } else { 0 }])
+  }
+}
+
 // Writes out the vertices that were ranked. The lists' size has to be rounded up to `pack_size`.
 pub simd fn Ranking.pack(self, edit bones: [u64], edit weights: [u32], edit lost: [F32]) {
   require bones.size <= strip_size, weights.size == bones.size, lost.size == bones.size
 
+  claim if bones.size % pack_size == 0 {
+    every vertex in 0..bones.size {
+      are_rounded(weights[vertex], @shares_of(vertex))
+        and are_kept(bones[vertex], weights[vertex], @keys_of(vertex))
+    }
+  }
+
   var first: Size = 0
   while first + pack_size <= bones.size {
+    invariant first % pack_size == 0 and first <= bones.size
+    invariant every vertex in 0..first { are_rounded(weights[vertex], @shares_of(vertex)) }
+
     var packed = [u32(0); pack_size]
     for lane in 0..pack_size {
+      invariant every done in 0..lane { are_rounded(packed[done], @shares_of(first + done)) }
+
       at = first + lane
-      bytes = rounding.to_bytes([@shares[0][at], @shares[1][at], @shares[2][at], @shares[3][at]])
-      for place in 0..4 { packed[lane] |= u32.wrap(bytes[place]) <<% (8 * place) }
+      packed[lane] =
+        packed_weights([@shares[0][at], @shares[1][at], @shares[2][at], @shares[3][at]])
     }
 
     for lane in 0..pack_size { weights[first + lane] = packed[lane] }
@@ -110,18 +326,20 @@ pub simd fn Ranking.pack(self, edit bones: [u64], edit weights: [u32], edit lost
 
   // A bone whose byte is 0 is dropped too, so that it doesn't take a slot in a batch's table.
   for block in 0..bones.size / lanes {
+    invariant every vertex in 0..block * lanes {
+      are_kept(bones[vertex], weights[vertex], @keys_of(vertex))
+    }
+
     var bytes = [u64(0); lanes], kept = [u64(0); lanes], lost_parts = [0.0; lanes]
     for lane in 0..lanes { bytes[lane] = weights[block * lanes + lane] }
     for lane in 0..lanes {
-      keys = column(@strongest[block], lane)
-      dropped = @dropped[block][lane]
-      var packed = u64(bone_of(keys[0])), lost_weight = dropped
-      for place in 1..4 {
-        is_kept = bytes[lane] & (0xff << (8 * place)) != 0
-        packed |= u64(bone_of(if is_kept { keys[place] } else { keys[0] })) << (16 * place)
-        lost_weight += if is_kept { 0.0 } else { weight_of(keys[place]) }
+      invariant every done in 0..lane {
+        are_kept(kept[done], weights[block * lanes + done], column(@strongest[block], done))
       }
 
+      keys = column(@strongest[block], lane)
+      dropped = @dropped[block][lane]
+      (packed, lost_weight) = packed_bones(keys, bytes[lane], dropped)
       kept[lane] = packed
       lost_parts[lane] = lost_weight / (dropped + total(weights_of(keys)))
     }
@@ -129,6 +347,42 @@ pub simd fn Ranking.pack(self, edit bones: [u64], edit weights: [u32], edit lost
     for lane in 0..lanes { bones[block * lanes + lane] = kept[lane] }
     for lane in 0..lanes { lost[block * lanes + lane] = F32(lost_parts[lane]) }
   }
+}
+
+inline fn packed_weights(shares: [i32; 4]) -> u32 {
+  claim are_rounded(result, shares)
+
+  bytes = rounding.to_bytes(shares)
+  var packed = u32(0)
+  for place in 0..4 { packed |= u32.wrap(bytes[place]) <<% (8 * place) }
+  prove if rounding.are_valid(shares) {
+    every place in 0..4 { byte_at(packed, place) == bytes[place] }
+  }
+
+  packed
+}
+
+// Returns the bones that have a byte, and adds the others' weight to what was dropped.
+inline fn packed_bones(keys: [Key; 4], bytes: u64, dropped: F64) -> (u64, F64) {
+  claim are_kept(result.0, u32.wrap(bytes), keys)
+
+  var packed = u64(bone_of(keys[0])), lost_weight = dropped
+  for place in 1..4 {
+    invariant packed >> (16 * place - 1) <= 1
+    invariant every done in 0..4 {
+      if done < place {
+        bone_at(packed, done)
+          == bone_of(keys[if byte_at(u32.wrap(bytes), done) > 0 { done } else { 0 }])
+      }
+    }
+
+    is_kept = bytes & (0xff << (8 * place)) != 0
+    prove is_kept == (byte_at(u32.wrap(bytes), place) > 0) by { cases place }
+    packed |= u64(bone_of(if is_kept { keys[place] } else { keys[0] })) << (16 * place)
+    lost_weight += if is_kept { 0.0 } else { weight_of(keys[place]) }
+  }
+
+  (packed, lost_weight)
 }
 
 inline fn column(rows: [Row; 4], lane: Lane) -> [Key; 4] {
