@@ -8,6 +8,7 @@ import ./split/groups
 import ./split/packing
 import ./trim/input
 import ./trim/losses
+import ./trim/rules { list_of, weight_on }
 import ./trim/vertices
 
 pub type Influence = input.Influence
@@ -24,6 +25,8 @@ pub const vertex_size = packing.vertex_size
 
 // A mesh's trimmed vertices, in their original order.
 pub type Skin { trimmed: vertices.Trimmed }
+  claim @trimmed.is_valid()
+  claim every weights in @trimmed.weights { rules.add_up(weights) }
 
 // What's left of a vertex's list, strongest first. A place that isn't needed has a weight of 0, and
 // repeats the first bone.
@@ -40,6 +43,35 @@ pub data Vertex {
 // length. A list may be in any order.
 pub fn trim(influences: [Influence], counts: [u32], keep: BonesPerVertex = 4) -> Skin
     fails TrimError {
+  claim if succeeds {
+    counts.sum() == influences.size and result.vertex_count() == counts.size
+  }
+
+  // No bone that a vertex lost outweighs one that it kept, and each that it kept had some weight.
+  claim if succeeds {
+    every index in 0..counts.size {
+      list = list_of(influences, counts, index)
+      kept = result.vertex(index).bones
+      every bone in kept {
+        weight_on(list, bone) > 0.0 and every other: u16 {
+          kept.has(other) or weight_on(list, other) <= weight_on(list, bone)
+        }
+      }
+    }
+  }
+
+  // The weights are in descending order, and there are at most `keep`. A place that has none
+  // repeats the first bone, so each bone that counts as kept has a weight.
+  claim if succeeds {
+    every index in 0..counts.size {
+      Vertex { bones, weights, .. } = result.vertex(index)
+      every place in 1..4 {
+        weights[place] <= weights[place - 1]
+          and if weights[place] > 0 { place < keep } else { bones[place] == bones[0] }
+      }
+    }
+  }
+
   Skin { trimmed: vertices.trim(influences, counts, keep) }
 }
 
@@ -47,6 +79,8 @@ pub fn Skin.vertex_count(self) -> Size { @trimmed.bones.size }
 
 pub fn Skin.vertex(self, index: Int) -> Vertex {
   require 0 <= index < @vertex_count()
+
+  claim result.weights.sum() == 255
 
   Vertex {
     bones: vertices.unpack_bones(@trimmed.bones[index]),

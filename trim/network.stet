@@ -39,7 +39,7 @@ pub proof fn keys_are_in_order_of_weight(larger: Key, smaller: Key) {
 
 pub spec fn is_descending(keys: [Key; 4]) -> Bool { keys[0] >= keys[1] >= keys[2] >= keys[3] }
 
-spec fn copies(keys: [Key; 4], key: Key) -> Int {
+pub spec fn copies(keys: [Key; 4], key: Key) -> Int {
   Int(keys[0] == key) + Int(keys[1] == key) + Int(keys[2] == key) + Int(keys[3] == key)
 }
 

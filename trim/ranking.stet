@@ -5,6 +5,7 @@ import ./input { BonesPerVertex }
 import ./loading { Loader, strip_size }
 import ./network { Key, are_strongest, bone_of, padding, weight_of }
 import ./rounding
+import ./rules { bone_at, byte_at }
 
 // The number of vertices in a block, whose keys fill a vector.
 const lanes = 8
@@ -14,7 +15,6 @@ const blocks = strip_size / lanes
 pub const pack_size = 2 * lanes
 
 type Lane = Int where 0 <= it < lanes
-pub type Place = Int where 0 <= it < 4
 
 // One key from each vertex of a block.
 type Row = [Key; lanes]
@@ -270,17 +270,12 @@ inline fn four_rows(loader: Loader, block: Size, lengths: [Int; lanes], at: Size
   rows
 }
 
-// One of the four bytes or bones that are packed in a word.
-pub spec fn byte_at(weights: u32, place: Place) -> u8 { u8.wrap(weights >> (8 * place)) }
-pub spec fn bone_at(bones: u64, place: Place) -> u16 { u16.wrap(bones >> (16 * place)) }
-
 // The weights are the shares, rounded.
 pub spec fn are_rounded(weights: u32, shares: [i32; 4]) -> Bool {
   opaque
 
   if rounding.are_valid(shares) {
-    Int(byte_at(weights, 0)) + byte_at(weights, 1) + byte_at(weights, 2) + byte_at(weights, 3)
-        == 255
+    rules.add_up(weights)
       and byte_at(weights, 0) >= byte_at(weights, 1) >= byte_at(weights, 2) >= byte_at(weights, 3)
       and every place in 0..4 { shares[place] > 0 or byte_at(weights, place) == 0 }
   }

@@ -35,3 +35,39 @@ pub spec fn weight_on(list: [Influence], bone: u16) -> F32 {
   before = weight_on(list[..list.size - 1], bone)
   if last.bone == bone { before + last.weight } else { before }
 }
+
+type Place = Int where 0 <= it < 4
+
+// One of the four weights or bones that are packed in a word.
+pub spec fn byte_at(weights: u32, place: Place) -> u8 { u8.wrap(weights >> (8 * place)) }
+pub spec fn bone_at(bones: u64, place: Place) -> u16 { u16.wrap(bones >> (16 * place)) }
+
+pub spec fn add_up(weights: u32) -> Bool {
+  Int(byte_at(weights, 0)) + byte_at(weights, 1) + byte_at(weights, 2) + byte_at(weights, 3) == 255
+}
+
+pub spec fn has_bone(bones: u64, bone: u16) -> Bool {
+  bone_at(bones, 0) == bone
+    or bone_at(bones, 1) == bone
+    or bone_at(bones, 2) == bone
+    or bone_at(bones, 3) == bone
+}
+
+// bonetrim.trim says the same, one claim at a time.
+pub spec fn is_trimmed(list: [Influence], keep: Int, bones: u64, weights: u32) -> Bool {
+  opaque
+
+  add_up(weights)
+    and byte_at(weights, 0) >= byte_at(weights, 1) >= byte_at(weights, 2) >= byte_at(weights, 3)
+    and every place in 0..4 {
+      (if byte_at(weights, place) > 0 {
+        place < keep
+      } else {
+        bone_at(bones, place) == bone_at(bones, 0)
+      })
+        and weight_on(list, bone_at(bones, place)) > 0.0
+        and every bone: u16 {
+          has_bone(bones, bone) or weight_on(list, bone) <= weight_on(list, bone_at(bones, place))
+        }
+    }
+}

@@ -1,9 +1,13 @@
 // Trims a mesh's vertices, a strip at a time and on all cores.
 
+part proofs/vertices
+
 import parallel
 import ./input { BonesPerVertex, Influence, TrimError }
 import ./loading { Loader, strip_size }
+import ./network { Key, bone_of, weight_of }
 import ./ranking { Ranking }
+import ./rules { bone_at, byte_at, is_trimmed, list_of, start_of, weight_on }
 
 // The trimmed vertices, with a list for each field, so that a whole vector is stored at once.
 pub data Trimmed {
@@ -16,6 +20,16 @@ pub data Trimmed {
   highest_bone: u16,
 }
 
+pub spec fn Trimmed.is_valid(self) -> Bool {
+  @weights.size == @bones.size and @lost.size == @bones.size and are_at_most(@bones, @highest_bone)
+}
+
+pub spec fn are_at_most(bones: [u64], highest: u16) -> Bool {
+  every four in bones {
+    every place in 0..4 { bone_at(four, place) <= highest }
+  }
+}
+
 pub inline fn unpack_bones(bones: u64) -> [u16; 4] {
   [u16.wrap(bones), u16.wrap(bones >> 16), u16.wrap(bones >> 32), u16.wrap(bones >> 48)]
 }
@@ -25,9 +39,29 @@ pub inline fn unpack_bones(bones: u64) -> [u16; 4] {
 const run_size = 16 * strip_size
 
 pub fn trim(influences: [Influence], counts: [u32], keep: BonesPerVertex) -> Trimmed {
+  claim if succeeds {
+    result.is_valid()
+      and result.bones.size == counts.size
+      and counts.sum() == influences.size
+      and every vertex in 0..counts.size {
+        is_trimmed(
+          list_of(influences, counts, vertex),
+          keep,
+          result.bones[vertex],
+          result.weights[vertex],
+        )
+      }
+  }
+
   var run_starts: List<Int> = [0], counted = 0
-  for run in counts.chunks(run_size) {
-    counted += total_of(run)
+  for run in 0..counts.size.ceil_div(run_size) {
+    invariant run_starts.size == run + 1
+      and counted == start_of(counts, min(run * run_size, counts.size))
+    invariant every done, start in run_starts {
+      start == start_of(counts, min(done * run_size, counts.size))
+    }
+
+    counted += total_of(counts.chunk_up_to(run, run_size))
     run_starts.push(counted)
   }
 
@@ -37,17 +71,64 @@ pub fn trim(influences: [Influence], counts: [u32], keep: BonesPerVertex) -> Tri
   var bones = List.filled(padded_size, u64(0)), weights = List.filled(padded_size, u32(0))
   var lost = List.filled(padded_size, F32(0))
   var highest_bones = List.filled(run_starts.size - 1, u16(0))
+
+  // A pass keeps its failure for later, since a proof can't follow a parallel loop that fails.
+  var faults = List<TrimError?>.filled(highest_bones.size, none)
   parallel.each_index(highest_bones.size, run => {
+    invariant every later in run..faults.size { faults[later] is none }
+    invariant every vertex in 0..min(run * run_size, counts.size) {
+      if faults[vertex / run_size] is none {
+        is_trimmed(list_of(influences, counts, vertex), keep, bones[vertex], weights[vertex])
+          and every place in 0..4 {
+            bone_at(bones[vertex], place) <= highest_bones[vertex / run_size]
+          }
+      }
+    }
+
+    first = run * run_size
+    run_counts = counts.chunk_up_to(run, run_size)
+    in_run = influences[run_starts[run]..run_starts[run + 1]]
+    edit run_bones = bones.chunk_up_to(run, run_size)
+    edit run_weights = weights.chunk_up_to(run, run_size)
+    edit run_lost = lost.chunk_up_to(run, run_size)
+    proof lists_of_part(influences, counts, first, first + run_counts.size)
     highest_bones[run] = trim_run(
-      influences[run_starts[run]..run_starts[run + 1]],
-      counts.chunk_up_to(run, run_size),
-      run * run_size,
+      in_run,
+      run_counts,
+      first,
       keep,
-      edit bones.chunk_up_to(run, run_size),
-      edit weights.chunk_up_to(run, run_size),
-      edit lost.chunk_up_to(run, run_size),
-    )
+      edit run_bones,
+      edit run_weights,
+      edit run_lost,
+    ) catch fault {
+      faults[run] = fault
+      return
+    }
+
+    prove every vertex in first..first + run_counts.size {
+      is_trimmed(
+        list_of(influences, counts, vertex),
+        keep,
+        run_bones[vertex - first],
+        run_weights[vertex - first],
+      )
+    } by {
+      prove identical(
+        list_of(influences, counts, vertex),
+        list_of(in_run, run_counts, vertex - first),
+      )
+    }
+
+    prove every vertex in first..first + run_counts.size {
+      every place in 0..4 {
+        bone_at(run_bones[vertex - first], place) <= highest_bones[run]
+      }
+    }
   })
+
+  for kept in faults {
+    if kept is some(fault) { fail fault }
+  }
 
   bones.truncate(counts.size)
   weights.truncate(counts.size)
@@ -66,10 +147,27 @@ fn trim_run(
   edit weights: [u32],
   edit lost: [F32],
 ) -> u16 {
+  proved require counts.sum() == influences.size
+  proved require bones.size == counts.size.round_up(ranking.pack_size)
+    and weights.size == bones.size
+
+  claim if succeeds {
+    are_at_most(bones[..counts.size], result) and every vertex in 0..counts.size {
+      is_trimmed(list_of(influences, counts, vertex), keep, bones[vertex], weights[vertex])
+    }
+  }
+
   var loader = Loader.new(), ranked = Ranking.new(), at: Size = 0
-  for first in 0..counts.size by strip_size {
+  for strip in 0..counts.size.ceil_div(strip_size) {
+    invariant at == start_of(counts, min(strip * strip_size, counts.size))
+    invariant every vertex in 0..min(strip * strip_size, counts.size) {
+      is_trimmed(list_of(influences, counts, vertex), keep, bones[vertex], weights[vertex])
+    }
+
+    first = strip * strip_size
     strip_counts = counts[first..min(first + strip_size, counts.size)]
-    in_strip = influences[at..][..total_of(strip_counts)]
+    proof lists_of_part(influences, counts, first, first + strip_counts.size)
+    in_strip = influences[at..at + total_of(strip_counts)]
     at += in_strip.size
 
     // Whatever the quick way doubts is loaded again, which finds the first fault if there is one.
@@ -77,16 +175,39 @@ fn trim_run(
         and ranked.rank(loader, strip_counts.size, keep)) {
       loader.load_singly(in_strip, strip_counts, first_vertex + first)
       _ = ranked.rank(loader, strip_counts.size, keep)
+      prove every vertex in 0..strip_counts.size { ranked.has_weight(vertex) } by {
+        strongest_has_weight(
+          ranked.keys_of(vertex),
+          loader.keys_of(vertex),
+          list_of(in_strip, strip_counts, vertex),
+        )
+      }
     }
 
     end = min(first + strip_size, bones.size)
     ranked.pack(edit bones[first..end], edit weights[first..end], edit lost[first..end])
+    prove every vertex in first..first + strip_counts.size {
+      is_trimmed(list_of(influences, counts, vertex), keep, bones[vertex], weights[vertex])
+    } by {
+      place = vertex - first
+      stages_trim(
+        list_of(in_strip, strip_counts, place),
+        loader.keys_of(place),
+        ranked.keys_of(place),
+        ranked.shares_of(place),
+        keep,
+        bones[vertex],
+        weights[vertex],
+      )
+    }
   }
 
   highest_bone(bones[..counts.size])
 }
 
 simd fn highest_bone(bones: [u64]) -> u16 {
+  claim are_at_most(bones, result)
+
   var highest = u16(0)
   for packed in bones {
     for place in 0..4 { highest = max(highest, u16.wrap(packed >> (16 * place))) }
@@ -97,6 +218,8 @@ simd fn highest_bone(bones: [u64]) -> u16 {
 
 simd fn total_of(counts: [u32]) -> Size {
   require counts.size <= run_size
+
+  claim result == counts.sum()
 
   var total = 0
   for count in counts { total += count }

@@ -1,0 +1,98 @@
+// The lemmas of vertices.stet.
+
+part of vertices
+
+proof fn strongest_has_weight(four: [Key; 4], keys: [Key], list: [Influence]) {
+  require network.are_strongest(four, keys), loading.are_keys_of(keys, list)
+  require loading.any_has_weight(keys)
+
+  claim weight_of(four[0]) > 0.0
+
+  prove every key in keys { weight_of(key) <= weight_of(four[0]) } by {
+    network.keys_are_in_order_of_weight(four[0], key)
+  }
+}
+
+// What the stages do to one vertex adds up to the rules.
+proof fn stages_trim(
+  list: [Influence],
+  keys: [Key],
+  four: [Key; 4],
+  shares: [i32; 4],
+  keep: BonesPerVertex,
+  bones: u64,
+  weights: u32,
+) {
+  require loading.are_keys_of(keys, list), network.are_strongest(four, keys)
+  require weight_of(four[0]) > 0.0, ranking.are_shared(shares, four, keep)
+  require ranking.are_rounded(weights, shares), ranking.are_kept(bones, weights, four)
+
+  claim is_trimmed(list, keep, bones, weights)
+
+  prove rules.add_up(weights)
+    and byte_at(weights, 0) >= byte_at(weights, 1) >= byte_at(weights, 2) >= byte_at(weights, 3)
+  prove byte_at(weights, 0) > 0
+  prove network.is_descending(four)
+  prove every place in 0..4 {
+    bone_at(bones, place) == bone_of(four[if byte_at(weights, place) > 0 { place } else { 0 }])
+  }
+
+  prove every place in 0..4 {
+    if byte_at(weights, place) > 0 {
+      place < keep and weight_of(four[place]) > 0.0 and loading.is_key_of(four[place], list)
+    }
+  } by {
+    prove weight_of(four[place]) > 0.0
+    prove four[place] != network.padding
+    prove keys.has(four[place])
+  }
+
+  prove every place in 0..4 {
+    every key in keys {
+      if byte_at(weights, place) > 0 and not rules.has_bone(bones, bone_of(key)) {
+        weight_on(list, bone_of(key)) <= weight_on(list, bone_of(four[place]))
+      }
+    }
+  } by {
+    prove network.copies(four, key) > 0 or key <= four[3]
+    prove key <= four[place] by { cases place }
+    prove loading.is_key_of(key, list)
+    network.keys_are_in_order_of_weight(four[place], key)
+  }
+
+  prove every place in 0..4 {
+    if byte_at(weights, place) > 0 { weight_on(list, bone_of(four[place])) > 0.0 }
+  }
+
+  prove every place in 0..4 {
+    every bone: u16 {
+      if byte_at(weights, place) > 0 and not rules.has_bone(bones, bone) {
+        weight_on(list, bone) <= weight_on(list, bone_of(four[place]))
+      }
+    }
+  }
+}
+
+// Some of the vertices have the same lists by themselves as among the rest.
+proof fn lists_of_part(influences: [Influence], counts: [u32], first: Int, end: Int) {
+  require 0 <= first <= end <= counts.size, counts.sum() == influences.size
+
+  claim start_of(counts, end) == start_of(counts, first) + counts[first..end].sum()
+  claim 0 <= start_of(counts, first) <= start_of(counts, end) <= influences.size
+  claim every vertex in first..end {
+    identical(
+      list_of(
+        influences[start_of(counts, first)..start_of(counts, end)],
+        counts[first..end],
+        vertex - first,
+      ),
+      list_of(influences, counts, vertex),
+    )
+  }
+
+  rules.lists_follow_one_another(counts[first..end])
+  prove every vertex in first..end {
+    start_of(counts, vertex)
+      == start_of(counts, first) + start_of(counts[first..end], vertex - first)
+  }
+}
