@@ -91,7 +91,28 @@ pub fn Skin.vertex(self, index: Int) -> Vertex {
 
 // Returns the `count` vertices that lost the most influence, worst first, with the lower vertex
 // first in a tie. It leaves out those that lost nothing.
-pub fn Skin.worst_losses(self, count: Size) -> List<Loss> { losses.worst(@trimmed.lost, count) }
+pub fn Skin.worst_losses(self, count: Size) -> List<Loss> {
+  claim result.size <= count and losses.are_worst_first(result)
+  claim every loss in result {
+    0 <= loss.vertex < @vertex_count()
+      and loss.lost == @vertex(loss.vertex).lost
+      and loss.lost > 0.0
+  }
+
+  claim every later in 0..result.size {
+    every i in 0..later { result[i].vertex != result[later].vertex }
+  }
+
+  // A vertex that lost anything is only left out of a full report, whose vertices all lost as much.
+  claim every index in 0..@vertex_count() {
+    lost = @vertex(index).lost
+    if lost > 0.0 and not losses.names(result, index) {
+      result.size == count and every loss in result { loss.lost >= lost }
+    }
+  }
+
+  losses.worst(@trimmed.lost, count)
+}
 
 // Divides the triangles into batches that each use at most `table_size` bones. A vertex is copied
 // to each batch that uses it. A triangle can have 12 bones, so a smaller table may be refused.
