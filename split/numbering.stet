@@ -11,6 +11,35 @@ pub type Numbering {
   sources: List<u32> = [],
   count: Size = 0,
 }
+  claim @count <= @sources.size and are_numbers_of(@numbers, @sources, @count)
+
+spec fn are_numbers_of(numbers: [u32], sources: [u32], count: Int) -> Bool {
+  count <= sources.size and every vertex, number in numbers {
+    number == 0 or (number <= count and sources[number - 1] == vertex)
+  }
+}
+
+// The corners of `own` are numbers among the first `count` sources, and stand for those of
+// `source`.
+pub spec fn has_same_corners(own: Triangle, source: Triangle, sources: [u32], count: Int) -> Bool {
+  every corner in 0..3 {
+    own[corner] < min(count, sources.size) and sources[own[corner]] == source[corner]
+  }
+}
+
+pub spec fn is_used(vertex: u32, triangles: [Triangle], chosen: [u32]) -> Bool {
+  any triangle in chosen {
+    triangle < triangles.size and triangles[triangle].has(vertex)
+  }
+}
+
+// More vertices were given numbers, and those that had one still do.
+spec fn has_grown(numbers: [u32], sources: [u32], count: Int, before: [u32], known: Int) -> Bool {
+  0 <= known <= count
+    and before.size == sources.size
+    and are_numbers_of(numbers, sources, count)
+    and every i in 0..known { sources[i] == before[i] }
+}
 
 // The number of triangles that are given room at a time. Clearing a whole list first would push the
 // start of it out of the cache.
@@ -22,87 +51,156 @@ pub fn Numbering.new(vertex_count: Size) -> Numbering {
 
 pub fn Numbering.sources(self) -> [u32] { @sources[..@count] }
 
-// Starts a new batch, and returns the chosen triangles with its own numbers for their corners. They
-// have to be in ascending order, with none twice.
+// Starts a new batch, and returns the chosen triangles with its own numbers for their corners.
 pub fn Numbering.renumber(
   edit self,
   triangles: [Triangle],
   chosen: [u32],
   order: Order,
 ) -> List<Triangle> {
+  claim result.size == chosen.size
+  claim every index, triangle in chosen {
+    triangle < triangles.size
+      and has_same_corners(result[index], triangles[triangle], @sources(), @sources().size)
+  }
+
+  claim every vertex in @sources() { is_used(vertex, triangles, chosen) }
+
   edit numbers = @numbers[..]
-  for vertex in @sources[..@count] { numbers[vertex] = 0 }
+  for at, vertex in @sources[..@count] {
+    invariant every other, number in numbers {
+      number == 0 or (at < number <= @count and @sources[number - 1] == other)
+    }
+
+    numbers[vertex] = 0
+  }
+
   @sources.clear()
   @sources.reserve(min(3 * chosen.size, numbers.size) + 3 * step)
 
   var renumbered = List<Triangle>(), count: Size = 0, newly_found: Size = 3 * step
   renumbered.reserve_exact(chosen.size)
-  for start in 0..chosen.size by step {
+  while renumbered.size < chosen.size {
+    invariant renumbered.size <= chosen.size and are_numbers_of(numbers, @sources, count)
+    invariant every index, own in renumbered {
+      chosen[index] < triangles.size
+        and has_same_corners(own, triangles[chosen[index]], @sources, count)
+    }
+
+    invariant every i in 0..count { is_used(@sources[i], triangles, chosen) }
+
+    start = renumbered.size
     next = chosen[start..min(start + step, chosen.size)]
     renumbered.grow_by(next.size, [0; 3])
     @sources.grow_to(count + 3 * next.size, 0)
 
     edit written = renumbered[start..]
-    edit found = @sources[count..]
-    (first, last) = (Int(next[0]), Int(next[next.size - 1]))
+    edit sources = @sources[..]
+    known = count
 
     // Scattered triangles' corners can be guessed too, once nearly all have been seen before.
-    newly_found = if order is :scattered and newly_found > step / 4 {
-      number_scattered(triangles, chosen[start..], count, edit numbers, edit found, edit written)
-    } else if last - first == next.size - 1 {
-      number_run(triangles[first..last + 1], count, edit numbers, edit found, edit written)
+    if order is :scattered and newly_found > step / 4 {
+      count = number_scattered(
+        triangles,
+        chosen[start..],
+        known,
+        edit numbers,
+        edit sources,
+        edit written,
+      )
+      prove every i in known..count { is_used(sources[i], triangles, chosen) } by {
+        prove is_used(sources[i], triangles, chosen[start..])
+      }
+    } else if is_run(next) {
+      count = number_run(
+        triangles[next[0]..next[0] + next.size],
+        known,
+        edit numbers,
+        edit sources,
+        edit written,
+      )
+      prove every i in known..count { is_used(sources[i], triangles, chosen) } by {
+        prove every index, triangle in triangles[next[0]..next[0] + next.size] {
+          if triangle.has(sources[i]) { is_used(sources[i], triangles, chosen) }
+        } by {
+          prove chosen[start + index] == next[0] + index
+        }
+      }
     } else {
-      number_listed(triangles, next, count, edit numbers, edit found, edit written)
+      count = number_listed(triangles, next, known, edit numbers, edit sources, edit written)
+      prove every i in known..count { is_used(sources[i], triangles, chosen) } by {
+        prove is_used(sources[i], triangles, next)
+      }
     }
 
-    count += newly_found
+    prove every index, own in written {
+      next[index] < triangles.size and has_same_corners(own, triangles[next[index]], sources, count)
+    }
+
+    newly_found = count - known
   }
 
   @count = count
   renumbered
 }
 
-// Each of the loops below gives new vertices the numbers from `known` on, lists them in `found`,
-// and returns how many there were. They're `simd` only so that they aren't inlined, which would
-// leave them short of registers.
+// Whether each number is one more than the last.
+simd fn is_run(chosen: [u32]) -> Bool {
+  require not chosen.is_empty()
 
-// Along a surface, the processor can usually guess which corners are new.
-inline fn number_of(
-  vertex: u32,
-  edit numbers: [u32],
-  edit found: [u32],
-  known: Size,
-  edit count: Size,
-) -> u32 {
-  var number = numbers[vertex]
-  if number == 0 {
-    found[count] = vertex
-    count += 1
-    number = u32(known + count)
-    numbers[vertex] = number
+  claim if result {
+    every index, triangle in chosen { triangle == chosen[0] + index }
   }
 
-  number - 1
+  first = chosen[0]
+  if Int(chosen[chosen.size - 1]) - first != chosen.size - 1 { return false }
+
+  var differences = u32(0)
+  for index, triangle in chosen {
+    invariant if differences == 0 {
+      every done in 0..index { chosen[done] == first + done }
+    }
+
+    differences |= triangle ^ (first +% u32.wrap(index))
+  }
+
+  differences == 0
 }
+
+// Each of the loops below gives new vertices the numbers from `known` on, adds them to `sources`,
+// and returns how many have numbers now. They're `simd` only so that they aren't inlined, which
+// would leave them short of registers.
 
 simd fn number_run(
   run: [Triangle],
   known: Size,
   edit numbers: [u32],
-  edit found: [u32],
+  edit sources: [u32],
   edit renumbered: [Triangle],
 ) -> Size {
-  require renumbered.size == run.size,
-    found.size >= 3 * run.size,
-    known + found.size <= u32.max_value()
+  require renumbered.size == run.size, known + 3 * run.size <= sources.size <= u32.max_value()
+  proved require are_numbers_of(numbers, sources, known)
 
-  var count: Size = 0
+  claim has_grown(numbers, sources, result, old sources, known)
+  claim every index, own in renumbered { has_same_corners(own, run[index], sources, result) }
+  claim every i in known..result {
+    any triangle in run { triangle.has(sources[i]) }
+  }
+
+  var count = known
   for index, triangle in run {
+    invariant has_grown(numbers, sources, count, old sources, known)
+    invariant every done in 0..index {
+      has_same_corners(renumbered[done], run[done], sources, count)
+    }
+
+    invariant every i in known..count {
+      any other in run { other.has(sources[i]) }
+    }
+
     run.prefetch(index + step)
     renumbered.prefetch(index + step)
-    for corner, vertex in triangle {
-      renumbered[index][corner] = number_of(vertex, edit numbers, edit found, known, edit count)
-    }
+    renumber_one(triangle, edit numbers, edit sources, edit count, edit renumbered[index])
   }
 
   count
@@ -113,20 +211,39 @@ simd fn number_listed(
   chosen: [u32],
   known: Size,
   edit numbers: [u32],
-  edit found: [u32],
+  edit sources: [u32],
   edit renumbered: [Triangle],
 ) -> Size {
-  require renumbered.size == chosen.size,
-    found.size >= 3 * chosen.size,
-    known + found.size <= u32.max_value()
+  require renumbered.size == chosen.size, known + 3 * chosen.size <= sources.size <= u32.max_value()
+  proved require are_numbers_of(numbers, sources, known)
 
-  var count: Size = 0
+  claim has_grown(numbers, sources, result, old sources, known)
+  claim every index, own in renumbered {
+    chosen[index] < triangles.size
+      and has_same_corners(own, triangles[chosen[index]], sources, result)
+  }
+
+  claim every i in known..result { is_used(sources[i], triangles, chosen) }
+
+  var count = known
   for index, triangle in chosen {
+    invariant has_grown(numbers, sources, count, old sources, known)
+    invariant every done in 0..index {
+      chosen[done] < triangles.size
+        and has_same_corners(renumbered[done], triangles[chosen[done]], sources, count)
+    }
+
+    invariant every i in known..count { is_used(sources[i], triangles, chosen) }
+
     triangles.prefetch(Int(triangle) + step)
     renumbered.prefetch(index + step)
-    for corner, vertex in triangles[triangle] {
-      renumbered[index][corner] = number_of(vertex, edit numbers, edit found, known, edit count)
-    }
+    renumber_one(
+      triangles[triangle],
+      edit numbers,
+      edit sources,
+      edit count,
+      edit renumbered[index],
+    )
   }
 
   count
@@ -135,37 +252,111 @@ simd fn number_listed(
 // How many triangles ahead to fetch vertices' numbers. The triangles are fetched twice as early.
 const lead = 24
 
-// This has no branches, since nothing could guess them for scattered triangles. It only numbers as
-// many of the chosen as there's room for.
+// It only numbers as many of the chosen as there's room for.
 simd fn number_scattered(
   triangles: [Triangle],
   chosen: [u32],
   known: Size,
   edit numbers: [u32],
-  edit found: [u32],
+  edit sources: [u32],
   edit renumbered: [Triangle],
 ) -> Size {
-  require renumbered.size <= chosen.size, found.size >= 3 * renumbered.size
-  require known + found.size <= u32.max_value()
+  require renumbered.size <= chosen.size,
+    known + 3 * renumbered.size <= sources.size <= u32.max_value()
+  proved require are_numbers_of(numbers, sources, known)
+
+  claim has_grown(numbers, sources, result, old sources, known)
+  claim every index, own in renumbered {
+    chosen[index] < triangles.size
+      and has_same_corners(own, triangles[chosen[index]], sources, result)
+  }
+
+  claim every i in known..result { is_used(sources[i], triangles, chosen) }
 
   // Fetching ahead only pays for a mesh that's too large for the cache.
   reach = if numbers.size > 1 << 17 { chosen.size - 2 * lead } else { 0 }
-  var count: Size = 0
+  var count = known
   for index in 0..renumbered.size {
+    invariant has_grown(numbers, sources, count, old sources, known)
+    invariant every done in 0..index {
+      chosen[done] < triangles.size
+        and has_same_corners(renumbered[done], triangles[chosen[done]], sources, count)
+    }
+
+    invariant every i in known..count { is_used(sources[i], triangles, chosen) }
+
     if index < reach {
       triangles.prefetch(chosen[index + 2 * lead])
       for vertex in triangles[chosen[index + lead]] { numbers.prefetch(vertex) }
     }
 
-    for corner, vertex in triangles[chosen[index]] {
-      before = numbers[vertex]
-      found[count] = vertex
-      count += Int(before == 0)
-      number = if before == 0 { u32(known + count) } else { before }
-      numbers[vertex] = number
-      renumbered[index][corner] = number - 1
-    }
+    renumber_without_branches(
+      triangles[chosen[index]],
+      edit numbers,
+      edit sources,
+      edit count,
+      edit renumbered[index],
+    )
   }
 
   count
+}
+
+// Along a surface, the processor can usually guess which corners are new.
+inline fn renumber_one(
+  triangle: Triangle,
+  edit numbers: [u32],
+  edit sources: [u32],
+  edit count: Size,
+  edit own: Triangle,
+) {
+  proved require are_numbers_of(numbers, sources, count)
+
+  claim has_grown(numbers, sources, count, old sources, old count)
+  claim has_same_corners(own, triangle, sources, count)
+  claim every i in old count..count { triangle.has(sources[i]) }
+
+  for corner, vertex in triangle {
+    invariant has_grown(numbers, sources, count, old sources, old count)
+    invariant every done in 0..corner { own[done] < count and sources[own[done]] == triangle[done] }
+    invariant every i in old count..count { triangle.has(sources[i]) }
+
+    var number = numbers[vertex]
+    if number == 0 {
+      sources[count] = vertex
+      count += 1
+      number = u32(count)
+      numbers[vertex] = number
+    }
+
+    own[corner] = number - 1
+  }
+}
+
+// Nothing could guess them for scattered triangles.
+inline fn renumber_without_branches(
+  triangle: Triangle,
+  edit numbers: [u32],
+  edit sources: [u32],
+  edit count: Size,
+  edit own: Triangle,
+) {
+  proved require are_numbers_of(numbers, sources, count)
+
+  claim has_grown(numbers, sources, count, old sources, old count)
+  claim has_same_corners(own, triangle, sources, count)
+  claim every i in old count..count { triangle.has(sources[i]) }
+
+  for corner, vertex in triangle {
+    invariant has_grown(numbers, sources, count, old sources, old count)
+    invariant every done in 0..corner { own[done] < count and sources[own[done]] == triangle[done] }
+    invariant every i in old count..count { triangle.has(sources[i]) }
+
+    before = numbers[vertex]
+    sources[count] = vertex
+    count += Int(before == 0)
+    number = if before == 0 { u32(count) } else { before }
+    numbers[vertex] = number
+    own[corner] = number - 1
+  }
 }

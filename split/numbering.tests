@@ -38,3 +38,9 @@ test "a batch of several steps, with one gap" {
   var numbering = Numbering.new(vertex_count)
   expect_first_uses(edit numbering, triangles, chosen, each(Order.all))
 }
+
+test "triangles that only begin and end like a run aren't taken for one" {
+  triangles: List<Triangle> = [[0, 1, 2], [3, 4, 5], [6, 7, 8], [8, 0, 4]]
+  var numbering = Numbering.new(9)
+  expect_first_uses(edit numbering, triangles, [0, each(0, 2), 1, 3], :surface)
+}
