@@ -33,12 +33,16 @@ pub type BoneSet { places: [u16; most_bones], size: u8 } where size <= most_bone
 pub fn BoneSet.of(bones: [u16]) -> BoneSet {
   require bones.size <= most_bones
 
+  claim every bone in bones { result.bones().has(bone) }
+
   var sorted = [u16(0); most_bones]
   sorted[..bones.size].copy_from(bones)
   sorted[..bones.size].sort()
 
   var places = [u16(0); most_bones], size = 0
-  for bone in sorted[..bones.size] {
+  for at, bone in sorted[..bones.size] {
+    invariant 0 <= size <= at and every done in sorted[..at] { places[..size].has(done) }
+
     if size > 0 and places[size - 1] == bone { continue }
     places[size] = bone
     size += 1

@@ -9,6 +9,21 @@ import ./groups { BoneSet, TableSize, most_bones }
 // Each table is in ascending order.
 pub data Plan { tables: List<List<u16>>, batch_of_group: List<u32> }
 
+pub spec fn Plan.fits(self, table_size: Int) -> Bool {
+  every table in @tables { table.size <= table_size }
+}
+
+// Each group's batch has all of its bones.
+pub spec fn Plan.covers(self, sets: [BoneSet]) -> Bool {
+  @batch_of_group.size == sets.size and every group, set in sets {
+    @batch_of_group[group] < @tables.size and has_all(@tables[@batch_of_group[group]], set)
+  }
+}
+
+spec fn has_all(table: [u16], set: BoneSet) -> Bool {
+  every bone in set.bones() { table.has(bone) }
+}
+
 pub fn plan(
   sets: [BoneSet],
   table_size: TableSize,
@@ -16,22 +31,26 @@ pub fn plan(
 ) -> Plan {
   require every set in sets { set.bones().size <= table_size }
 
-  tested claim every table in result.tables { table.size <= table_size }
-  tested claim every group, set in sets {
-    every bone in set.bones() { result.tables[result.batch_of_group[group]].has(bone) }
-  }
+  claim result.fits(table_size)
+  claim result.covers(sets)
 
   var planner = Planner.new(sets, table_size, allowances)
   for group in 0..sets.size {
+    invariant planner.is_valid(sets) and planner.table_size == table_size
+    invariant every done in 0..group { planner.groups[done].is_placed }
+
     if planner.groups[group].is_placed { continue }
-    if not planner.fits(sets[group]) { planner.end_batch() }
+    if not planner.fits(sets[group]) { planner.end_batch(proof_only(sets)) }
     planner.place(sets, u32(group))
     while planner.next_candidate() is some(candidate) {
+      invariant planner.is_valid(sets) and planner.table_size == table_size
+      invariant every done in 0..group + 1 { planner.groups[done].is_placed }
+
       if planner.fits(sets[candidate]) { planner.place(sets, candidate) }
     }
   }
 
-  if not sets.is_empty() { planner.end_batch() }
+  if not sets.is_empty() { planner.end_batch(proof_only(sets)) }
   Plan { tables: take planner.tables, batch_of_group: take planner.batch_of_group }
 }
 
@@ -67,10 +86,45 @@ type Bone {
 // didn't reach the group, so it only decides the order in which groups are tried.
 type Group { is_placed: Bool, size: u8, missing: u8 }
 
+// No table is too large, and each group that's placed has its bones in its batch's table.
+spec fn Planner.is_valid(self, sets: [BoneSet]) -> Bool {
+  @groups.size == sets.size
+    and @batch_of_group.size == sets.size
+    and @table.size <= @table_size
+    and (every table in @tables { table.size <= @table_size })
+    and (every number, bone in @bones {
+      if bone.is_in_table {
+        any slot in @table { slot == number }
+      }
+    })
+    and every group, set in sets {
+      batch = @batch_of_group[group]
+      if @groups[group].is_placed {
+        batch <= @tables.size
+          and has_all(if batch < @tables.size { @tables[batch] } else { @table }, set)
+      }
+    }
+}
+
+spec fn Planner.lacks(self, bone: u16) -> Bool {
+  bone >= @bones.size or not @bones[bone].is_in_table
+}
+
+spec fn Planner.has_placed_same(self, before: Planner) -> Bool {
+  @groups.size == before.groups.size
+    and every number, group in @groups { group.is_placed == before.groups[number].is_placed }
+}
+
 fn Planner.new(sets: [BoneSet], table_size: TableSize, allowances: Allowances) -> Planner {
+  claim result.is_valid(sets) and result.table_size == table_size
+
   var bones = List<Bone>()
   for group, set in reverse sets {
+    invariant every known in bones { not known.is_in_table }
+
     for bone in set.bones() {
+      invariant every known in bones { not known.is_in_table }
+
       if bone >= bones.size {
         bones.grow_to(Int(bone) + 1, Bone { allowance: allowances.base })
       }
@@ -96,6 +150,8 @@ fn Planner.new(sets: [BoneSet], table_size: TableSize, allowances: Allowances) -
 // A group that doesn't fit now can't fit later in the same batch, since each bone that it stops
 // missing takes up a slot.
 fn Planner.fits(self, set: BoneSet) -> Bool {
+  claim result == (@table.size + set.bones().count(bone => @lacks(bone)) <= @table_size)
+
   @table.size + set.bones().count(bone => not @bones[bone].is_in_table) <= @table_size
 }
 
@@ -106,15 +162,48 @@ fn Planner.most_missing(self) -> Int { @table_size - @table.size + leeway }
 pub const leeway = 2
 
 fn Planner.place(edit self, sets: [BoneSet], group: u32) {
+  proved require @is_valid(sets)
+  proved require group < sets.size
+    and @table.size + sets[group].bones().count(bone => @lacks(bone)) <= @table_size
+
+  claim @is_valid(sets) and @groups[group].is_placed
+  claim every other, before in old @groups {
+    if before.is_placed { @groups[other].is_placed }
+  }
+
   @groups[group].is_placed = true
   @batch_of_group[group] = u32(@tables.size)
-  for bone in sets[group].bones() {
+  spec marked = self
+  for at, bone in sets[group].bones() {
+    invariant @has_placed_same(marked)
+    invariant @table.size
+      <= marked.table.size + sets[group].bones()[..at].count(done => (old self).lacks(done))
+    invariant every other: u16 {
+      if @lacks(other) { (old self).lacks(other) }
+    }
+
+    invariant every number, known in @bones {
+      if known.is_in_table {
+        any slot in @table { slot == number }
+      }
+    }
+
+    invariant every slot in marked.table { @table.has(slot) }
+    invariant every done in sets[group].bones()[..at] { @table.has(done) }
+
     if not @bones[bone].is_in_table { @add_to_table(bone) }
   }
 }
 
 // Adds a bone, which makes candidates of the groups that use it.
 fn Planner.add_to_table(edit self, bone: u16) {
+  claim @table == old @table + [bone]
+    and @has_placed_same(old self)
+    and @bones.size == old @bones.size
+  claim every number, known in @bones {
+    known.is_in_table == (number == bone or (old @bones)[number].is_in_table)
+  }
+
   @table.push(bone)
   @bones[bone].is_in_table = true
 
@@ -125,6 +214,9 @@ fn Planner.add_to_table(edit self, bone: u16) {
 
   var still_waiting = first
   for at in first..users.size {
+    invariant @groups.size == old @groups.size
+      and every number, group in @groups { group.is_placed == (old @groups)[number].is_placed }
+
     user = users[at]
     edit group = @groups[user]
     if group.is_placed { continue }
@@ -152,9 +244,30 @@ fn Planner.next_candidate(edit self) -> u32? {
   none
 }
 
-fn Planner.end_batch(edit self) {
-  for bone in @table { @bones[bone].is_in_table = false }
-  for group in @noticed { @groups[group].missing = @groups[group].size }
+fn Planner.end_batch(edit self, sets: ProofOnly<List<BoneSet>>) {
+  proved require @is_valid(sets)
+
+  claim @is_valid(sets) and @table.is_empty() and @has_placed_same(old self)
+  claim every number, group in @groups {
+    if group.is_placed { @batch_of_group[number] < @tables.size }
+  }
+
+  for at, bone in @table {
+    invariant every number, known in @bones {
+      if known.is_in_table {
+        any slot in @table[at..] { slot == number }
+      }
+    }
+
+    @bones[bone].is_in_table = false
+  }
+
+  for group in @noticed {
+    invariant @has_placed_same(old self)
+
+    @groups[group].missing = @groups[group].size
+  }
+
   @tables.push(@table.sorted())
   @table.clear()
   @noticed.clear()
