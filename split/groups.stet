@@ -1,6 +1,7 @@
 // Groups triangles that use exactly the same bones. It's groups that the planner counts.
 
 import parallel
+import ../trim/rules { bone_at }
 import ../trim/vertices { unpack_bones }
 import ./corners { Corners, Unpacked, block_size, lanes, vectors }
 
@@ -57,6 +58,23 @@ pub fn BoneSet.bones(self) -> [u16] { @places[..@size] }
 // bone, so equal sets have equal keys.
 type Key = [u64; 3]
 
+spec fn has_bone(key: Key, bone: u16) -> Bool {
+  opaque
+
+  rules.has_bone(key[0], bone) or rules.has_bone(key[1], bone) or rules.has_bone(key[2], bone)
+}
+
+// The triangle's vertices exist, and the key has all of their bones.
+spec fn is_key_of(key: Key, vertex_bones: [u64], triangle: Triangle) -> Bool {
+  opaque
+
+  every corner in 0..3 {
+    triangle[corner] < vertex_bones.size and every place in 0..4 {
+      has_bone(key, bone_at(vertex_bones[triangle[corner]], place))
+    }
+  }
+}
+
 // The groups are numbered in the order that they first appear.
 pub type Groups {
   keys: List<Key>,
@@ -66,13 +84,34 @@ pub type Groups {
 
 pub fn Groups.set(self, group: Size) -> BoneSet { bones_of(@keys[group]) }
 
-pub fn Groups.sets(self) -> List<BoneSet> { parallel.map(@keys, bones_of) }
+// Each triangle's group has all of its bones.
+pub spec fn Groups.covers(self, vertex_bones: [u64], triangles: [Triangle]) -> Bool {
+  @of_triangle.size == triangles.size and every triangle, group in @of_triangle {
+    group < @keys.size and is_key_of(@keys[group], vertex_bones, triangles[triangle])
+  }
+}
+
+pub spec fn Groups.are_in(self, sets: [BoneSet]) -> Bool {
+  sets.size == @keys.size and every group, key in @keys {
+    every bone: u16 {
+      if has_bone(key, bone) { sets[group].bones().has(bone) }
+    }
+  }
+}
+
+pub fn Groups.sets(self) -> List<BoneSet> {
+  claim @are_in(result)
+
+  parallel.map(@keys, bones_of)
+}
 
 // The number of triangles whose keys are made at once, and the number that a core takes of those.
 const round_size = 16 * run_size
 const run_size = 4 * block_size
 
 pub fn find(vertex_bones: [u64], triangles: [Triangle], table_size: TableSize) -> Groups {
+  claim if succeeds { result.covers(vertex_bones, triangles) }
+
   var groups = Groups { keys: [], first_triangles: [], of_triangle: [] }
   groups.of_triangle.reserve_exact(triangles.size)
   groups.keys.reserve_exact(triangles.size)
@@ -80,16 +119,68 @@ pub fn find(vertex_bones: [u64], triangles: [Triangle], table_size: TableSize) -
   // At least a third of these stay empty.
   var slots = List.filled(triangles.size + triangles.size / 2, Slot {})
   var keys = List<Key>.filled(min(triangles.size, round_size).round_up(lanes), [0; 3])
-  for first in 0..triangles.size by round_size {
-    end = min(first + round_size, triangles.size)
-    keys[..(end - first).round_up(lanes)].parallel_chunks(run_size, (start, edit run) => {
-      make_keys(vertex_bones, triangles[..end], first + start, table_size, edit run)
-    })
+  while groups.of_triangle.size < triangles.size {
+    decreases triangles.size - groups.of_triangle.size
+    invariant groups.of_triangle.size <= triangles.size
+      and groups.covers(vertex_bones, triangles[..groups.of_triangle.size])
 
-    groups.add(keys[..end - first], edit slots)
+    first = groups.of_triangle.size
+    in_round = triangles[first..min(first + round_size, triangles.size)]
+    make_round(
+      vertex_bones,
+      in_round,
+      first,
+      table_size,
+      edit keys[..in_round.size.round_up(lanes)],
+    )
+    groups.add(keys[..in_round.size], edit slots)
+    prove every triangle in first..first + in_round.size {
+      is_key_of(groups.keys[groups.of_triangle[triangle]], vertex_bones, triangles[triangle])
+    } by {
+      prove groups.keys[groups.of_triangle[triangle]] == keys[triangle - first]
+    }
   }
 
   groups
+}
+
+// Does what `make_keys` does, on all cores.
+fn make_round(
+  vertex_bones: [u64],
+  triangles: [Triangle],
+  first: Size,
+  table_size: TableSize,
+  edit keys: [Key],
+) {
+  proved require keys.size == triangles.size.round_up(lanes)
+
+  claim if succeeds {
+    every index, triangle in triangles { is_key_of(keys[index], vertex_bones, triangle) }
+  }
+
+  // A pass keeps its failure for later, since a proof can't follow a parallel loop that fails.
+  var faults = List<SplitError?>.filled(triangles.size.ceil_div(run_size), none)
+  parallel.each_index(faults.size, run => {
+    invariant every index in 0..min(run * run_size, triangles.size) {
+      if faults[index / run_size] is none { is_key_of(keys[index], vertex_bones, triangles[index]) }
+    }
+
+    start = run * run_size
+    in_run = triangles.chunk_up_to(run, run_size)
+    edit run_keys = keys.chunk_up_to(run, run_size)
+    make_keys(vertex_bones, in_run, first + start, table_size, edit run_keys) catch fault {
+      faults[run] = fault
+      return
+    }
+
+    prove every index in start..start + in_run.size {
+      is_key_of(run_keys[index - start], vertex_bones, triangles[index])
+    }
+  })
+
+  for kept in faults {
+    if kept is some(fault) { fail fault }
+  }
 }
 
 // How many keys ahead to fetch a slot.
@@ -101,29 +192,43 @@ type Slot { number: u32 = 0, check: u32 = 0 }
 
 // Puts the next triangles in their groups.
 fn Groups.add(edit self, keys: [Key], edit slots: [Slot]) {
+  claim @of_triangle.size == old @of_triangle.size + keys.size
+  claim (old @of_triangle).is_prefix_of(@of_triangle) and (old @keys).is_prefix_of(@keys)
+  claim every index, key in keys {
+    @keys.get(@of_triangle[old @of_triangle.size + index]) == key
+  }
+
   hashes = keys.map(hash_of)
   for index, key in keys {
+    invariant @of_triangle.size == old @of_triangle.size + index
+    invariant (old @of_triangle).is_prefix_of(@of_triangle) and (old @keys).is_prefix_of(@keys)
+    invariant every done in 0..index {
+      @keys.get(@of_triangle[old @of_triangle.size + done]) == keys[done]
+    }
+
     if hashes.get(index + lead) is some(later) { slots.prefetch(slot_for(later, slots.size)) }
-
-    check = u32.wrap(hashes[index])
-    var at = slot_for(hashes[index], slots.size)
-    for _ in 0..slots.size {
-      slot = slots[at]
-      if slot.number == 0 or (slot.check == check and are_same(@keys[slot.number - 1], key)) {
-        break
-      }
-
-      at = if at + 1 < slots.size { at + 1 } else { 0 }
-    }
-
-    if slots[at].number == 0 {
-      @keys.push(key)
-      @first_triangles.push(u32(@of_triangle.size))
-      slots[at] = Slot { number: u32(@keys.size), check }
-    }
-
-    @of_triangle.push(slots[at].number - 1)
+    group = @group_for(key, hashes[index], edit slots)
+    @of_triangle.push(group)
   }
+}
+
+// Finds the next triangle's group, or starts one.
+inline fn Groups.group_for(edit self, key: Key, hash: u64, edit slots: [Slot]) -> u32 {
+  claim @keys.get(result) == key and (old @keys).is_prefix_of(@keys)
+
+  check = u32.wrap(hash)
+  var at = slot_for(hash, slots.size)
+  for _ in 0..slots.size {
+    slot = slots[at]
+    if slot.number == 0 { break }
+    if slot.check == check and are_same(@keys[slot.number - 1], key) { return slot.number - 1 }
+    at = if at + 1 < slots.size { at + 1 } else { 0 }
+  }
+
+  @keys.push(key)
+  @first_triangles.push(u32(@of_triangle.size))
+  slots[at] = Slot { number: u32(@keys.size), check }
+  slots[at].number - 1
 }
 
 inline fn hash_of(key: Key) -> u64 {
@@ -140,8 +245,8 @@ inline fn slot_for(hash: u64, slot_count: Size) -> Size { Int(hash.mul_high(u64(
 
 inline fn are_same(a: Key, b: Key) -> Bool { (a[0] == b[0]) & (a[1] == b[1]) & (a[2] == b[2]) }
 
-// Checks the triangles from `first` on, and makes their keys. There's room for whole vectors of
-// those.
+// Checks some triangles, whose numbers start at `first`, and makes their keys. There's room for
+// whole vectors of those.
 fn make_keys(
   vertex_bones: [u64],
   triangles: [Triangle],
@@ -149,23 +254,52 @@ fn make_keys(
   table_size: TableSize,
   edit keys: [Key],
 ) {
+  proved require keys.size == triangles.size.round_up(lanes)
+
+  claim if succeeds {
+    every index, triangle in triangles { is_key_of(keys[index], vertex_bones, triangle) }
+  }
+
   var gathered: Corners = [[0; block_size]; 3]
   var unpacked: Unpacked = [[[0; lanes]; most_bones]; vectors]
-  for start in 0..keys.size by block_size {
-    at = first + start
-    in_block = triangles[at..min(at + block_size, triangles.size)]
+  for block in 0..triangles.size.ceil_div(block_size) {
+    invariant every index in 0..min(block * block_size, triangles.size) {
+      is_key_of(keys[index], vertex_bones, triangles[index])
+    }
+
+    start = block * block_size
+    in_block = triangles[start..min(start + block_size, triangles.size)]
     if not corners.gather(vertex_bones, in_block, edit gathered) or table_size < most_bones {
       for index, triangle in in_block {
-        check_triangle(vertex_bones, triangle, at + index, table_size)
+        invariant every done in in_block[..index] { corners.exists(done, vertex_bones.size) }
+
+        check_triangle(vertex_bones, triangle, first + start + index, table_size)
       }
     }
 
     _ = corners.unpack(gathered, edit unpacked)
-    sort_into_keys(unpacked, edit keys[start..min(start + block_size, keys.size)])
+    edit block_keys = keys[start..min(start + block_size, keys.size)]
+    sort_into_keys(unpacked, edit block_keys)
+    prove every index in start..start + in_block.size {
+      is_key_of(block_keys[index - start], vertex_bones, triangles[index])
+    } by {
+      at = index - start
+      prove every corner in 0..3 {
+        every place in 0..4 {
+          has_bone(block_keys[at], bone_at(gathered[corner][at], place))
+        }
+      } by {
+        prove corners.is_unpacked(unpacked[at / lanes], gathered, at / lanes, corner)
+        prove unpacked[at / lanes][4 * corner + place][at % lanes]
+          == bone_at(gathered[corner][at], place)
+      }
+    }
   }
 }
 
 fn check_triangle(vertex_bones: [u64], triangle: Triangle, number: Size, table_size: TableSize) {
+  claim if succeeds { corners.exists(triangle, vertex_bones.size) }
+
   var bones = [u64(0); 3]
   for corner, vertex in triangle {
     bones[corner] = vertex_bones.get(vertex) else fail SplitError.no_such_vertex(number, vertex)
@@ -175,52 +309,207 @@ fn check_triangle(vertex_bones: [u64], triangle: Triangle, number: Size, table_s
   if size > table_size { fail SplitError.table_too_small(number, size) }
 }
 
+// A triangle's bones are down one lane of these.
+type Rows = [[u16; lanes]; most_bones]
+
+spec fn is_in_lane(bone: u16, rows: Rows, lane: Int) -> Bool {
+  0 <= lane < lanes and any place in 0..most_bones { rows[place][lane] == bone }
+}
+
+// No lane has lost a bone.
+spec fn has_all(rows: Rows, before: Rows) -> Bool {
+  every lane in 0..lanes {
+    every bone: u16 {
+      if is_in_lane(bone, before, lane) { is_in_lane(bone, rows, lane) }
+    }
+  }
+}
+
 simd fn sort_into_keys(unpacked: Unpacked, edit keys: [Key]) {
   require keys.size <= block_size
+  proved require keys.size % lanes == 0
+
+  claim every index, key in keys {
+    every place in 0..most_bones { has_bone(key, unpacked[index / lanes][place][index % lanes]) }
+  }
 
   for vector in 0..keys.size / lanes {
-    var bones = unpacked[vector]
-    sort_lanes(edit bones)
-    for place in reverse 1..most_bones {
-      for lane in 0..lanes {
-        is_repeat = bones[place][lane] == bones[place - 1][lane]
-        bones[place][lane] = if is_repeat { bones[0][lane] } else { bones[place][lane] }
+    invariant every index in 0..vector * lanes {
+      every place in 0..most_bones {
+        has_bone(keys[index], unpacked[index / lanes][place][index % lanes])
       }
     }
 
+    var bones = unpacked[vector]
     sort_lanes(edit bones)
-    var words = [[u64(0); lanes]; 3]
-    for word in 0..3 {
-      for lane in 0..lanes {
-        for place in 0..4 {
-          words[word][lane] |= u64(bones[4 * word + place][lane]) << (16 * place)
-        }
+    replace_repeats(edit bones)
+    sort_lanes(edit bones)
+    words = words_of(bones)
+    prove every lane in 0..lanes {
+      every place in 0..most_bones {
+        has_bone([words[0][lane], words[1][lane], words[2][lane]], unpacked[vector][place][lane])
       }
+    } by {
+      prove is_in_lane(unpacked[vector][place][lane], unpacked[vector], lane)
+      prove is_in_lane(unpacked[vector][place][lane], bones, lane)
     }
 
     for lane in 0..lanes {
+      invariant every index in 0..vector * lanes + lane {
+        every place in 0..most_bones {
+          has_bone(keys[index], unpacked[index / lanes][place][index % lanes])
+        }
+      }
+
       keys[vector * lanes + lane] = [words[0][lane], words[1][lane], words[2][lane]]
     }
   }
 }
 
-// An odd-even transposition sort, down each lane.
-inline fn sort_lanes(edit bones: [[u16; lanes]; most_bones]) {
-  for _ in 0..most_bones / 2 {
-    for pair in 0..most_bones / 2 { order_pair(edit bones, 2 * pair) }
-    for pair in 0..most_bones / 2 - 1 { order_pair(edit bones, 2 * pair + 1) }
+inline fn replace_repeats(edit bones: Rows) {
+  claim has_all(bones, old bones)
+
+  for place in reverse 1..most_bones {
+    invariant has_all(bones, old bones)
+
+    spec before = bones
+    for lane in 0..lanes {
+      invariant every row in 0..most_bones {
+        every other in 0..lanes {
+          bones[row][other] == before[row][other]
+            or (row == place and other < lane and before[place][other] == before[place - 1][other])
+        }
+      }
+
+      is_repeat = bones[place][lane] == bones[place - 1][lane]
+      bones[place][lane] = if is_repeat { bones[0][lane] } else { bones[place][lane] }
+    }
+
+    prove every lane in 0..lanes {
+      every row in 0..most_bones { is_in_lane(before[row][lane], bones, lane) }
+    } by {
+      prove bones[row][lane] == before[row][lane] or bones[place - 1][lane] == before[row][lane]
+    }
   }
 }
 
-inline fn order_pair(edit bones: [[u16; lanes]; most_bones], place: Size) {
+inline fn words_of(bones: Rows) -> [[u64; lanes]; 3] {
+  claim every lane in 0..lanes {
+    every place in 0..most_bones {
+      has_bone([result[0][lane], result[1][lane], result[2][lane]], bones[place][lane])
+    }
+  }
+
+  var words = [[u64(0); lanes]; 3]
+  for word in 0..3 {
+    invariant every row in 0..word {
+      every lane in 0..lanes { words[row][lane] == word_of(bones, row, lane) }
+    }
+
+    for lane in 0..lanes {
+      invariant every row in 0..word {
+        every other in 0..lanes { words[row][other] == word_of(bones, row, other) }
+      }
+
+      invariant every done in 0..lane { words[word][done] == word_of(bones, word, done) }
+
+      words[word][lane] = word_of(bones, word, lane)
+    }
+  }
+
+  prove every lane in 0..lanes {
+    every place in 0..most_bones { rules.has_bone(words[place / 4][lane], bones[place][lane]) }
+  } by {
+    prove words[place / 4][lane] == word_of(bones, place / 4, lane)
+    prove bone_at(word_of(bones, place / 4, lane), place % 4) == bones[place][lane]
+  }
+
+  words
+}
+
+inline fn word_of(bones: Rows, word: Size, lane: Size) -> u64 {
+  require word < 3, lane < lanes
+
+  claim every place in 0..4 { bone_at(result, place) == bones[4 * word + place][lane] }
+
+  u64(bones[4 * word][lane])
+    | u64(bones[4 * word + 1][lane]) << 16
+    | u64(bones[4 * word + 2][lane]) << 32
+    | u64(bones[4 * word + 3][lane]) << 48
+}
+
+// An odd-even transposition sort, down each lane.
+inline fn sort_lanes(edit bones: Rows) {
+  claim has_all(bones, old bones)
+
+  for _ in 0..most_bones / 2 {
+    invariant has_all(bones, old bones)
+
+    for pair in 0..most_bones / 2 {
+      invariant has_all(bones, old bones)
+
+      order_pair(edit bones, 2 * pair)
+    }
+
+    for pair in 0..most_bones / 2 - 1 {
+      invariant has_all(bones, old bones)
+
+      order_pair(edit bones, 2 * pair + 1)
+    }
+  }
+}
+
+inline fn order_pair(edit bones: Rows, place: Size) {
+  require place + 1 < most_bones
+
+  claim has_all(bones, old bones)
+
   for lane in 0..lanes {
+    invariant every other in 0..lanes {
+      (high, low) = (
+        max((old bones)[place][other], (old bones)[place + 1][other]),
+        min((old bones)[place][other], (old bones)[place + 1][other]),
+      )
+      every row in 0..most_bones {
+        bones[row][other]
+          == if other < lane and row == place {
+            low
+          } else if other < lane and row == place + 1 {
+            high
+          } else {
+            (old bones)[row][other]
+          }
+      }
+    }
+
     (a, b) = (bones[place][lane], bones[place + 1][lane])
     (bones[place][lane], bones[place + 1][lane]) = (min(a, b), max(a, b))
+  }
+
+  prove every lane in 0..lanes {
+    every row in 0..most_bones { is_in_lane((old bones)[row][lane], bones, lane) }
+  } by {
+    before = (old bones)[row][lane]
+    prove bones[row][lane] == before
+      or bones[place][lane] == before
+      or bones[place + 1][lane] == before
   }
 }
 
 fn bones_of(words: [u64; 3]) -> BoneSet {
+  claim every bone: u16 {
+    if has_bone(words, bone) { result.bones().has(bone) }
+  }
+
   var bones = [u16(0); most_bones]
   for i, packed in words { bones[4 * i..4 * i + 4].copy_from(unpack_bones(packed)) }
+  prove every i in 0..3 {
+    every place in 0..4 { bones[4 * i + place] == bone_at(words[i], place) }
+  }
+
+  prove every i in 0..3 {
+    every place in 0..4 { bones.has(bone_at(words[i], place)) }
+  }
+
   BoneSet.of(bones)
 }
