@@ -4,6 +4,7 @@ import parallel
 import ../trim/vertices { Trimmed }
 import ./bitmap_planner { Draft, Planner }
 import ./bitmaps { Block }
+import ./coverage
 import ./group_planner
 import ./groups { Groups, TableSize, Triangle }
 import ./members
@@ -59,7 +60,11 @@ const most_jobs = 8
 fn Mesh.split_by_bitmaps(self, table_size: TableSize) -> List<Batch>? {
   blocks = try bitmaps.blocks_of(@vertices.bones, @triangles, @order)
   var planning = Planner.new(blocks, table_size, @allowances)
-  @plan_and_build(blocks, edit planning, left: @triangles.size)
+  batches = try @plan_and_build(blocks, edit planning, left: @triangles.size)
+
+  // The planner isn't proved, so what it made is only used if it keeps the rules.
+  if batches.any(batch => batch.bones.size > table_size) { return none }
+  if coverage.check(batches, @triangles.size) { batches } else { none }
 }
 
 // Another core builds each job's batches while this one plans the rest.
