@@ -4,6 +4,7 @@
 pub module
 
 import ./split/batches
+import ./split/coverage { times_drawn }
 import ./split/groups
 import ./split/packing
 import ./trim/input
@@ -120,5 +121,42 @@ pub fn Skin.split(self, triangles: [Triangle], table_size: TableSize) -> List<Ba
     fails SplitError {
   require triangles.size <= u32.max_value()
 
-  batches.split(@trimmed, triangles, table_size)
+  // Every triangle is in exactly one batch, with the same corners in the same order.
+  claim if succeeds {
+    every triangle in 0..triangles.size { times_drawn(result, u32(triangle)) == 1 }
+  }
+
+  claim if succeeds {
+    every batch in result {
+      batch.triangles.size == batch.source_triangles.size
+        and every index, source in batch.source_triangles {
+          every corner in 0..3 {
+            batch.source_vertices[batch.triangles[index][corner]] == triangles[source][corner]
+          }
+        }
+    }
+  }
+
+  claim if succeeds {
+    every batch in result { batch.bones.size <= table_size }
+  }
+
+  // Each copy of a vertex has its weights, and its slots in the batch's table hold its bones.
+  claim if succeeds {
+    every batch in result {
+      batch.vertex_bytes.size == vertex_size * batch.source_vertices.size
+        and every index, source in batch.source_vertices {
+          every place in 0..4 {
+            batch.bones[batch.vertex_bytes[vertex_size * index + place]]
+                == @vertex(source).bones[place]
+              and batch.vertex_bytes[vertex_size * index + 4 + place]
+                == @vertex(source).weights[place]
+          }
+        }
+    }
+  }
+
+  made = batches.split(@trimmed, triangles, table_size)
+  proof coverage.each_is_drawn_once(made, triangles.size)
+  made
 }

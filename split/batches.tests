@@ -130,3 +130,14 @@ test "groups that would take too many steps are left to the plain planner" {
   found = groups.find(vertices.bones, triangles, 12)
   expect Mesh { vertices, triangles, order: :surface }.plan_groups_by_bitmaps(found, 12) is none
 }
+
+test "a plan that leaves a bone out of a table isn't built" {
+  vertices = trimmed([vertex_with([1, 2, 3, 4]), vertex_with([7; 4])])
+  mesh = Mesh { vertices, triangles: [[1, 1, 1], [0, 1, 0]], order: :surface }
+  found = groups.find(vertices.bones, mesh.triangles, 5)
+  var plan = Plan { tables: [[7], [1, 2, 3, 4, 7]], batch_of_group: [0, 1] }
+  expect mesh.build_plan(found, plan) is not none
+
+  plan.tables[1].remove(each(0..5))
+  expect mesh.build_plan(found, plan) is none
+}

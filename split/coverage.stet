@@ -106,6 +106,24 @@ inline fn starts_with_run(triangles: [u32]) -> Bool {
   masks.bitmask_x16(lane => triangles[lane] != triangles[0] +% u32(lane)) == 0
 }
 
+pub proof fn lists_are_complete(lists: [List<u32>], batches: [Batch], triangle_count: Int) {
+  require batches.size == lists.size,
+    every number, batch in batches { batch.source_triangles == lists[number] }
+  require lists.sum(list => list.size) == triangle_count
+  require every triangle in 0..triangle_count {
+    any list in lists {
+      any member in list { member == triangle }
+    }
+  }
+
+  claim is_complete(batches, triangle_count)
+
+  prove every done in 0..=lists.size {
+    batches[..done].sum(batch => batch.source_triangles.size)
+      == lists[..done].sum(list => list.size)
+  }
+}
+
 pub proof fn each_is_drawn_once(batches: [Batch], triangle_count: Int) {
   require triangle_count <= u32.max_value(), is_complete(batches, triangle_count)
 

@@ -4,6 +4,7 @@ import parallel
 import ../trim/rules { bone_at }
 import ../trim/vertices { unpack_bones }
 import ./corners { Corners, Unpacked, block_size, lanes, vectors }
+import ./packing
 
 // Three vertex numbers.
 pub type Triangle = [u32; 3]
@@ -95,6 +96,21 @@ pub spec fn Groups.are_in(self, sets: [BoneSet]) -> Bool {
   sets.size == @keys.size and every group, key in @keys {
     every bone: u16 {
       if has_bone(key, bone) { sets[group].bones().has(bone) }
+    }
+  }
+}
+
+pub proof fn sets_have_the_bones(
+  found: Groups,
+  sets: [BoneSet],
+  vertex_bones: [u64],
+  triangles: [Triangle],
+) {
+  require found.covers(vertex_bones, triangles), found.are_in(sets)
+
+  claim every triangle, group in found.of_triangle {
+    group < sets.size and every vertex in triangles[triangle] {
+      packing.has_bones_of(sets[group].bones(), vertex_bones, vertex)
     }
   }
 }

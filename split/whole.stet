@@ -1,14 +1,18 @@
 // A mesh whose bone numbers are all below the table's size is one batch, and needs no plan.
 
 import parallel
+import ../trim/rules { bone_at }
 import ../trim/vertices { Trimmed }
 import ./groups { TableSize, Triangle }
+import ./packing { has_bones_of }
 
 // The number of triangles or vertices that a core takes at a time.
 const run_size = 1 << 13
 
 // This is also false for a mesh that has no batches, or has to be refused.
 pub fn is_one_batch(vertices: Trimmed, triangles: [Triangle], table_size: TableSize) -> Bool {
+  claim if result { vertices.highest_bone < table_size }
+
   if vertices.highest_bone >= table_size or triangles.is_empty() { return false }
 
   highest = parallel.map(triangles.chunks(run_size).list(), highest_vertex)
@@ -28,17 +32,48 @@ simd fn highest_vertex(triangles: [Triangle]) -> u32 {
 pub fn table_of(vertices: Trimmed, chosen: [u32]) -> List<u16> {
   require vertices.highest_bone <= u8.max_value()
 
-  found = parallel.map(chosen.chunks(run_size).list(), run => {
-    var is_used = [false; 256]
-    for vertex in run {
-      bones = vertices.bones[vertex]
-      for place in 0..4 { is_used[u8.wrap(bones >> (16 * place))] = true }
-    }
+  proved require vertices.is_valid()
 
-    is_used
+  claim result.size <= vertices.highest_bone + 1
+  claim every vertex in chosen { has_bones_of(result, vertices.bones, vertex) }
+
+  found = parallel.filled_by(chosen.size.ceil_div(run_size), run => {
+    bones_used(vertices.bones, chosen.chunk_up_to(run, run_size))
   })
 
-  List
-    .filled_by(Int(vertices.highest_bone) + 1, bone => u16(bone))
-    .filter(bone => found.any(is_used => is_used[bone]))
+  all = List.filled_by(Int(vertices.highest_bone) + 1, bone => u16(bone))
+  table = all.filter(bone => found.any(is_used => is_used[bone]))
+  prove every index, vertex in chosen {
+    every place in 0..4 {
+      vertex >= vertices.bones.size or table.has(bone_at(vertices.bones[vertex], place))
+    }
+  } by {
+    if vertex < vertices.bones.size {
+      bone = bone_at(vertices.bones[vertex], place)
+      prove all[bone] == bone
+      prove found[index / run_size][bone]
+    }
+  }
+
+  table
+}
+
+inline fn bones_used(vertex_bones: [u64], chosen: [u32]) -> [Bool; 256] {
+  claim every vertex in chosen {
+    vertex < vertex_bones.size
+      and every place in 0..4 { result[u8.wrap(bone_at(vertex_bones[vertex], place))] }
+  }
+
+  var is_used = [false; 256]
+  for at, vertex in chosen {
+    invariant every done in chosen[..at] {
+      done < vertex_bones.size
+        and every place in 0..4 { is_used[u8.wrap(bone_at(vertex_bones[done], place))] }
+    }
+
+    bones = vertex_bones[vertex]
+    for place in 0..4 { is_used[u8.wrap(bones >> (16 * place))] = true }
+  }
+
+  is_used
 }
