@@ -41,8 +41,8 @@ pub spec fn is_faithful(batch: Batch, vertices: Trimmed, triangles: [Triangle]) 
     and packing.are_copies(batch.vertex_bytes, batch.bones, vertices, sources)
 }
 
-// What's being split.
-type Mesh {
+// What's being split. It's public so that test/large.stet can ask for one way or another.
+pub data Mesh {
   vertices: read Trimmed,
   triangles: [Triangle],
   order: Order,
@@ -116,7 +116,7 @@ fn Mesh.job_size(self) -> Size { @triangles.size / most_jobs + 1024 }
 
 const most_jobs = 8
 
-fn Mesh.split_by_bitmaps(self, table_size: TableSize) -> List<Batch>? {
+pub fn Mesh.split_by_bitmaps(self, table_size: TableSize) -> List<Batch>? {
   claim if result is some(batches) { @is_split_into(batches, table_size) }
 
   blocks = try bitmaps.blocks_of(@vertices.bones, @triangles, @order)
@@ -178,7 +178,7 @@ fn Mesh.split_by_groups(self, table_size: TableSize) -> List<Batch> {
 }
 
 // This planner isn't proved either, so its plan is only used if it keeps the rules.
-fn Mesh.split_groups_by_bitmaps(self, found: Groups, table_size: TableSize) -> List<Batch>? {
+pub fn Mesh.split_groups_by_bitmaps(self, found: Groups, table_size: TableSize) -> List<Batch>? {
   proved require found.of_triangle.size == @triangles.size
 
   claim if result is some(batches) { @is_split_into(batches, table_size) }

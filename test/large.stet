@@ -5,6 +5,10 @@ import bonetrim { Batch, BonesPerVertex, Influence, Loss, Skin, TableSize }
 import ../bench/characters
 import ../bench/checksums { Checksum }
 import ../bench/meshes { Mesh }
+import ../split/batches as splitting
+import ../split/groups
+import ../split/order { Order }
+import ../trim/vertices
 
 fn check(holds: Bool, rule: Str) {
   if not holds { panic("this doesn't hold: {rule}") }
@@ -201,6 +205,27 @@ fn check_bad_triangles(take mesh: Mesh) {
   }
 }
 
+// `split` drops a fast planner's batches if they're wrong, so its answers alone wouldn't show that.
+fn check_fast_planners(mesh: Mesh, table_size: TableSize, is_for_bitmaps: Bool) {
+  expected = bonetrim.trim(mesh.influences, mesh.counts).split(mesh.triangles, table_size)
+  trimmed = vertices.trim(mesh.influences, mesh.counts, 4)
+  whole = splitting.Mesh {
+    vertices: trimmed,
+    triangles: mesh.triangles,
+    order: Order.of(mesh.triangles),
+  }
+
+  if is_for_bitmaps {
+    check(whole.split_by_bitmaps(table_size) == expected, "the bitmap planner's batches are used")
+  }
+
+  found = groups.find(trimmed.bones, mesh.triangles, table_size)
+  check(
+    whole.split_groups_by_bitmaps(found, table_size) == expected,
+    "the group planner's batches are used",
+  )
+}
+
 // The checksums were made before the package was tuned, when split/planner.stet planned every mesh.
 fn main() {
   check_mesh(meshes.cloth(1000, 1, 200), 64, most_batches: 4, expected: 0x3015_d538_04ac_793b)
@@ -244,6 +269,11 @@ fn main() {
     expected: 0xaf68_893a_ce28_75e5,
     keep: 3,
   )
+
+  for mesh in [large_rig, meshes.shuffled(large_rig)] {
+    check_fast_planners(mesh, 32, is_for_bitmaps: true)
+    check_fast_planners(with_root(mesh), 16, is_for_bitmaps: false)
+  }
 
   check_bad_vertices(large_rig)
   check_bad_triangles(small_rig)
