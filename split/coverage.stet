@@ -51,6 +51,10 @@ simd fn has_all(batches: [Batch], first: Size, count: Size) -> Bool {
     invariant every at, seen in is_seen { seen == 0 or is_drawn(batches, first + at) }
 
     all = batch.source_triangles[..]
+
+    // If there are thousands of batches, most are nowhere near.
+    if all.is_empty() or all[0] >= first + count or all[all.size - 1] < first { continue }
+
     later = all[all.partition_point(triangle => triangle < first)..]
     in_run = later[..later.partition_point(triangle => triangle < first + count)]
     spec before = is_seen
