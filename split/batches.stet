@@ -77,6 +77,8 @@ pub fn split(vertices: Trimmed, triangles: [Triangle], table_size: TableSize) ->
     }
   }
 
+  claim if groups.surely_fit(triangles, vertices.bones.size, table_size) { succeeds }
+
   mesh = Mesh { vertices, triangles, order: Order.of(triangles) }
   if whole.is_one_batch(vertices, triangles, table_size) { return [mesh.as_one_batch()] }
   if mesh.split_by_bitmaps(table_size) is some(batches) { return batches }
@@ -166,6 +168,7 @@ fn Mesh.build_drafts(self, blocks: [Block], drafts: [Draft]) -> List<Batch>? {
 // the triangles that have the same bones.
 fn Mesh.split_by_groups(self, table_size: TableSize) -> List<Batch> {
   claim if succeeds { @is_split_into(result, table_size) }
+  claim if groups.surely_fit(@triangles, @vertices.bones.size, table_size) { succeeds }
 
   found = groups.find(@vertices.bones, @triangles, table_size)
   if @split_groups_by_bitmaps(found, table_size) is some(batches) { return batches }

@@ -125,8 +125,16 @@ pub fn Groups.sets(self) -> List<BoneSet> {
 const round_size = 16 * run_size
 const run_size = 4 * block_size
 
+// The vertices all exist, and no triangle could be too much for the table.
+pub spec fn surely_fit(triangles: [Triangle], vertex_count: Int, table_size: Int) -> Bool {
+  table_size >= most_bones
+    and every triangle in triangles { corners.exists(triangle, vertex_count) }
+}
+
 pub fn find(vertex_bones: [u64], triangles: [Triangle], table_size: TableSize) -> Groups {
   claim if succeeds { result.covers(vertex_bones, triangles) }
+
+  claim if surely_fit(triangles, vertex_bones.size, table_size) { succeeds }
 
   var groups = Groups { keys: [], first_triangles: [], of_triangle: [] }
   groups.of_triangle.reserve_exact(triangles.size)
@@ -174,9 +182,15 @@ fn make_round(
     every index, triangle in triangles { is_key_of(keys[index], vertex_bones, triangle) }
   }
 
+  claim if surely_fit(triangles, vertex_bones.size, table_size) { succeeds }
+
   // A pass keeps its failure for later, since a proof can't follow a parallel loop that fails.
   var faults = List<SplitError?>.filled(triangles.size.ceil_div(run_size), none)
   parallel.each_index(faults.size, run => {
+    invariant if surely_fit(triangles, vertex_bones.size, table_size) {
+      every fault in faults { fault is none }
+    }
+
     invariant every index in 0..min(run * run_size, triangles.size) {
       if faults[index / run_size] is none { is_key_of(keys[index], vertex_bones, triangles[index]) }
     }
@@ -275,6 +289,8 @@ fn make_keys(
   claim if succeeds {
     every index, triangle in triangles { is_key_of(keys[index], vertex_bones, triangle) }
   }
+
+  claim if surely_fit(triangles, vertex_bones.size, table_size) { succeeds }
 
   var gathered: Corners = [[0; block_size]; 3]
   var unpacked: Unpacked = [[[0; lanes]; most_bones]; vectors]

@@ -368,6 +368,8 @@ pub fn Loader.load_singly(edit self, influences: [Influence], counts: [u32], fir
       and every vertex in 0..counts.size { any_has_weight(@keys_of(vertex)) }
   }
 
+  claim if rules.are_acceptable(influences, counts) { succeeds }
+
   @starts.fill(0)
   @lengths.fill(0)
   var at: Size = 0, end: Size = 0, longest: Size = 0
@@ -409,6 +411,8 @@ fn Loader.load_list(edit self, in_strip: Size, influences: [Influence], first_ve
     @lengths[in_strip] <= influences.size and @starts[in_strip] + @lengths[in_strip] <= @keys.size
   }
 
+  claim if rules.is_acceptable(influences) { succeeds }
+
   // It leaves the other vertices alone.
   claim @starts == old @starts and @keys.size == old @keys.size
   claim every other in 0..strip_size {
@@ -428,6 +432,7 @@ fn Loader.load_list(edit self, in_strip: Size, influences: [Influence], first_ve
   spec unwritten = keys
   spec var weighted = 0
   for at, Influence { bone, weight } in influences {
+    invariant has_weight == any done in influences[..at] { done.weight > 0.0 }
     invariant first_key - 1 <= @key_count < first_key + min(at, keys.size)
     invariant every latest in @latest_keys { latest <= @key_count }
     invariant every i in @key_count + 1 - first_key..keys.size { keys[i] == unwritten[i] }
@@ -474,8 +479,8 @@ fn Loader.load_list(edit self, in_strip: Size, influences: [Influence], first_ve
       // A bone that's listed twice pulls with both weights.
       edit key = keys[@latest_keys[bone] - first_key]
       combined = F32(weight_of(key)) + weight
-      if not combined.is_finite() { fail TrimError.bad_weight(vertex, bone) }
       proof adding_to_a_key(key, weight_on(influences[..at], bone), weight)
+      if not combined.is_finite() { fail TrimError.bad_weight(vertex, bone) }
       key = network.key_of(bone, combined)
     }
 

@@ -36,6 +36,21 @@ pub spec fn weight_on(list: [Influence], bone: u16) -> F32 {
   if last.bone == bone { before + last.weight } else { before }
 }
 
+// No weight is negative, none overflows by itself or with its bone's others, and one is above zero.
+pub spec fn is_acceptable(list: [Influence]) -> Bool {
+  opaque
+
+  (every at, influence in list {
+    0.0 <= influence.weight <= F32.max_value()
+      and weight_on(list[..at + 1], influence.bone) <= F32.max_value()
+  }) and any influence in list { influence.weight > 0.0 }
+}
+
+pub spec fn are_acceptable(influences: [Influence], counts: [u32]) -> Bool {
+  counts.sum() == influences.size
+    and every vertex in 0..counts.size { is_acceptable(list_of(influences, counts, vertex)) }
+}
+
 type Place = Int where 0 <= it < 4
 
 // One of the four weights or bones that are packed in a word.

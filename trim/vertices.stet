@@ -53,6 +53,8 @@ pub fn trim(influences: [Influence], counts: [u32], keep: BonesPerVertex) -> Tri
       }
   }
 
+  claim if rules.are_acceptable(influences, counts) { succeeds }
+
   var run_starts: List<Int> = [0], counted = 0
   for run in 0..counts.size.ceil_div(run_size) {
     invariant run_starts.size == run + 1
@@ -76,6 +78,10 @@ pub fn trim(influences: [Influence], counts: [u32], keep: BonesPerVertex) -> Tri
   var faults = List<TrimError?>.filled(highest_bones.size, none)
   parallel.each_index(highest_bones.size, run => {
     invariant every later in run..faults.size { faults[later] is none }
+    invariant if rules.are_acceptable(influences, counts) {
+      every fault in faults { fault is none }
+    }
+
     invariant every vertex in 0..min(run * run_size, counts.size) {
       if faults[vertex / run_size] is none {
         is_trimmed(list_of(influences, counts, vertex), keep, bones[vertex], weights[vertex])
@@ -156,6 +162,8 @@ fn trim_run(
       is_trimmed(list_of(influences, counts, vertex), keep, bones[vertex], weights[vertex])
     }
   }
+
+  claim if rules.are_acceptable(influences, counts) { succeeds }
 
   var loader = Loader.new(), ranked = Ranking.new(), at: Size = 0
   for strip in 0..counts.size.ceil_div(strip_size) {

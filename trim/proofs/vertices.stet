@@ -90,9 +90,30 @@ proof fn lists_of_part(influences: [Influence], counts: [u32], first: Int, end: 
     )
   }
 
+  claim if rules.are_acceptable(influences, counts) {
+    rules.are_acceptable(
+      influences[start_of(counts, first)..start_of(counts, end)],
+      counts[first..end],
+    )
+  }
+
   rules.lists_follow_one_another(counts[first..end])
   prove every vertex in first..end {
     start_of(counts, vertex)
       == start_of(counts, first) + start_of(counts[first..end], vertex - first)
+  }
+
+  prove every vertex in 0..end - first {
+    identical(
+      list_of(
+        influences[start_of(counts, first)..start_of(counts, end)],
+        counts[first..end],
+        vertex,
+      ),
+      list_of(influences, counts, first + vertex),
+    )
+  } by {
+    prove start_of(counts, first + vertex)
+      == start_of(counts, first) + start_of(counts[first..end], vertex)
   }
 }
