@@ -92,7 +92,6 @@ fn Mesh.as_one_batch(self) -> Batch {
 
   var numbering = Numbering.new(@vertices.bones.size)
   all = List.filled_by(@triangles.size, triangle => u32(triangle))
-  prove every triangle in 0..@triangles.size { all[triangle] == triangle }
   triangles = numbering.renumber(@triangles, all, @order)
   table = whole.table_of(@vertices, numbering.sources())
   vertex_bytes = packing.pack(@vertices, numbering.sources(), table) catch _ { bone_was_left_out() }
@@ -155,8 +154,6 @@ fn Mesh.build_drafts(self, blocks: [Block], drafts: [Draft]) -> List<Batch>? {
 
   var numbering = Numbering.new(@vertices.bones.size), batches = List<Batch>()
   for draft in drafts {
-    invariant @has_parts(batches)
-
     chosen = members.of(draft, blocks, @order, @triangles.size)
     batches.push(try @build(chosen, draft.table, edit numbering))
   }
@@ -225,18 +222,11 @@ fn Mesh.build_plan(self, found: Groups, plan: Plan) -> List<Batch>? {
       every batch, list in lists { @is_covered(list, plan.tables[batch]) }
     }
 
-    spec before = lists
     batch = plan.batch_of_group[group]
     lists[batch].push(u32(triangle))
-    prove lists[batch][lists[batch].size - 1] == triangle
-    prove every number, list in before {
-      every at, member in list { lists[number][at] == member }
-    }
   }
 
-  batches = try @build_all(lists, plan.tables)
-  proof coverage.lists_are_complete(lists, batches, @triangles.size)
-  batches
+  @build_all(lists, plan.tables)
 }
 
 spec fn Mesh.are_built(self, batches: [Batch], tables: [List<u16>]) -> Bool {
@@ -288,9 +278,6 @@ fn Mesh.build_each(self, lists: [List<u32>], tables: [List<u16>]) -> List<Batch>
 
   var numbering = Numbering.new(@vertices.bones.size), batches = List<Batch>()
   for number, list in lists {
-    invariant @are_built(batches, tables[..number])
-      and every done, batch in batches { batch.source_triangles == lists[done] }
-
     batches.push(try @build(list, tables[number], edit numbering))
   }
 

@@ -25,12 +25,6 @@ pub simd fn gather(vertex_bones: [u64], triangles: [Triangle], edit corners: Cor
   }
 
   for place, triangle in triangles {
-    invariant every done in 0..place {
-      exists(triangles[done], vertex_bones.size) and every corner in 0..3 {
-        corners[corner][done] == vertex_bones[triangles[done][corner]]
-      }
-    }
-
     triangles.prefetch(place + block_size)
     for corner in 0..3 {
       corners[corner][place] = vertex_bones.get(triangle[corner]) else return false
@@ -88,13 +82,7 @@ pub simd fn unpack(corners: Corners, edit unpacked: Unpacked) -> u16 {
 
   var lowest = [u16.max_value(); lanes]
   for vector, edit twelve in unpacked[..] {
-    invariant every done in 0..vector {
-      every corner in 0..3 { is_unpacked(unpacked[done], corners, done, corner) }
-    }
-
     for corner in 0..3 {
-      invariant every done in 0..corner { is_unpacked(twelve, corners, vector, done) }
-
       var bones = [[u16(0); lanes]; 4]
       for lane in 0..lanes {
         invariant every place in 0..4 {

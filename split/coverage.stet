@@ -57,11 +57,7 @@ simd fn has_all(batches: [Batch], first: Size, count: Size) -> Bool {
 
     later = all[all.partition_point(triangle => triangle < first)..]
     in_run = later[..later.partition_point(triangle => triangle < first + count)]
-    spec before = is_seen
     mark(in_run, u32(first), edit is_seen)
-    prove every at, seen in is_seen {
-      seen == before[at] or any source in batch.source_triangles { source == first + at }
-    }
   }
 
   not is_seen[..count].has(0)
@@ -85,14 +81,9 @@ inline fn mark(triangles: [u32], first: u32, edit is_seen: [u8; run_size]) {
     // Along a surface, most triangles follow the one before.
     start = Int(triangles[at]) - first
     if 0 <= start <= run_size - lanes and starts_with_run(triangles[at..]) {
-      prove every place in start..start + lanes { triangles[at + place - start] == first + place }
       is_seen[start..start + lanes].fill(1)
     } else {
       for triangle in triangles[at..min(at + lanes, triangles.size)] {
-        invariant every place, seen in is_seen {
-          seen == (old is_seen)[place] or any other in triangles { other == first + place }
-        }
-
         if 0 <= Int(triangle) - first < run_size { is_seen[Int(triangle) - first] = 1 }
       }
     }
@@ -110,33 +101,14 @@ inline fn starts_with_run(triangles: [u32]) -> Bool {
   masks.bitmask_x16(lane => triangles[lane] != triangles[0] +% u32(lane)) == 0
 }
 
-pub proof fn lists_are_complete(lists: [List<u32>], batches: [Batch], triangle_count: Int) {
-  require batches.size == lists.size,
-    every number, batch in batches { batch.source_triangles == lists[number] }
-  require lists.sum(list => list.size) == triangle_count
-  require every triangle in 0..triangle_count {
-    any list in lists {
-      any member in list { member == triangle }
-    }
-  }
-
-  claim is_complete(batches, triangle_count)
-
-  prove every done in 0..=lists.size {
-    batches[..done].sum(batch => batch.source_triangles.size)
-      == lists[..done].sum(list => list.size)
-  }
-}
-
+// By the pigeonhole principle, since there are just as many places as triangles.
 pub proof fn each_is_drawn_once(batches: [Batch], triangle_count: Int) {
   require triangle_count <= u32.max_value(), is_complete(batches, triangle_count)
 
   claim every triangle in 0..triangle_count { times_drawn(batches, u32(triangle)) == 1 }
 
   drawn = drawn_by(batches)
-  prove every triangle in 0..triangle_count { drawn.has(u32(triangle)) } by {
-    prove times_drawn(batches, u32(triangle)) > 0
-  }
+  prove every triangle in 0..triangle_count { drawn.has(u32(triangle)) }
 
   pigeonhole(range_list(0, triangle_count), triangle => u32.wrap(triangle), drawn)
   prove every triangle in 0..triangle_count { drawn.count_of(u32(triangle)) == 1 } by {

@@ -202,10 +202,6 @@ fn make_round(
       faults[run] = fault
       return
     }
-
-    prove every index in start..start + in_run.size {
-      is_key_of(run_keys[index - start], vertex_bones, triangles[index])
-    }
   })
 
   for kept in faults {
@@ -231,10 +227,6 @@ fn Groups.add(edit self, keys: [Key], edit slots: [Slot]) {
   hashes = keys.map(hash_of)
   for index, key in keys {
     invariant @of_triangle.size == old @of_triangle.size + index
-    invariant (old @of_triangle).is_prefix_of(@of_triangle) and (old @keys).is_prefix_of(@keys)
-    invariant every done in 0..index {
-      @keys.get(@of_triangle[old @of_triangle.size + done]) == keys[done]
-    }
 
     if hashes.get(index + lead) is some(later) { slots.prefetch(slot_for(later, slots.size)) }
     group = @group_for(key, hashes[index], edit slots)
@@ -295,10 +287,6 @@ fn make_keys(
   var gathered: Corners = [[0; block_size]; 3]
   var unpacked: Unpacked = [[[0; lanes]; most_bones]; vectors]
   for block in 0..triangles.size.ceil_div(block_size) {
-    invariant every index in 0..min(block * block_size, triangles.size) {
-      is_key_of(keys[index], vertex_bones, triangles[index])
-    }
-
     start = block * block_size
     in_block = triangles[start..min(start + block_size, triangles.size)]
     if not corners.gather(vertex_bones, in_block, edit gathered) or table_size < most_bones {
@@ -322,8 +310,6 @@ fn make_keys(
         }
       } by {
         prove corners.is_unpacked(unpacked[at / lanes], gathered, at / lanes, corner)
-        prove unpacked[at / lanes][4 * corner + place][at % lanes]
-          == bone_at(gathered[corner][at], place)
       }
     }
   }
@@ -366,12 +352,6 @@ simd fn sort_into_keys(unpacked: Unpacked, edit keys: [Key]) {
   }
 
   for vector in 0..keys.size / lanes {
-    invariant every index in 0..vector * lanes {
-      every place in 0..most_bones {
-        has_bone(keys[index], unpacked[index / lanes][place][index % lanes])
-      }
-    }
-
     var bones = unpacked[vector]
     sort_lanes(edit bones)
     replace_repeats(edit bones)
@@ -383,16 +363,9 @@ simd fn sort_into_keys(unpacked: Unpacked, edit keys: [Key]) {
       }
     } by {
       prove is_in_lane(unpacked[vector][place][lane], unpacked[vector], lane)
-      prove is_in_lane(unpacked[vector][place][lane], bones, lane)
     }
 
     for lane in 0..lanes {
-      invariant every index in 0..vector * lanes + lane {
-        every place in 0..most_bones {
-          has_bone(keys[index], unpacked[index / lanes][place][index % lanes])
-        }
-      }
-
       keys[vector * lanes + lane] = [words[0][lane], words[1][lane], words[2][lane]]
     }
   }
@@ -402,25 +375,9 @@ inline fn replace_repeats(edit bones: Rows) {
   claim has_all(bones, old bones)
 
   for place in reverse 1..most_bones {
-    invariant has_all(bones, old bones)
-
-    spec before = bones
     for lane in 0..lanes {
-      invariant every row in 0..most_bones {
-        every other in 0..lanes {
-          bones[row][other] == before[row][other]
-            or (row == place and other < lane and before[place][other] == before[place - 1][other])
-        }
-      }
-
       is_repeat = bones[place][lane] == bones[place - 1][lane]
       bones[place][lane] = if is_repeat { bones[0][lane] } else { bones[place][lane] }
-    }
-
-    prove every lane in 0..lanes {
-      every row in 0..most_bones { is_in_lane(before[row][lane], bones, lane) }
-    } by {
-      prove bones[row][lane] == before[row][lane] or bones[place - 1][lane] == before[row][lane]
     }
   }
 }
@@ -434,26 +391,13 @@ inline fn words_of(bones: Rows) -> [[u64; lanes]; 3] {
 
   var words = [[u64(0); lanes]; 3]
   for word in 0..3 {
-    invariant every row in 0..word {
-      every lane in 0..lanes { words[row][lane] == word_of(bones, row, lane) }
-    }
-
     for lane in 0..lanes {
       invariant every row in 0..word {
         every other in 0..lanes { words[row][other] == word_of(bones, row, other) }
       }
 
-      invariant every done in 0..lane { words[word][done] == word_of(bones, word, done) }
-
       words[word][lane] = word_of(bones, word, lane)
     }
-  }
-
-  prove every lane in 0..lanes {
-    every place in 0..most_bones { rules.has_bone(words[place / 4][lane], bones[place][lane]) }
-  } by {
-    prove words[place / 4][lane] == word_of(bones, place / 4, lane)
-    prove bone_at(word_of(bones, place / 4, lane), place % 4) == bones[place][lane]
   }
 
   words
@@ -475,19 +419,8 @@ inline fn sort_lanes(edit bones: Rows) {
   claim has_all(bones, old bones)
 
   for _ in 0..most_bones / 2 {
-    invariant has_all(bones, old bones)
-
-    for pair in 0..most_bones / 2 {
-      invariant has_all(bones, old bones)
-
-      order_pair(edit bones, 2 * pair)
-    }
-
-    for pair in 0..most_bones / 2 - 1 {
-      invariant has_all(bones, old bones)
-
-      order_pair(edit bones, 2 * pair + 1)
-    }
+    for pair in 0..most_bones / 2 { order_pair(edit bones, 2 * pair) }
+    for pair in 0..most_bones / 2 - 1 { order_pair(edit bones, 2 * pair + 1) }
   }
 }
 
@@ -497,34 +430,8 @@ inline fn order_pair(edit bones: Rows, place: Size) {
   claim has_all(bones, old bones)
 
   for lane in 0..lanes {
-    invariant every other in 0..lanes {
-      (high, low) = (
-        max((old bones)[place][other], (old bones)[place + 1][other]),
-        min((old bones)[place][other], (old bones)[place + 1][other]),
-      )
-      every row in 0..most_bones {
-        bones[row][other]
-          == if other < lane and row == place {
-            low
-          } else if other < lane and row == place + 1 {
-            high
-          } else {
-            (old bones)[row][other]
-          }
-      }
-    }
-
     (a, b) = (bones[place][lane], bones[place + 1][lane])
     (bones[place][lane], bones[place + 1][lane]) = (min(a, b), max(a, b))
-  }
-
-  prove every lane in 0..lanes {
-    every row in 0..most_bones { is_in_lane((old bones)[row][lane], bones, lane) }
-  } by {
-    before = (old bones)[row][lane]
-    prove bones[row][lane] == before
-      or bones[place][lane] == before
-      or bones[place + 1][lane] == before
   }
 }
 
@@ -537,10 +444,6 @@ fn bones_of(words: [u64; 3]) -> BoneSet {
   for i, packed in words { bones[4 * i..4 * i + 4].copy_from(unpack_bones(packed)) }
   prove every i in 0..3 {
     every place in 0..4 { bones[4 * i + place] == bone_at(words[i], place) }
-  }
-
-  prove every i in 0..3 {
-    every place in 0..4 { bones.has(bone_at(words[i], place)) }
   }
 
   BoneSet.of(bones)

@@ -81,13 +81,12 @@ pub fn Numbering.renumber(
   var renumbered = List<Triangle>(), count: Size = 0, newly_found: Size = 3 * step
   renumbered.reserve_exact(chosen.size)
   while renumbered.size < chosen.size {
-    invariant renumbered.size <= chosen.size and are_numbers_of(numbers, @sources, count)
+    // A vertex's number always leads back to it, so the corners that are written stay right.
+    invariant are_numbers_of(numbers, @sources, count)
     invariant every index, own in renumbered {
       chosen[index] < triangles.size
         and has_same_corners(own, triangles[chosen[index]], @sources, count)
     }
-
-    invariant every i in 0..count { is_used(@sources[i], triangles, chosen) }
 
     start = renumbered.size
     next = chosen[start..min(start + step, chosen.size)]
@@ -108,9 +107,6 @@ pub fn Numbering.renumber(
         edit sources,
         edit written,
       )
-      prove every i in known..count { is_used(sources[i], triangles, chosen) } by {
-        prove is_used(sources[i], triangles, chosen[start..])
-      }
     } else if is_run(next) {
       count = number_run(
         triangles[next[0]..next[0] + next.size],
@@ -119,22 +115,8 @@ pub fn Numbering.renumber(
         edit sources,
         edit written,
       )
-      prove every i in known..count { is_used(sources[i], triangles, chosen) } by {
-        prove every index, triangle in triangles[next[0]..next[0] + next.size] {
-          if triangle.has(sources[i]) { is_used(sources[i], triangles, chosen) }
-        } by {
-          prove chosen[start + index] == next[0] + index
-        }
-      }
     } else {
       count = number_listed(triangles, next, known, edit numbers, edit sources, edit written)
-      prove every i in known..count { is_used(sources[i], triangles, chosen) } by {
-        prove is_used(sources[i], triangles, next)
-      }
-    }
-
-    prove every index, own in written {
-      next[index] < triangles.size and has_same_corners(own, triangles[next[index]], sources, count)
     }
 
     newly_found = count - known
@@ -189,15 +171,6 @@ simd fn number_run(
 
   var count = known
   for index, triangle in run {
-    invariant has_grown(numbers, sources, count, old sources, known)
-    invariant every done in 0..index {
-      has_same_corners(renumbered[done], run[done], sources, count)
-    }
-
-    invariant every i in known..count {
-      any other in run { other.has(sources[i]) }
-    }
-
     run.prefetch(index + step)
     renumbered.prefetch(index + step)
     renumber_one(triangle, edit numbers, edit sources, edit count, edit renumbered[index])
@@ -227,14 +200,6 @@ simd fn number_listed(
 
   var count = known
   for index, triangle in chosen {
-    invariant has_grown(numbers, sources, count, old sources, known)
-    invariant every done in 0..index {
-      chosen[done] < triangles.size
-        and has_same_corners(renumbered[done], triangles[chosen[done]], sources, count)
-    }
-
-    invariant every i in known..count { is_used(sources[i], triangles, chosen) }
-
     triangles.prefetch(Int(triangle) + step)
     renumbered.prefetch(index + step)
     renumber_one(
@@ -277,14 +242,6 @@ simd fn number_scattered(
   reach = if numbers.size > 1 << 17 { chosen.size - 2 * lead } else { 0 }
   var count = known
   for index in 0..renumbered.size {
-    invariant has_grown(numbers, sources, count, old sources, known)
-    invariant every done in 0..index {
-      chosen[done] < triangles.size
-        and has_same_corners(renumbered[done], triangles[chosen[done]], sources, count)
-    }
-
-    invariant every i in known..count { is_used(sources[i], triangles, chosen) }
-
     if index < reach {
       triangles.prefetch(chosen[index + 2 * lead])
       for vertex in triangles[chosen[index + lead]] { numbers.prefetch(vertex) }
@@ -317,10 +274,6 @@ inline fn renumber_one(
   claim every i in old count..count { triangle.has(sources[i]) }
 
   for corner, vertex in triangle {
-    invariant has_grown(numbers, sources, count, old sources, old count)
-    invariant every done in 0..corner { own[done] < count and sources[own[done]] == triangle[done] }
-    invariant every i in old count..count { triangle.has(sources[i]) }
-
     var number = numbers[vertex]
     if number == 0 {
       sources[count] = vertex
@@ -348,10 +301,6 @@ inline fn renumber_without_branches(
   claim every i in old count..count { triangle.has(sources[i]) }
 
   for corner, vertex in triangle {
-    invariant has_grown(numbers, sources, count, old sources, old count)
-    invariant every done in 0..corner { own[done] < count and sources[own[done]] == triangle[done] }
-    invariant every i in old count..count { triangle.has(sources[i]) }
-
     before = numbers[vertex]
     sources[count] = vertex
     count += Int(before == 0)

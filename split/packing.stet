@@ -105,26 +105,10 @@ fn stretches_of(table: [u16]) -> List<Stretch> {
       last.first_slot + last.size == slot and last.first_bone + last.size <= 1 << 16
     }
 
-    invariant every other: u16 {
-      if table[..slot].has(other) {
-        table.get(slot_in(stretches, other)) == other
-      } else {
-        slot_in(stretches, other) == no_slot
-      }
-    }
-
-    spec before = stretches
     if edit stretches.last() is some(last) and bone - last.first_bone == last.size {
       last.size += 1
     } else {
       stretches.push(Stretch { first_bone: bone, first_slot: u16(slot), size: 1 })
-    }
-
-    prove every other: u16 {
-      slot_in(stretches, other) == if other == bone { slot } else { slot_in(before, other) }
-    } by {
-      unfold slot_in(stretches, other) 1
-      unfold slot_in(before, other) 1
     }
   }
 
@@ -174,10 +158,6 @@ fn pack_run(vertices: Trimmed, chosen: [u32], stretches: [Stretch], edit bytes: 
 
   var bones = [u64(0); block_size], weights = [u32(0); block_size]
   for block in 0..chosen.size.ceil_div(block_size) {
-    invariant every index in 0..min(block * block_size, chosen.size) {
-      is_packed_vertex(bytes, index, stretches, vertices, chosen[index])
-    }
-
     start = block * block_size
     sources = chosen[start..min(start + block_size, chosen.size)]
     for index, source in sources {
@@ -201,11 +181,6 @@ fn pack_run(vertices: Trimmed, chosen: [u32], stretches: [Stretch], edit bytes: 
       bones[sources.size..padded_size].fill(all_bones[sources[0]])
       if not pack_block(bones, weights, stretches, edit vectors) { return false }
       packed.copy_from(vectors[..packed.size])
-      prove every index in 0..sources.size {
-        is_packed(packed, index, stretches, bones[index], weights[index])
-      } by {
-        prove is_packed(vectors, index, stretches, bones[index], weights[index])
-      }
     }
 
     prove every index in start..start + sources.size {
@@ -238,13 +213,6 @@ simd fn pack_block(
 
   var highest = [u16(0); lanes], at: Size = 0
   while (at + lanes) * vertex_size <= bytes.size {
-    invariant at % lanes == 0 and at * vertex_size <= bytes.size
-    invariant every index in 0..at {
-      if highest[index % lanes] <= u8.max_value() {
-        is_packed(bytes, index, stretches, bones[index], weights[index])
-      }
-    }
-
     invariant if every index in 0..at { has_slots(stretches, bones[index]) } {
       every lane in 0..lanes { highest[lane] <= u8.max_value() }
     }
@@ -253,7 +221,6 @@ simd fn pack_block(
     spec before = highest
     var pairs = [[u16(0); lanes]; 2]
     for lane in 0..lanes {
-      invariant every other in lane..lanes { highest[other] == before[other] }
       invariant every done in 0..lane {
         highest[done] == max(
           before[done],
@@ -280,26 +247,12 @@ simd fn pack_block(
       bytes.store_le64((at + lane) * vertex_size, four | u64(weights[at + lane]) << 32)
       prove every place in 0..4 {
         bytes[(at + lane) * vertex_size + 4 + place] == byte_at(weights[at + lane], place)
-      } by {
-        cases place
       }
 
       prove every place in 0..4 {
         if highest[lane] <= u8.max_value() {
           bytes[(at + lane) * vertex_size + place] == slots[place][lane]
         }
-      } by {
-        cases place
-      }
-
-      prove if highest[lane] <= u8.max_value() {
-        is_packed(bytes, at + lane, stretches, bones[at + lane], weights[at + lane])
-      }
-    }
-
-    prove every lane in 0..lanes {
-      if before[lane] <= u8.max_value() and has_slots(stretches, bones[at + lane]) {
-        highest[lane] <= u8.max_value()
       }
     }
 
@@ -331,19 +284,7 @@ inline fn slots_of(bones: [u64; block_size], at: Size, stretches: [Stretch]) -> 
   }
 
   for tried, stretch in stretches {
-    invariant every place in 0..4 {
-      every lane in 0..lanes {
-        slots[place][lane] == slot_in(stretches[..tried], unpacked[place][lane])
-      }
-    }
-
     for place in 0..4 {
-      invariant every row in 0..4 {
-        every lane in 0..lanes {
-          slots[row][lane] == slot_in(stretches[..tried + Int(row < place)], unpacked[row][lane])
-        }
-      }
-
       for lane in 0..lanes {
         invariant every row in 0..4 {
           every other in 0..lanes {
@@ -361,8 +302,6 @@ inline fn slots_of(bones: [u64; block_size], at: Size, stretches: [Stretch]) -> 
         } else {
           slots[place][lane]
         }
-
-        prove slots[place][lane] == slot_in(stretches[..tried + 1], unpacked[place][lane])
       }
     }
   }

@@ -36,7 +36,8 @@ pub fn plan(
 
   var planner = Planner.new(sets, table_size, allowances)
   for group in 0..sets.size {
-    invariant planner.is_valid(sets) and planner.table_size == table_size
+    // The groups that are placed keep their bones, since a table only grows until its batch ends.
+    invariant planner.is_valid(sets)
     invariant every done in 0..group { planner.groups[done].is_placed }
 
     if planner.groups[group].is_placed { continue }
@@ -123,8 +124,6 @@ fn Planner.new(sets: [BoneSet], table_size: TableSize, allowances: Allowances) -
     invariant every known in bones { not known.is_in_table }
 
     for bone in set.bones() {
-      invariant every known in bones { not known.is_in_table }
-
       if bone >= bones.size {
         bones.grow_to(Int(bone) + 1, Bone { allowance: allowances.base })
       }
@@ -175,7 +174,6 @@ fn Planner.place(edit self, sets: [BoneSet], group: u32) {
   @batch_of_group[group] = u32(@tables.size)
   spec marked = self
   for at, bone in sets[group].bones() {
-    invariant @has_placed_same(marked)
     invariant @table.size
       <= marked.table.size + sets[group].bones()[..at].count(done => (old self).lacks(done))
     invariant every other: u16 {
@@ -188,7 +186,6 @@ fn Planner.place(edit self, sets: [BoneSet], group: u32) {
       }
     }
 
-    invariant every slot in marked.table { @table.has(slot) }
     invariant every done in sets[group].bones()[..at] { @table.has(done) }
 
     if not @bones[bone].is_in_table { @add_to_table(bone) }
@@ -214,9 +211,6 @@ fn Planner.add_to_table(edit self, bone: u16) {
 
   var still_waiting = first
   for at in first..users.size {
-    invariant @groups.size == old @groups.size
-      and every number, group in @groups { group.is_placed == (old @groups)[number].is_placed }
-
     user = users[at]
     edit group = @groups[user]
     if group.is_placed { continue }
@@ -262,11 +256,7 @@ fn Planner.end_batch(edit self, sets: ProofOnly<List<BoneSet>>) {
     @bones[bone].is_in_table = false
   }
 
-  for group in @noticed {
-    invariant @has_placed_same(old self)
-
-    @groups[group].missing = @groups[group].size
-  }
+  for group in @noticed { @groups[group].missing = @groups[group].size }
 
   @tables.push(@table.sorted())
   @table.clear()

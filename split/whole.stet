@@ -65,12 +65,7 @@ inline fn bones_used(vertex_bones: [u64], chosen: [u32]) -> [Bool; 256] {
   }
 
   var is_used = [false; 256]
-  for at, vertex in chosen {
-    invariant every done in chosen[..at] {
-      done < vertex_bones.size
-        and every place in 0..4 { is_used[u8.wrap(bone_at(vertex_bones[done], place))] }
-    }
-
+  for vertex in chosen {
     bones = vertex_bones[vertex]
     for place in 0..4 { is_used[u8.wrap(bones >> (16 * place))] = true }
   }

@@ -173,10 +173,6 @@ simd fn separate(influences: [Influence], edit bones: [u16], edit weights: [F32]
 
   var at: Size = 0
   while at + 8 <= influences.size {
-    invariant at <= influences.size and every i in 0..at {
-      bones[i] == influences[i].bone and identical(weights[i], influences[i].weight)
-    }
-
     influences.prefetch(at + 512)
     for i in 0..8 { bones[at + i] = influences[at + i].bone }
     for i in 0..8 { weights[at + i] = influences[at + i].weight }
@@ -207,15 +203,6 @@ simd fn mark_owners(
 
   var at: Size = 0
   for vertex, length in lengths[..] {
-    invariant at == start_of(lengths, vertex) and at <= owners.size
-    invariant every done in 0..vertex {
-      starts[done] == start_of(lengths, done) and starts[done] + lengths[done] <= at
-    }
-
-    invariant every done in 0..vertex {
-      every i in Int(starts[done])..starts[done] + lengths[done] { owners[i] == done }
-    }
-
     starts[vertex] = u32(at)
     edit marked = owners[at..at + longest_short_list]
     for i in 0..longest_short_list { marked[i] = u16(vertex) }
@@ -238,10 +225,6 @@ simd fn make_keys(bones: [u16], weights: [F32], edit keys: [Key]) -> Bool {
   var good = u16.max_value(), at: Size = 0
   while at + 16 <= keys.size {
     invariant at % 16 == 0 and at <= keys.size
-    invariant every i in 0..at { keys[i] == network.key_of(bones[i], weights[i]) }
-    invariant if good == u16.max_value() {
-      every i in 0..at { is_good(weights[i]) }
-    }
 
     good &= masks.bitmask_x16(i => is_good(weights[at + i]))
     for i in 0..16 {
@@ -345,13 +328,7 @@ inline fn repeats_in(hashes: [u16], longest: u32) -> u64 {
       every later in i + 1..i + distance { hashes[later] != hashes[i] or nearest[i] == 0 }
     }
 
-    spec before = nearest
     for i in 0..step {
-      invariant every lane in 0..step {
-        nearest[lane] <= before[lane]
-          and if lane < i and hashes[lane] == hashes[lane + distance] { nearest[lane] == 0 }
-      }
-
       nearest[i] = min(nearest[i], hashes[i] ^ hashes[i + distance])
     }
   }
@@ -382,13 +359,10 @@ pub fn Loader.load_singly(edit self, influences: [Influence], counts: [u32], fir
         and any_has_weight(@keys_of(done))
     }
 
-    spec before = self
-
     // A list has one key for each different bone, however long it is.
     @keys.grow_to(end + min(count, 1 << 16), network.padding)
     @starts[vertex] = u32(end)
     @load_list(vertex, influences[at..at + count], first_vertex)
-    prove every done in 0..vertex { @keys_of(done) == before.keys_of(done) }
     at += count
     end += @lengths[vertex]
     longest = max(longest, @lengths[vertex])

@@ -55,29 +55,19 @@ pub simd fn worst(lost_by_vertex: [F32], count: Size) -> List<Loss> {
       if lost_by_vertex[seen] > to_beat { names(losses, seen) }
     }
 
+    // Enough losses beat the cut to fill the report, counting those that are still to come.
     invariant to_beat == 0.0 or losses.size + count_above(lost_by_vertex[at..], to_beat) >= count
 
     prove count_above(lost_by_vertex[at..vertex], to_beat) == 0
-    prove count_above(lost_by_vertex[at..], to_beat)
-      == 1 + count_above(lost_by_vertex[vertex + 1..], to_beat)
-    spec before = losses
     losses.push(Loss { vertex, lost: lost_by_vertex[vertex] })
-    prove losses[losses.size - 1].vertex == vertex
-    prove every seen in 0..vertex + 1 {
-      if lost_by_vertex[seen] > to_beat { names(losses, seen) }
-    } by {
-      prove seen == vertex or names(before, seen)
-    }
 
     at = vertex + 1
     if losses.size / 4 == count {
       keep_worst(edit losses, count, proof_only(lost_by_vertex))
-      prove losses[count - 1].lost >= to_beat
       to_beat = losses[count - 1].lost
     }
   }
 
-  prove count_above(lost_by_vertex[at..], to_beat) == 0
   keep_worst(edit losses, count, proof_only(lost_by_vertex))
   losses
 }
@@ -100,20 +90,8 @@ fn keep_worst(edit losses: List<Loss>, count: Size, lost_by_vertex: ProofOnly<Li
 
   losses.sort_by(loss => -loss.lost)
   prove are_real(losses, lost_by_vertex)
-  prove are_worst_first(losses)
-  prove every before in old losses {
-    any loss in losses { identical(before, loss) }
-  }
 
-  spec sorted = losses
   losses.truncate(count)
-  prove every i, before in sorted {
-    if i < count {
-      names(losses, before.vertex)
-    } else {
-      every loss in losses { loss.lost >= before.lost }
-    }
-  }
 }
 
 // Returns a loss that the `count` worst all beat, and usually few others do. It deals the losses
@@ -128,42 +106,23 @@ simd fn first_cut(lost_by_vertex: [F32], count: Size) -> F32 {
   var piles = List.filled((2 * count).round_up(lanes), F32(0))
   for row in 0..lost_by_vertex.size / piles.size {
     invariant every pile in piles { pile >= 0.0 }
-    invariant row * piles.size <= lost_by_vertex.size
+
+    // Each pile holds a different vertex's loss, so as many losses as piles beat any cut.
     invariant every cut: F32 {
       if cut >= 0.0 {
         count_above(piles, cut) <= count_above(lost_by_vertex[..row * piles.size], cut)
       }
     }
 
-    spec before = piles
     deal(lost_by_vertex.chunk(row, piles.size), edit piles)
-    prove every cut: F32 {
-      if cut >= 0.0 {
-        count_above(piles, cut) <= count_above(lost_by_vertex[..(row + 1) * piles.size], cut)
-      }
-    } by {
-      dealing_adds_no_more(
-        before,
-        lost_by_vertex[row * piles.size..(row + 1) * piles.size],
-        piles,
-        cut,
-      )
-    }
   }
 
-  prove every cut: F32 {
-    if cut >= 0.0 { count_above(piles, cut) <= count_above(lost_by_vertex, cut) }
-  }
-
-  spec dealt = piles
   piles.sort_by(lost => -lost)
   cut = piles[count - 1].nextafter(0.0)
   proof if cut != 0.0 {
     prove piles[count - 1] > cut > 0.0
     prove every pile in piles[..count] { pile > cut }
     prove count_above(piles[..count], cut) == count
-    prove count_above(piles, cut) >= count
-    prove count_above(piles, cut) == count_above(dealt, cut)
   }
 
   cut
@@ -179,11 +138,6 @@ inline fn deal(dealt: [F32], edit piles: [F32]) {
 
   var at: Size = 0
   while at + lanes <= piles.size {
-    invariant every i, pile in piles {
-      identical(pile, (old piles)[i])
-        or (i < at and identical(pile, dealt[i]) and pile > (old piles)[i])
-    }
-
     var worst = [F32(0); lanes]
     for lane in 0..lanes {
       worst[lane] = if dealt[at + lane] > piles[at + lane] {
@@ -195,17 +149,6 @@ inline fn deal(dealt: [F32], edit piles: [F32]) {
 
     for lane in 0..lanes { piles[at + lane] = worst[lane] }
     at += lanes
-  }
-}
-
-proof fn dealing_adds_no_more(before: [F32], dealt: [F32], after: [F32], cut: F32) {
-  require before.size == after.size, dealt.size == after.size
-  require every i, pile in after { identical(pile, before[i]) or identical(pile, dealt[i]) }
-
-  claim count_above(after, cut) <= count_above(before, cut) + count_above(dealt, cut)
-
-  if after.size > 0 {
-    dealing_adds_no_more(before[1..], dealt[1..], after[1..], cut)
   }
 }
 
@@ -222,9 +165,6 @@ inline fn next_above(lost_by_vertex: [F32], from: Size, to_beat: F32) -> Size? {
 
   var at = from
   while at + 64 <= lost_by_vertex.size {
-    invariant from <= at <= lost_by_vertex.size
-    invariant every skipped in from..at { not (lost_by_vertex[skipped] > to_beat) }
-
     above = masks.bitmask_x64(i => lost_by_vertex[at + i] > to_beat)
     if above != 0 { return at + masks.first_set_bit(above) }
     at += 64

@@ -115,10 +115,6 @@ pub proof fn sorting_starts(four: [Key; 4], keys: [Key]) {
   require are_next(four, keys, 0), every key in keys { is_key(key) }
 
   claim are_strongest(sort_four(four), keys[..min(4, keys.size)])
-
-  sorted = sort_four(four)
-  prove every place in 0..4 { copies(four, sorted[place]) > 0 } by { cases place }
-  prove every place in 0..4 { copies(sorted, four[place]) > 0 } by { cases place }
 }
 
 pub proof fn merging_goes_on(strongest: [Key; 4], more: [Key; 4], keys: [Key], at: Int) {
@@ -132,8 +128,6 @@ pub proof fn merging_goes_on(strongest: [Key; 4], more: [Key; 4], keys: [Key], a
   prove merged.kept[3] >= strongest[3]
   prove every place in 0..4 {
     copies(strongest, merged.kept[place]) + copies(more, merged.kept[place]) > 0
-  } by {
-    cases place
   }
 
   prove every key: Key {

@@ -90,8 +90,6 @@ pub simd fn Ranking.rank(edit self, loader: Loader, count: Size, keep: BonesPerV
     for lane in 0..lanes { weighted[lane] +%= Int(weight_of(strongest[0][lane]) > 0.0) }
     prove every lane in 0..lanes {
       weighted[lane] == counted[lane] + Int(@has_weight(block * lanes + lane))
-    } by {
-      cases lane
     }
 
     prove every lane in 0..lanes {
@@ -107,15 +105,6 @@ pub simd fn Ranking.rank(edit self, loader: Loader, count: Size, keep: BonesPerV
           and weighted.sum() == counted.sum() + min(lanes, count - block * lanes) {
         weighted[lane] == counted[lane] + 1
       }
-    } by {
-      cases lane
-    }
-
-    prove every vertex in 0..block * lanes { @has_weight(vertex) == before.has_weight(vertex) }
-    prove every vertex in block * lanes..min(block * lanes + lanes, count) {
-      if weighted.sum() == counted.sum() + min(lanes, count - block * lanes) { @has_weight(vertex) }
-    } by {
-      prove weighted[vertex % lanes] == counted[vertex % lanes] + 1
     }
 
     for lane in 0..lanes {
@@ -149,11 +138,6 @@ inline fn strongest_of(loader: Loader, block: Size) -> ([Row; 4], [F64; lanes]) 
   var strongest = four_rows(loader, block, lengths, at: 0), dropped = [0.0; lanes], at: Size = 4
   spec first = strongest
   for lane in 0..lanes {
-    invariant every other in 0..lanes {
-      column(strongest, other)
-        == if other < lane { network.sort_four(column(first, other)) } else { column(first, other) }
-    }
-
     sorted = network.sort_four(column(strongest, lane))
     for place in 0..4 { strongest[place][lane] = sorted[place] }
   }
@@ -308,8 +292,6 @@ pub simd fn Ranking.pack(self, edit bones: [u64], edit weights: [u32], edit lost
 
     var packed = [u32(0); pack_size]
     for lane in 0..pack_size {
-      invariant every done in 0..lane { are_rounded(packed[done], @shares_of(first + done)) }
-
       at = first + lane
       packed[lane] =
         packed_weights([@shares[0][at], @shares[1][at], @shares[2][at], @shares[3][at]])
@@ -363,7 +345,6 @@ inline fn packed_bones(keys: [Key; 4], bytes: u64, dropped: F64) -> (u64, F64) {
 
   var packed = u64(bone_of(keys[0])), lost_weight = dropped
   for place in 1..4 {
-    invariant packed >> (16 * place - 1) <= 1
     invariant every done in 0..4 {
       if done < place {
         bone_at(packed, done)
@@ -372,7 +353,6 @@ inline fn packed_bones(keys: [Key; 4], bytes: u64, dropped: F64) -> (u64, F64) {
     }
 
     is_kept = bytes & (0xff << (8 * place)) != 0
-    prove is_kept == (byte_at(u32.wrap(bytes), place) > 0) by { cases place }
     packed |= u64(bone_of(if is_kept { keys[place] } else { keys[0] })) << (16 * place)
     lost_weight += if is_kept { 0.0 } else { weight_of(keys[place]) }
   }

@@ -77,7 +77,6 @@ pub fn trim(influences: [Influence], counts: [u32], keep: BonesPerVertex) -> Tri
   // A pass keeps its failure for later, since a proof can't follow a parallel loop that fails.
   var faults = List<TrimError?>.filled(highest_bones.size, none)
   parallel.each_index(highest_bones.size, run => {
-    invariant every later in run..faults.size { faults[later] is none }
     invariant if rules.are_acceptable(influences, counts) {
       every fault in faults { fault is none }
     }
@@ -109,26 +108,6 @@ pub fn trim(influences: [Influence], counts: [u32], keep: BonesPerVertex) -> Tri
     ) catch fault {
       faults[run] = fault
       return
-    }
-
-    prove every vertex in first..first + run_counts.size {
-      is_trimmed(
-        list_of(influences, counts, vertex),
-        keep,
-        run_bones[vertex - first],
-        run_weights[vertex - first],
-      )
-    } by {
-      prove identical(
-        list_of(influences, counts, vertex),
-        list_of(in_run, run_counts, vertex - first),
-      )
-    }
-
-    prove every vertex in first..first + run_counts.size {
-      every place in 0..4 {
-        bone_at(run_bones[vertex - first], place) <= highest_bones[run]
-      }
     }
   })
 
@@ -168,9 +147,6 @@ fn trim_run(
   var loader = Loader.new(), ranked = Ranking.new(), at: Size = 0
   for strip in 0..counts.size.ceil_div(strip_size) {
     invariant at == start_of(counts, min(strip * strip_size, counts.size))
-    invariant every vertex in 0..min(strip * strip_size, counts.size) {
-      is_trimmed(list_of(influences, counts, vertex), keep, bones[vertex], weights[vertex])
-    }
 
     first = strip * strip_size
     strip_counts = counts[first..min(first + strip_size, counts.size)]

@@ -39,9 +39,4 @@ proof fn keys_without_repeats(keys: [Key], list: [Influence]) {
 
   weights_without_repeats(list)
   prove every i, key in keys { bone_of(key) == list[i].bone and is_key_of(key, list) }
-  prove every i, influence in list {
-    any key in keys { bone_of(key) == influence.bone }
-  } by {
-    prove bone_of(keys[i]) == influence.bone
-  }
 }

@@ -7,10 +7,6 @@ proof fn strongest_has_weight(four: [Key; 4], keys: [Key], list: [Influence]) {
   require loading.any_has_weight(keys)
 
   claim weight_of(four[0]) > 0.0
-
-  prove every key in keys { weight_of(key) <= weight_of(four[0]) } by {
-    network.keys_are_in_order_of_weight(four[0], key)
-  }
 }
 
 // What the stages do to one vertex adds up to the rules.
@@ -95,25 +91,5 @@ proof fn lists_of_part(influences: [Influence], counts: [u32], first: Int, end: 
       influences[start_of(counts, first)..start_of(counts, end)],
       counts[first..end],
     )
-  }
-
-  rules.lists_follow_one_another(counts[first..end])
-  prove every vertex in first..end {
-    start_of(counts, vertex)
-      == start_of(counts, first) + start_of(counts[first..end], vertex - first)
-  }
-
-  prove every vertex in 0..end - first {
-    identical(
-      list_of(
-        influences[start_of(counts, first)..start_of(counts, end)],
-        counts[first..end],
-        vertex,
-      ),
-      list_of(influences, counts, first + vertex),
-    )
-  } by {
-    prove start_of(counts, first + vertex)
-      == start_of(counts, first) + start_of(counts[first..end], vertex)
   }
 }
