@@ -243,16 +243,12 @@ simd fn pack_block(
         }
       }
 
-      four = u64(pairs[0][lane]) | u64(pairs[1][lane]) << 16
-      bytes.store_le64((at + lane) * vertex_size, four | u64(weights[at + lane]) << 32)
-      prove every place in 0..4 {
-        bytes[(at + lane) * vertex_size + 4 + place] == byte_at(weights[at + lane], place)
-      }
-
-      prove every place in 0..4 {
-        if highest[lane] <= u8.max_value() {
-          bytes[(at + lane) * vertex_size + place] == slots[place][lane]
-        }
+      store_vertex(edit bytes, at + lane, pairs[0][lane], pairs[1][lane], weights[at + lane])
+      prove if highest[lane] <= u8.max_value() {
+        is_packed(bytes, at + lane, stretches, bones[at + lane], weights[at + lane])
+      } by {
+        prove u8.wrap(pairs[0][lane]) == slots[0][lane] and pairs[0][lane] >> 8 == slots[1][lane]
+        prove u8.wrap(pairs[1][lane]) == slots[2][lane] and pairs[1][lane] >> 8 == slots[3][lane]
       }
     }
 
@@ -260,6 +256,19 @@ simd fn pack_block(
   }
 
   masks.bitmask_x32(lane => highest[lane] > u8.max_value()) == 0
+}
+
+// `low` and `high` each hold two slots.
+inline fn store_vertex(edit bytes: [u8], index: Size, low: u16, high: u16, weights: u32) {
+  require (index + 1) * vertex_size <= bytes.size
+
+  spec start = index * vertex_size
+  claim every at in 0..start { bytes[at] == (old bytes)[at] }
+  claim bytes[start] == u8.wrap(low) and bytes[start + 1] == low >> 8
+  claim bytes[start + 2] == u8.wrap(high) and bytes[start + 3] == high >> 8
+  claim every place in 0..4 { bytes[start + 4 + place] == byte_at(weights, place) }
+
+  bytes.store_le64(index * vertex_size, u64(low) | u64(high) << 16 | u64(weights) << 32)
 }
 
 // The slots of a vector of vertices, with a row for each place.
