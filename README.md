@@ -60,6 +60,8 @@ split/planner.stet defines which triangles share a batch. `split` gets its answe
 3. If a bone is in dozens of a large mesh's tables, triangles with the same bones are grouped first (group_planner.stet). That's 10 or more times slower.
 4. planner.stet itself takes a mesh with no structure.
 
+The planners in 2 and 3 aren't proved. Their batches are checked, and a mesh goes on to the next way if they're wrong. That adds about 4% to the times for `split` below.
+
 These times are from four x86-64 cores with AVX-512, on a shared machine whose speed varies by up to half. All of the meshes are made up.
 
 bench/cast.stet packs 202 characters with 11.7 million vertices in all, one after another. Each is trimmed, asked for its 100 worst losses, and split for 32, 64 and 256 slots. That takes 0.47 s: 60 ms to trim, 5 ms for the losses and about 135 ms for each size of table. On one core it takes 0.9 s, and AVX2 is up to a third slower than AVX-512.
@@ -77,16 +79,28 @@ In bench/main.stet, each mesh has a million vertices and two million triangles, 
 A `Skin` takes 16 bytes for each vertex, and a character's batches about 45. Packing a character of a million vertices peaks at 55 to 85 MB above its input, or 75 to 115 MB if its triangles are shuffled.
 
 ## What's proved, and what's tested
-**Proved,** for one lane's steps:
-- Given four keys in order and four more, the sorting network keeps the four largest in order, and doesn't lose or invent one. A key is a weight and its bone in one integer.
-- Four fixed-point shares that are in order and total 255 round to bytes that add up to exactly 255. The bytes stay in order, and each is less than 1 from its share.
+The claims are on the public functions in bonetrim.stet.
 
-**Checked on every call:** each bone of a vertex that's written to a batch is in that batch's table.
+**Proved,** for every call that returns or fails:
+- Each vertex's weights add up to exactly 255, and are in descending order. At most `keep` are above zero.
+- No bone that a vertex lost outweighs one that it kept, and each that it kept had some weight in its list. A bone that's listed twice counts with both weights.
+- Every triangle is in exactly one batch, with the same corners in the same order.
+- No table is larger than `table_size`.
+- Each copy of a vertex has that vertex's weights, and its slots in the batch's table hold that vertex's bones. So a table has every bone that its triangles use.
+- No vertex that's left out of `worst_losses` lost more than one that's in it, and one that lost anything is only left out of a full report. The report is worst first, and has no vertex twice. All of that goes by the `lost` that `skin.vertex` gives.
+- `trim` doesn't refuse good lists, and `split` doesn't refuse triangles whose vertices exist if the table has 12 slots or more.
+- `split` never reaches its panic for a bone that's missing from a table.
 
-**Only tested:** everything around those steps, and so each rule as a whole.
-- That packed weights add up to 255 and that no dropped bone outweighs a kept one. This also rests on making keys and shares from floats, on noticing a bone that's listed twice, and on moving keys in and out of lanes. `trim` is compared with a plain version.
-- That each triangle is in one batch, whose table has its bones and isn't too large, and that a copied vertex keeps its bones and weights. The tests read the batches back as a renderer would.
-- That the four ways to split give the same batches. The faster planners are compared with planner.stet, and `split` with a plain version.
-- That the report has the worst losses. It's compared with a full sort.
+**Checked on every call.** The proofs about `split` don't look inside bitmap_planner.stet or group_planner.stet. They rest on checks that those planners' tables fit and have their bones, and that the first has put each triangle in one batch. The checks are proved to pass nothing that's wrong. The way for one batch, the grouping of triangles and planner.stet are proved to keep the rules by themselves.
 
-test/large.stet checks the weights and the batches of meshes of up to a million vertices in a built program, with the real vector code and threads. It also compares their checksums with those from before the package was tuned.
+**Only tested:**
+- That each byte is its bone's fair share, that a bone is only dropped for lack of a place or because its byte would be 0, and that none is kept twice. A `trim` that always kept just the strongest bone would meet the claims. It's compared with a plain version.
+- The value of `lost`, and which vertex or bone wins a tie.
+- That bad input is refused, and that the failure names the first fault. The same goes for when a table of fewer than 12 slots is accepted.
+- Which triangles share a batch, that there are few batches, and the order of what's in one. The four ways to split are compared with each other, and `split` with a plain version.
+- That the fast planners' batches pass their checks. If they didn't, `split` would only be slower.
+- That a call ends, and doesn't panic in some other way. Indexes and sums that aren't proved are checked as they run.
+
+test/large.stet checks the weights, the report and the batches of meshes of up to a million vertices in a built program, with the real vector code and threads. It keeps one to four bones, gives bad input, and compares checksums with those from before the package was tuned. test/cores.sh runs it again on 1, 3 and 16 cores, without AVX-512. No other kind of processor has been tried.
+
+The first release of a program that uses this package proves some of its claims again, which takes about half a minute.

@@ -44,6 +44,7 @@ pub data Vertex {
 // length. A list may be in any order.
 pub fn trim(influences: [Influence], counts: [u32], keep: BonesPerVertex = 4) -> Skin
     fails TrimError {
+  // Good lists aren't refused.
   claim if rules.are_acceptable(influences, counts) { succeeds }
   claim if succeeds {
     counts.sum() == influences.size and result.vertex_count() == counts.size
@@ -122,7 +123,7 @@ pub fn Skin.split(self, triangles: [Triangle], table_size: TableSize) -> List<Ba
     fails SplitError {
   require triangles.size <= u32.max_value()
 
-  // With room for any triangle's bones, only a vertex that doesn't exist is refused.
+  // With room for any triangle's bones, a mesh whose vertices all exist isn't refused.
   claim if table_size >= 12
       and triangles.all(corners => corners.all(vertex => vertex < @vertex_count())) {
     succeeds
