@@ -60,7 +60,7 @@ split/planner.stet defines which triangles share a batch. `split` gets its answe
 3. If a bone is in dozens of a large mesh's tables, triangles with the same bones are grouped first (group_planner.stet). That's 10 or more times slower.
 4. planner.stet itself takes a mesh with no structure.
 
-The planners in 2 and 3 aren't proved. Their batches are checked, and a mesh goes on to the next way if they're wrong. That adds about 4% to the times for `split` below.
+The planners in 2 and 3 aren't proved. Their batches are checked, and a mesh goes on to the next way if they break a rule. That adds about 5% to the times for `split` below.
 
 These times are from four x86-64 cores with AVX-512, on a shared machine whose speed varies by up to half. All of the meshes are made up.
 
@@ -91,7 +91,7 @@ The claims are on the public functions in bonetrim.stet.
 - `trim` doesn't refuse good lists, and `split` doesn't refuse triangles whose vertices exist if the table has 12 slots or more.
 - `split` never reaches its panic for a bone that's missing from a table.
 
-**Checked on every call.** The proofs about `split` don't look inside bitmap_planner.stet or group_planner.stet. They rest on checks that those planners' tables fit and have their bones, and that the first has put each triangle in one batch. The checks are proved to pass nothing that's wrong. The way for one batch, the grouping of triangles and planner.stet are proved to keep the rules by themselves.
+**Checked on every call.** The proofs about `split` don't look inside bitmap_planner.stet or group_planner.stet. They rest on checks that those planners' tables fit and have their bones, and that the first has put each triangle in one batch. The checks are proved to pass nothing that breaks those rules. The way for one batch, the grouping of triangles and planner.stet are proved to keep the rules by themselves.
 
 **Only tested:**
 - That each byte is its bone's fair share, that a bone is only dropped for lack of a place or because its byte would be 0, and that none is kept twice. A `trim` that always kept just the strongest bone would meet the claims. It's compared with a plain version.
