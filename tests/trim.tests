@@ -20,6 +20,11 @@ test "the lower bone wins a tie" {
   expect vertex == Vertex { bones: [1, 2, 3, 4], weights: [64, 64, 64, 63], lost: 0.2 }
 }
 
+// These are 114.75, 63.75, 63.75 and 12.75 of 255, so only three can be rounded up.
+test "the stronger bone wins a tie in rounding" {
+  expect trim_one([(1, 45.0), (2, 25.0), (3, 25.0), (4, 5.0)]).weights == [115, 64, 64, 12]
+}
+
 test "a bone that's listed twice has both weights" {
   expect trim_one([(1, 2.0), (2, 3.0), (1, 2.0)], keep: 1).bones[0] == 1
 }
