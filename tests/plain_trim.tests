@@ -85,6 +85,30 @@ test "every list of six bones with weights of 0, 1 or 2" {
   expect_plain_answers(lists[1..], each(1, 2, 3, 4))
 }
 
+// For whole numbers, the rule needs no floats. They're in descending order, and the sort is stable.
+fn expect_exact_bytes(weights: [Int]) {
+  total = weights.sum()
+  var bytes = weights.map(weight => 255 * weight / total)
+  by_remainder = weights.sorted_indexes((a, b) => 255 * a % total > 255 * b % total)
+  spare = 255 - bytes.sum()
+  for place in by_remainder[..spare] { bytes[place] += 1 }
+
+  pulls = List.filled_by(4, place => (u16(place), F32(weights[place])))
+  expect skin_of([pulls]).vertex(0).weights.map(byte => Int(byte)) == bytes
+}
+
+// Remainders often tie if the total is a few parts of any size.
+test "whole numbers are rounded exactly by the rule" (seed: u64) {
+  var rng = random.new(seed)
+  for _ in 0..20 {
+    parts = [6, 12, 20, 30, 60, 510, 765, 1020][rng.below(8)]
+    part_size = rng.between(1, 1000)
+    cuts = List.filled_by(3, _ => rng.between(0, parts)).sorted()
+    counts = [cuts[0], cuts[1] - cuts[0], cuts[2] - cuts[1], parts - cuts[2]]
+    expect_exact_bytes(counts.sorted().reversed().map(count => count * part_size))
+  }
+}
+
 test "a list that has every bone, and some twice" {
   long = List.filled_by(70_000, i => (u16(i % 65_536), F32(i % 1000)))
   expect_plain_answers([[(1, 1.0)], long, [(2, 1.0), (1, 3.0)]], 4)
