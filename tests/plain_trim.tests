@@ -14,8 +14,10 @@ fn weights_by_bone(pulls: Pulls) -> Map<u16, F32> {
 // Shares out 255 by largest remainder, among shares with 22 bits after the point.
 fn plain_bytes(weights: [F64]) -> List<Int> {
   unit = 1 << 22
-  scale = F64(255 * unit) / weights.sum()
-  var shares = weights.map(weight => (weight * scale).to_int() else panic("it's at most 2^30"))
+  var shares = weights.map(weight => {
+    (weight * F64(255 * unit) / weights.sum()).to_int() else panic("it's at most 2^30")
+  })
+
   shares[0] = 255 * unit - shares[1..].sum()
 
   var bytes = shares.map(share => share / unit)

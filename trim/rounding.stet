@@ -24,22 +24,24 @@ pub inline fn to_shares(weights: [F64; 4]) -> [i32; 4] {
     are_valid(result) and every i in 1..4 { weights[i] > 0.0 or result[i] == 0 }
   }
 
-  scale = F64(whole) / (weights[0] + weights[1] + weights[2] + weights[3])
-  second = to_share(weights[1] * scale)
-  third = to_share(weights[2] * scale)
-  fourth = to_share(weights[3] * scale)
+  total = weights[0] + weights[1] + weights[2] + weights[3]
+  second = to_share(scaled(weights[1], total))
+  third = to_share(scaled(weights[2], total))
+  fourth = to_share(scaled(weights[3], total))
   proof if can_share(weights) {
-    prove 0.0 < scale <= 1e56
-    prove weights[0] * scale
-      >= weights[1] * scale
-      >= weights[2] * scale
-      >= weights[3] * scale
+    prove scaled(weights[0], total)
+      >= scaled(weights[1], total)
+      >= scaled(weights[2], total)
+      >= scaled(weights[3], total)
       >= 0.0
-    prove weights[0] * scale + weights[1] * scale + weights[2] * scale + weights[3] * scale
+    prove scaled(weights[0], total)
+        + scaled(weights[1], total)
+        + scaled(weights[2], total)
+        + scaled(weights[3], total)
       <= F64(whole) + 0.1
-    prove F64(second) <= weights[1] * scale
-    prove F64(third) <= weights[2] * scale
-    prove F64(fourth) <= weights[3] * scale
+    prove F64(second) <= scaled(weights[1], total)
+    prove F64(third) <= scaled(weights[2], total)
+    prove F64(fourth) <= scaled(weights[3], total)
     prove second >= third >= fourth
     prove 2 * second + third + fourth <= whole
   }
@@ -47,9 +49,13 @@ pub inline fn to_shares(weights: [F64; 4]) -> [i32; 4] {
   [whole - second - third - fourth, second, third, fourth]
 }
 
+// The product is exact, so dividing last rounds just once. A share that's a whole number then can't
+// come out just below it, and lose a tie.
+inline fn scaled(weight: F64, total: F64) -> F64 { weight * F64(whole) / total }
+
 // Nothing is ever clamped, since no weight after the first is more than half of the total. The
 // limits let this use vector instructions.
-inline fn to_share(scaled: F64) -> Share { i32(scaled.to_int_clamped(0, whole / 2)) }
+inline fn to_share(amount: F64) -> Share { i32(amount.to_int_clamped(0, whole / 2)) }
 
 // Rounds by largest remainder: every share is rounded down, and then those that lost the most are
 // rounded up instead, until the total is 255. The stronger bone wins a tie.
