@@ -29,6 +29,17 @@ test "a bone that's listed twice has both weights" {
   expect trim_one([(1, 2.0), (2, 3.0), (1, 2.0)], keep: 1).bones[0] == 1
 }
 
+test "two vertices on a seam keep the same bone, however a repeated one is listed" {
+  left = trim_one([(1, 0.7), (2, 0.1), (2, 0.2), (2, 0.4)], keep: 1)
+  right = trim_one([(1, 0.7), (2, 0.4), (2, 0.1), (2, 0.2)], keep: 1)
+  expect left.bones == right.bones
+}
+
+test "a bone's small weights count, even after a large one" {
+  pulls: Pulls = [(1, 1.00004), (2, 1.0)]
+  expect trim_one(pulls + Pulls.filled(1000, (2, 5e-8)), keep: 1).bones[0] == 2
+}
+
 test "a bone whose byte would be 0 is dropped" {
   vertex = trim_one([(8, 1.0), (7, 1023.0), (0, 0.0), (0, -0.0)])
   expect vertex == Vertex { bones: [7; 4], weights: [255, 0, 0, 0], lost: 1.0 / 1024.0 }
