@@ -66,17 +66,30 @@ expect bonetrim.trim([Influence { bone: 0, weight: 1.0 }], [1, 1]) fails :wrong_
 expect bonetrim.trim([Influence { bone: 0, weight: 1.0 }], []) fails :wrong_counts(0, 1)
 expect skin_of([]).vertex_count() == 0
 
+fn expect_same_in_any_order(edit rng: random.Rng, lists: [Pulls], keep: BonesPerVertex) {
+  skin = skin_of(lists, keep)
+  for index, pulls in lists {
+    var shuffled = copy pulls
+    rng.shuffle(edit shuffled)
+    (vertex, alone) = (skin.vertex(index), trim_one(shuffled, keep))
+    expect (vertex.bones, vertex.weights) == (alone.bones, alone.weights)
+  }
+}
+
 test "a vertex doesn't depend on its neighbors, or on the order of its list" (seed: u64) {
   var rng = random.new(seed)
   lists = List.filled_by(rng.below(20), _ => random_pulls(edit rng))
-  skin = skin_of(lists)
-  for index, pulls in lists {
-    vertex = skin.vertex(index)
+  expect_same_in_any_order(edit rng, lists, 4)
+}
 
-    // The sort is stable, so a repeated bone's weights are still added in the same order.
-    alone = trim_one(pulls.sorted_by(((bone, _)) => bone))
-    expect (vertex.bones, vertex.weights) == (alone.bones, alone.weights)
-  }
+// Sums of tenths often tie, and then the least difference in rounding shows.
+test "nor on the order of a repeated bone's weights" (seed: u64, keep: BonesPerVertex) {
+  var rng = random.new(seed)
+  lists = List.filled_by(20, _ => {
+    Pulls.filled_by(rng.between(3, 40), _ => (u16(rng.below(5)), F32(rng.between(1, 4)) / 10.0))
+  })
+
+  expect_same_in_any_order(edit rng, lists, keep)
 }
 
 test "the first bad vertex of a large mesh is the one that's named" {

@@ -29,11 +29,14 @@ pub proof fn lists_follow_one_another(counts: [u32]) {
   }
 }
 
-// A bone pulls with the sum of its weights, added in the list's order.
-pub spec fn weight_on(list: [Influence], bone: u16) -> F32 {
+// A bone pulls with the sum of its weights. That's only rounded to an F32 once, so that small
+// weights aren't lost, and their order doesn't matter.
+pub spec fn weight_on(list: [Influence], bone: u16) -> F32 { F32(sum_on(list, bone)) }
+
+pub spec fn sum_on(list: [Influence], bone: u16) -> F64 {
   last = list.last() else return 0.0
-  before = weight_on(list[..list.size - 1], bone)
-  if last.bone == bone { before + last.weight } else { before }
+  before = sum_on(list[..list.size - 1], bone)
+  if last.bone == bone { before + F64(last.weight) } else { before }
 }
 
 // No weight is negative, none overflows by itself or with its bone's others, and one is above zero.
