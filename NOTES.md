@@ -15,8 +15,8 @@
 
 ## Other rules
 - Between equal weights, the bone with the lower number is the stronger. So two vertices on a seam get the same bytes, even if their lists are in different orders.
-- A bone that's listed twice on a vertex pulls with the sum of its weights, added as F32s in the list's order. If that overflows, it's a bad weight.
-- The kept weights are scaled to 255 and rounded by largest remainder. The stronger bone wins a tie, and never gets a smaller byte than a weaker one.
+- A bone that's listed more than once on a vertex pulls with the sum of its weights, added as F64s and then rounded to an F32. If that overflows, it's a bad weight. Their order can only matter if there are three or more, and one is under a 500-millionth of the sum.
+- The kept weights are scaled to 255 and rounded by largest remainder. The stronger bone wins a tie, and never gets a smaller byte than a weaker one. Remainders that are within a millionth of each other may count as a tie.
 - A bone whose byte would be 0 is dropped. It counts as lost, and takes no slot in a table. Other rounding isn't counted as a loss.
 - The report leaves out vertices that lost nothing, and puts the lower vertex first in a tie.
 - In a batch, the table is in ascending order, the triangles keep their order, and the vertices are in the order that they're first used.

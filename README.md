@@ -83,7 +83,7 @@ The claims are on the public functions in bonetrim.stet.
 
 **Proved,** for every call that returns or fails:
 - Each vertex's weights add up to exactly 255, and are in descending order. At most `keep` are above zero.
-- No bone that a vertex lost outweighs one that it kept, and each that it kept had some weight in its list. A bone that's listed twice counts with both weights.
+- No bone that a vertex lost outweighs one that it kept, and each that it kept had some weight in its list. A bone that's listed twice counts with the sum of its weights, rounded to an F32.
 - Every triangle is in exactly one batch, with the same corners in the same order.
 - No table is larger than `table_size`.
 - Each copy of a vertex has that vertex's weights, and its slots in the batch's table hold that vertex's bones. So a table has every bone that its triangles use.

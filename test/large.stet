@@ -49,7 +49,7 @@ fn check_vertices(mesh: Mesh, skin: Skin, keep: Int) {
 }
 
 fn weight_on(influences: [Influence], bone: u16) -> F32 {
-  influences.sum(influence => if influence.bone == bone { influence.weight } else { 0.0 })
+  F32(influences.sum(each => if each.bone == bone { F64(each.weight) } else { 0.0 }))
 }
 
 fn check_losses(skin: Skin) {
@@ -227,6 +227,7 @@ fn check_fast_planners(mesh: Mesh, table_size: TableSize, is_for_bitmaps: Bool) 
 }
 
 // The checksums were made before the package was tuned, when split/planner.stet planned every mesh.
+// The two meshes that repeat bones have newer ones, made from lists that were added up beforehand.
 fn main() {
   check_mesh(meshes.cloth(1000, 1, 200), 64, most_batches: 4, expected: 0x3015_d538_04ac_793b)
   check_mesh(
@@ -236,7 +237,7 @@ fn main() {
     expected: 0x7fc6_4271_60ee_a71a,
   )
   check_mesh(meshes.cloth(1000, 256, 256), 64, most_batches: 3550, expected: 0xf088_3ed2_03c0_f7f1)
-  check_mesh(meshes.noise(20_001, 256), 64, most_batches: 3500, expected: 0x79a6_ff39_8bf0_6cf4)
+  check_mesh(meshes.noise(20_001, 256), 64, most_batches: 3500, expected: 0xeb11_eb07_51ca_c425)
 
   small_rig = characters.character(1, 200_000, 60, :smooth)
   check_mesh(small_rig, 64, most_batches: 1, expected: 0x3674_8b05_ac15_6983)
@@ -266,7 +267,7 @@ fn main() {
     with_joined_lists(large_rig),
     24,
     most_batches: 77,
-    expected: 0xaf68_893a_ce28_75e5,
+    expected: 0xaa6a_6b2c_40cb_241b,
     keep: 3,
   )
 

@@ -6,9 +6,9 @@ import random
 import ./samples { Pulls, random_pulls, skin_of }
 
 fn weights_by_bone(pulls: Pulls) -> Map<u16, F32> {
-  var weights = Map<u16, F32>()
-  for (bone, weight) in pulls { weights.get_or_insert(bone, 0.0) += weight }
-  weights
+  var listed = Map<u16, List<F64>>()
+  for (bone, weight) in pulls { listed.get_or_insert(bone, []).push(F64(weight)) }
+  Map.of_pairs(listed.map((bone, weights) => (bone, F32(weights.sorted().sum()))))
 }
 
 // Shares out 255 by largest remainder, among shares with 22 bits after the point.

@@ -5,7 +5,7 @@ part proofs/loading
 import masks
 import ./input { Influence, TrimError }
 import ./network { Key, bone_of, is_key, weight_of }
-import ./rules { list_of, start_of, weight_on }
+import ./rules { list_of, start_of, sum_on, weight_on }
 
 // The most vertices that are loaded together. Their keys stay in the fastest cache.
 pub const strip_size = 128
@@ -31,6 +31,8 @@ pub type Loader {
   // a bone that's twice in one list without a search, and with nothing to clear between lists.
   latest_keys: List<u32> = [],
   key_count: u32 = 0,
+  // The weight of each key of the list that's being loaded singly, before it's rounded to an F32.
+  sums: List<F64> = [],
 }
   claim every latest in @latest_keys { latest <= @key_count }
 
@@ -401,6 +403,7 @@ fn Loader.load_list(edit self, in_strip: Size, influences: [Influence], first_ve
 
   vertex = first_vertex + in_strip
   first_key = @key_count + 1
+  @sums.grow_to(min(influences.size, 1 << 16), 0.0)
   edit keys = @keys[@starts[in_strip]..]
   var has_weight = false
   spec unwritten = keys
@@ -412,6 +415,9 @@ fn Loader.load_list(edit self, in_strip: Size, influences: [Influence], first_ve
     invariant every i in @key_count + 1 - first_key..keys.size { keys[i] == unwritten[i] }
     invariant every i in 0..@key_count + 1 - first_key {
       is_key_of(keys[i], influences[..at])
+        and i < @sums.size
+        and identical(@sums[i], sum_on(influences[..at], bone_of(keys[i])))
+        and @sums[i] >= 0.0
         and @latest_keys.get(bone_of(keys[i])) is some(latest)
         and latest == first_key + i
     }
@@ -420,7 +426,7 @@ fn Loader.load_list(edit self, in_strip: Size, influences: [Influence], first_ve
       if @latest_keys.get(other) is some(latest) and latest >= first_key {
         bone_of(keys[latest - first_key]) == other
       } else {
-        identical(weight_on(influences[..at], other), F32(0))
+        identical(sum_on(influences[..at], other), 0.0)
       }
     }
 
@@ -430,15 +436,15 @@ fn Loader.load_list(edit self, in_strip: Size, influences: [Influence], first_ve
 
     prove every other: u16 {
       identical(
-        weight_on(influences[..at + 1], other),
+        sum_on(influences[..at + 1], other),
         if other == bone {
-          weight_on(influences[..at], other) + weight
+          sum_on(influences[..at], other) + F64(weight)
         } else {
-          weight_on(influences[..at], other)
+          sum_on(influences[..at], other)
         },
       )
     } by {
-      unfold weight_on(influences[..at + 1], other) 1
+      unfold sum_on(influences[..at + 1], other) 1
     }
 
     if not is_good(weight) { fail TrimError.bad_weight(vertex, bone) }
@@ -448,17 +454,18 @@ fn Loader.load_list(edit self, in_strip: Size, influences: [Influence], first_ve
     if @latest_keys[bone] < first_key {
       @key_count += 1
       @latest_keys[bone] = @key_count
-      keys[@key_count - first_key] = network.key_of(bone, weight)
-    } else {
-      // A bone that's listed twice pulls with both weights.
-      edit key = keys[@latest_keys[bone] - first_key]
-      combined = F32(weight_of(key)) + weight
-      proof adding_to_a_key(key, weight_on(influences[..at], bone), weight)
-      if not combined.is_finite() { fail TrimError.bad_weight(vertex, bone) }
-      key = network.key_of(bone, combined)
+      @sums[@key_count - first_key] = 0.0
     }
 
-    spec weighted = if weight > 0.0 { Int(@latest_keys[bone]) - first_key } else { weighted }
+    // A bone that's listed twice pulls with both weights.
+    place = @latest_keys[bone] - first_key
+    proof adding_a_weight(@sums[place], weight)
+    @sums[place] += F64(weight)
+    combined = F32(@sums[place])
+    if not combined.is_finite() { fail TrimError.bad_weight(vertex, bone) }
+    keys[place] = network.key_of(bone, combined)
+
+    spec weighted = if weight > 0.0 { Int(place) } else { weighted }
   }
 
   @lengths[in_strip] = @key_count + 1 - first_key

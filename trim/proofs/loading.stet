@@ -2,11 +2,15 @@
 
 part of loading
 
-proof fn adding_to_a_key(key: Key, before: F32, weight: F32) {
-  require is_key(key), is_good(before), is_good(weight), weight_of(key) == F64(before)
+proof fn adding_a_weight(sum: F64, weight: F32) {
+  require sum >= 0.0, is_good(weight)
 
-  claim F32(weight_of(key)) + weight == before + weight
-  claim before + weight >= before and before + weight >= weight
+  claim sum + F64(weight) >= 0.0
+  claim F32(sum + F64(weight)) >= F32(sum) and F32(sum + F64(weight)) >= weight
+
+  prove sum + F64(weight) >= F64(weight)
+  prove F32(sum + F64(weight)) >= F32(F64(weight))
+  prove F32(F64(weight)) == weight
 }
 
 // With no bone twice, each has just its own weight.
@@ -17,9 +21,9 @@ proof fn weights_without_repeats(list: [Influence]) {
 
   require every influence in list { is_good(influence.weight) }
 
-  claim every influence in list { weight_on(list, influence.bone) == influence.weight }
+  claim every influence in list { sum_on(list, influence.bone) == F64(influence.weight) }
   claim every bone: u16 {
-    identical(weight_on(list, bone), F32(0)) or any influence in list { influence.bone == bone }
+    identical(sum_on(list, bone), 0.0) or any influence in list { influence.bone == bone }
   }
 
   if list.size > 0 { weights_without_repeats(list[..list.size - 1]) }
