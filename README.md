@@ -88,7 +88,8 @@ The claims are on the public functions in bonetrim.stet.
 - No table is larger than `table_size`.
 - Each copy of a vertex has that vertex's weights, and its slots in the batch's table hold that vertex's bones. So a table has every bone that its triangles use.
 - No vertex that's left out of `worst_losses` lost more than one that's in it, and one that lost anything is only left out of a full report. The report is worst first, and has no vertex twice. All of that goes by the `lost` that `skin.vertex` gives.
-- `trim` doesn't refuse good lists, and `split` doesn't refuse triangles whose vertices exist if the table has 12 slots or more.
+- `trim` accepts good lists, and refuses all others.
+- `split` doesn't refuse triangles whose vertices exist if the table has 12 slots or more.
 - `split` never reaches its panic for a bone that's missing from a table.
 
 **Checked on every call.** The proofs about `split` don't look inside bitmap_planner.stet or group_planner.stet. They rest on checks that those planners' tables fit and have their bones, and that the first has put each triangle in one batch. The checks are proved to pass nothing that breaks those rules. The way for one batch, the grouping of triangles and planner.stet are proved to keep the rules by themselves.
@@ -96,7 +97,7 @@ The claims are on the public functions in bonetrim.stet.
 **Only tested:**
 - That each byte is its bone's fair share, that a bone is only dropped for lack of a place or because its byte would be 0, and that none is kept twice. A `trim` that always kept just the strongest bone would meet the claims. It's compared with a plain version.
 - The value of `lost`, and which vertex or bone wins a tie.
-- That bad input is refused, and that the failure names the first fault. The same goes for when a table of fewer than 12 slots is accepted.
+- That a failure names the first fault, and that a table of fewer than 12 slots is accepted if every triangle fits it.
 - Which triangles share a batch, that there are few batches, and the order of what's in one. The four ways to split are compared with each other, and `split` with a plain version.
 - That the fast planners' batches pass their checks. If they didn't, `split` would only be slower.
 - That a call ends, and doesn't panic in some other way. Indexes and sums that aren't proved are checked as they run.

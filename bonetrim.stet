@@ -44,8 +44,8 @@ pub data Vertex {
 // length. A list may be in any order.
 pub fn trim(influences: [Influence], counts: [u32], keep: BonesPerVertex = 4) -> Skin
     fails TrimError {
-  // Good lists aren't refused.
-  claim if rules.are_acceptable(influences, counts) { succeeds }
+  // Good lists are accepted, and bad ones are refused.
+  claim succeeds == rules.are_acceptable(influences, counts)
   claim if succeeds {
     counts.sum() == influences.size and result.vertex_count() == counts.size
   }

@@ -58,11 +58,11 @@ pub spec fn is_key_of(key: Key, list: [Influence]) -> Bool {
     and weight_of(key) == F64(weight_on(list, bone_of(key)))
 }
 
-// The keys are right, and each bone that has any weight has one.
+// The list's weights are good, the keys are right, and each bone that has any weight has one.
 pub spec fn are_keys_of(keys: [Key], list: [Influence]) -> Bool {
   opaque
 
-  (every key in keys { is_key_of(key, list) }) and every bone: u16 {
+  rules.are_in_range(list) and (every key in keys { is_key_of(key, list) }) and every bone: u16 {
     weight_on(list, bone) == 0.0 or any key in keys { bone_of(key) == bone }
   }
 }
@@ -410,6 +410,11 @@ fn Loader.load_list(edit self, in_strip: Size, influences: [Influence], first_ve
   spec var weighted = 0
   for at, Influence { bone, weight } in influences {
     invariant has_weight == any done in influences[..at] { done.weight > 0.0 }
+    invariant every i in 0..at {
+      is_good(influences[i].weight)
+        and weight_on(influences[..i + 1], influences[i].bone) <= F32.max_value()
+    }
+
     invariant first_key - 1 <= @key_count < first_key + min(at, keys.size)
     invariant every latest in @latest_keys { latest <= @key_count }
     invariant every i in @key_count + 1 - first_key..keys.size { keys[i] == unwritten[i] }

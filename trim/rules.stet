@@ -39,14 +39,20 @@ pub spec fn sum_on(list: [Influence], bone: u16) -> F64 {
   if last.bone == bone { before + F64(last.weight) } else { before }
 }
 
-// No weight is negative, none overflows by itself or with its bone's others, and one is above zero.
+// No weight is negative, and none overflows by itself or with its bone's others.
+pub spec fn are_in_range(list: [Influence]) -> Bool {
+  opaque
+
+  every at, influence in list {
+    0.0 <= influence.weight <= F32.max_value()
+      and weight_on(list[..at + 1], influence.bone) <= F32.max_value()
+  }
+}
+
 pub spec fn is_acceptable(list: [Influence]) -> Bool {
   opaque
 
-  (every at, influence in list {
-    0.0 <= influence.weight <= F32.max_value()
-      and weight_on(list[..at + 1], influence.bone) <= F32.max_value()
-  }) and any influence in list { influence.weight > 0.0 }
+  are_in_range(list) and any influence in list { influence.weight > 0.0 }
 }
 
 pub spec fn are_acceptable(influences: [Influence], counts: [u32]) -> Bool {
@@ -75,7 +81,8 @@ pub spec fn has_bone(bones: u64, bone: u16) -> Bool {
 pub spec fn is_trimmed(list: [Influence], keep: Int, bones: u64, weights: u32) -> Bool {
   opaque
 
-  add_up(weights)
+  is_acceptable(list)
+    and add_up(weights)
     and byte_at(weights, 0) >= byte_at(weights, 1) >= byte_at(weights, 2) >= byte_at(weights, 3)
     and every place in 0..4 {
       (if byte_at(weights, place) > 0 {

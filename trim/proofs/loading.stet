@@ -42,5 +42,13 @@ proof fn keys_without_repeats(keys: [Key], list: [Influence]) {
   claim are_keys_of(keys, list)
 
   weights_without_repeats(list)
+  prove every at, influence in list {
+    weight_on(list[..at + 1], influence.bone) <= F32.max_value()
+  } by {
+    weights_without_repeats(list[..at + 1])
+    prove sum_on(list[..at + 1], list[..at + 1][at].bone) == F64(influence.weight)
+  }
+
+  prove rules.are_in_range(list)
   prove every i, key in keys { bone_of(key) == list[i].bone and is_key_of(key, list) }
 }

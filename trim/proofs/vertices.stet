@@ -9,6 +9,25 @@ proof fn strongest_has_weight(four: [Key; 4], keys: [Key], list: [Influence]) {
   claim weight_of(four[0]) > 0.0
 }
 
+proof fn weight_was_listed(list: [Influence], bone: u16) {
+  require every influence in list { influence.weight == 0.0 }
+
+  claim rules.sum_on(list, bone) == 0.0
+
+  if list.size > 0 { weight_was_listed(list[..list.size - 1], bone) }
+}
+
+proof fn keys_are_acceptable(key: Key, keys: [Key], list: [Influence]) {
+  require loading.are_keys_of(keys, list), keys.has(key), weight_of(key) > 0.0
+
+  claim rules.is_acceptable(list)
+
+  prove rules.are_in_range(list)
+  prove loading.is_key_of(key, list)
+
+  if every influence in list { influence.weight == 0.0 } { weight_was_listed(list, bone_of(key)) }
+}
+
 // What the stages do to one vertex adds up to the rules.
 proof fn stages_trim(
   list: [Influence],
@@ -25,6 +44,7 @@ proof fn stages_trim(
 
   claim is_trimmed(list, keep, bones, weights)
 
+  keys_are_acceptable(four[0], keys, list)
   prove rules.add_up(weights)
     and byte_at(weights, 0) >= byte_at(weights, 1) >= byte_at(weights, 2) >= byte_at(weights, 3)
   prove byte_at(weights, 0) > 0
