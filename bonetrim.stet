@@ -75,6 +75,16 @@ pub fn trim(influences: [Influence], counts: [u32], keep: BonesPerVertex = 4) ->
     }
   }
 
+  // No bone is kept twice.
+  claim if succeeds {
+    every index in 0..counts.size {
+      Vertex { bones, weights, .. } = result.vertex(index)
+      every place in 1..4 {
+        every earlier in 0..place { weights[place] == 0 or bones[place] != bones[earlier] }
+      }
+    }
+  }
+
   Skin { trimmed: vertices.trim(influences, counts, keep) }
 }
 

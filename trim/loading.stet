@@ -59,12 +59,16 @@ pub spec fn is_key_of(key: Key, list: [Influence]) -> Bool {
 }
 
 // The list's weights are good, the keys are right, and each bone that has any weight has one.
+// No bone has two.
 pub spec fn are_keys_of(keys: [Key], list: [Influence]) -> Bool {
   opaque
 
-  rules.are_in_range(list) and (every key in keys { is_key_of(key, list) }) and every bone: u16 {
-    weight_on(list, bone) == 0.0 or any key in keys { bone_of(key) == bone }
-  }
+  network.are_distinct(keys)
+    and rules.are_in_range(list)
+    and (every key in keys { is_key_of(key, list) })
+    and every bone: u16 {
+      weight_on(list, bone) == 0.0 or any key in keys { bone_of(key) == bone }
+    }
 }
 
 pub spec fn any_has_weight(keys: [Key]) -> Bool {

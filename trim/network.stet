@@ -93,7 +93,15 @@ pub inline fn merge(strongest: [Key; 4], more: [Key; 4]) -> Merged {
   Merged { kept: [first, second, third, fourth], dropped: [loser_0, loser_1, loser_2, loser_3] }
 }
 
+// No two have the same bone.
+pub spec fn are_distinct(keys: [Key]) -> Bool {
+  every later in 0..keys.size {
+    every i in 0..later { bone_of(keys[i]) != bone_of(keys[later]) }
+  }
+}
+
 // These four are in descending order, are from the list or are padding, and beat the rest of it.
+// None is there twice, unless the list repeats a bone.
 pub spec fn are_strongest(four: [Key; 4], keys: [Key]) -> Bool {
   opaque
 
@@ -101,6 +109,8 @@ pub spec fn are_strongest(four: [Key; 4], keys: [Key]) -> Bool {
     and (every place in 0..4 {
       is_key(four[place]) and (four[place] == padding or keys.has(four[place]))
     })
+    and (not are_distinct(keys)
+      or every place in 1..4 { four[place] == padding or four[place] < four[place - 1] })
     and every key in keys { copies(four, key) > 0 or key <= four[3] }
 }
 
@@ -128,6 +138,14 @@ pub proof fn merging_goes_on(strongest: [Key; 4], more: [Key; 4], keys: [Key], a
   prove merged.kept[3] >= strongest[3]
   prove every place in 0..4 {
     copies(strongest, merged.kept[place]) + copies(more, merged.kept[place]) > 0
+  }
+
+  prove if are_distinct(keys[..min(at + 4, keys.size)]) {
+    every key: Key {
+      key == padding or copies(strongest, key) + copies(more, key) <= 1
+    }
+  } by {
+    prove are_distinct(keys[..min(at, keys.size)])
   }
 
   prove every key: Key {

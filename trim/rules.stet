@@ -87,6 +87,7 @@ pub spec fn is_trimmed(list: [Influence], keep: Int, bones: u64, weights: u32) -
     and every place in 0..4 {
       (if byte_at(weights, place) > 0 {
         place < keep
+          and every earlier in 0..place { bone_at(bones, earlier) != bone_at(bones, place) }
       } else {
         bone_at(bones, place) == bone_at(bones, 0)
       })

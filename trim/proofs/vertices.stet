@@ -63,6 +63,17 @@ proof fn stages_trim(
     prove keys.has(four[place])
   }
 
+  prove network.are_distinct(keys)
+  prove every place in 1..4 {
+    every earlier in 0..place {
+      if byte_at(weights, place) > 0 { bone_of(four[earlier]) != bone_of(four[place]) }
+    }
+  } by {
+    prove four[earlier] > four[place]
+    prove byte_at(weights, earlier) > 0
+    prove keys.has(four[earlier]) and keys.has(four[place])
+  }
+
   prove every place in 0..4 {
     every key in keys {
       if byte_at(weights, place) > 0 and not rules.has_bone(bones, bone_of(key)) {
