@@ -84,6 +84,7 @@ The claims are on the public functions in bonetrim.stet.
 **Proved,** for every call that returns or fails:
 - Each vertex's weights add up to exactly 255, and are in descending order. At most `keep` are above zero, and no two of those belong to the same bone.
 - No bone that a vertex lost outweighs one that it kept, and each that it kept had some weight in its list. A bone that's listed twice counts with the sum of its weights, rounded to an F32.
+- The bytes are in proportion to the bones' weights: with one scale for the whole vertex, each is less than 1.001 from its bone's weight. A vertex that has fewer than `keep` bones has only lost ones that come to less than 1.001 on that scale.
 - Every triangle is in exactly one batch, with the same corners in the same order.
 - No table is larger than `table_size`.
 - Each copy of a vertex has that vertex's weights, and its slots in the batch's table hold that vertex's bones. So a table has every bone that its triangles use.
@@ -95,7 +96,8 @@ The claims are on the public functions in bonetrim.stet.
 **Checked on every call.** The proofs about `split` don't look inside bitmap_planner.stet or group_planner.stet. They rest on checks that those planners' tables fit and have their bones, and that the first has put each triangle in one batch. The checks are proved to pass nothing that breaks those rules. The way for one batch, the grouping of triangles and planner.stet are proved to keep the rules by themselves.
 
 **Only tested:**
-- That each byte is its bone's fair share, and that a bone is only dropped for lack of a place or because its byte would be 0. A `trim` that always kept just the strongest bone would meet the claims. It's compared with a plain version.
+- Which bytes are rounded up, and which down. They're compared with a plain version, and for whole-number weights with exact arithmetic.
+- That the order of a list makes no difference to the bytes.
 - The value of `lost`, and which vertex or bone wins a tie.
 - That a failure names the first fault, and that a table of fewer than 12 slots is accepted if every triangle fits it.
 - Which triangles share a batch, that there are few batches, and the order of what's in one. The four ways to split are compared with each other, and `split` with a plain version.

@@ -9,7 +9,7 @@ import ./split/groups
 import ./split/packing
 import ./trim/input
 import ./trim/losses
-import ./trim/rules { list_of, weight_on }
+import ./trim/rules { are_fair, list_of, weight_on }
 import ./trim/vertices
 
 pub type Influence = input.Influence
@@ -85,7 +85,43 @@ pub fn trim(influences: [Influence], counts: [u32], keep: BonesPerVertex = 4) ->
     }
   }
 
-  Skin { trimmed: vertices.trim(influences, counts, keep) }
+  // Each byte is within about 1 of its bone's share of some total, which is the same for them all.
+  // While there's a place to spare, a bone is only dropped if 0 is that close to its share.
+  claim if succeeds {
+    every index in 0..counts.size {
+      Vertex { bones, weights, .. } = result.vertex(index)
+      any total: F64 {
+        are_fair(list_of(influences, counts, index), keep, bones, weights, total)
+      }
+    }
+  }
+
+  skin = Skin { trimmed: vertices.trim(influences, counts, keep) }
+  prove every index in 0..counts.size {
+    any total: F64 {
+      are_fair(
+        list_of(influences, counts, index),
+        keep,
+        skin.vertex(index).bones,
+        skin.vertex(index).weights,
+        total,
+      )
+    }
+  } by {
+    prove identical(skin.vertex(index).bones, rules.bones_in(skin.trimmed.bones[index]))
+    prove identical(skin.vertex(index).weights, skin.trimmed.weights[index].le_bytes())
+    prove any total: F64 {
+      are_fair(
+        list_of(influences, counts, index),
+        keep,
+        rules.bones_in(skin.trimmed.bones[index]),
+        skin.trimmed.weights[index].le_bytes(),
+        total,
+      )
+    }
+  }
+
+  skin
 }
 
 pub fn Skin.vertex_count(self) -> Size { @trimmed.bones.size }

@@ -41,13 +41,21 @@ pub spec fn Ranking.shares_of(self, vertex: Int) -> [i32; 4] {
   [@shares[0][vertex], @shares[1][vertex], @shares[2][vertex], @shares[3][vertex]]
 }
 
-// The shares are valid, and only go to the first `keep` keys, if those have any weight.
+pub spec fn are_in_proportion(shares: [i32; 4], keys: [Key; 4], keep: Int, total: F64) -> Bool {
+  every place in 0..4 {
+    place >= keep or rounding.is_share_of(shares[place], weight_of(keys[place]), total)
+  }
+}
+
+// The shares are valid, and only go to the first `keep` keys, in proportion to their weights.
 pub spec fn are_shared(shares: [i32; 4], keys: [Key; 4], keep: Int) -> Bool {
   opaque
 
-  rounding.are_valid(shares) and every place in 1..4 {
-    shares[place] == 0 or (place < keep and weight_of(keys[place]) > 0.0)
-  }
+  rounding.are_valid(shares)
+    and (any total: F64 { are_in_proportion(shares, keys, keep, total) })
+    and every place in 1..4 {
+      shares[place] == 0 or (place < keep and weight_of(keys[place]) > 0.0)
+    }
 }
 
 pub spec fn Ranking.has_weight(self, vertex: Int) -> Bool {
@@ -220,6 +228,12 @@ inline fn shares_for(keys: [Key; 4], keep: BonesPerVertex) -> [i32; 4] {
     }
 
     prove rounding.can_share(allowed)
+    prove are_in_proportion(
+      rounding.to_shares(allowed),
+      keys,
+      keep,
+      allowed[0] + allowed[1] + allowed[2] + allowed[3],
+    )
   }
 
   rounding.to_shares(allowed)
@@ -261,7 +275,7 @@ pub spec fn are_rounded(weights: u32, shares: [i32; 4]) -> Bool {
   if rounding.are_valid(shares) {
     rules.add_up(weights)
       and byte_at(weights, 0) >= byte_at(weights, 1) >= byte_at(weights, 2) >= byte_at(weights, 3)
-      and every place in 0..4 { shares[place] > 0 or byte_at(weights, place) == 0 }
+      and every place in 0..4 { rounding.is_near(byte_at(weights, place), shares[place]) }
   }
 }
 

@@ -1,6 +1,10 @@
 // Turns four weights into four bytes that add up to 255. Like the networks, this is written for one
 // vertex with no branches, so that it can run in each lane of a vector.
 
+part proofs/rounding
+
+import ./rules
+
 // A share is a weight in fixed point, where 1 in the final byte is `unit`. It fits a 32-bit lane.
 const fraction_bits = 22
 const unit = 1 << fraction_bits
@@ -18,10 +22,27 @@ pub spec fn can_share(weights: [F64; 4]) -> Bool {
   1e39 >= weights[0] >= weights[1] >= weights[2] >= weights[3] >= 0.0 and weights[0] >= 1e-46
 }
 
+// The share is the weight's part of the whole, but for the last few bits.
+pub spec fn is_share_of(share: i32, weight: F64, total: F64) -> Bool {
+  opaque
+
+  1e-46 <= total <= 1e40
+    and 0.0 <= weight <= total
+    and (F64(share) - weight * F64(whole) / total).abs() <= 4.0
+}
+
+pub spec fn is_near(byte: u8, share: i32) -> Bool { (Int(byte) * unit - share).abs() < unit }
+
 // The first gets what the others leave, so the shares add up exactly however the floats round.
 pub inline fn to_shares(weights: [F64; 4]) -> [i32; 4] {
   claim if can_share(weights) {
     are_valid(result) and every i in 1..4 { weights[i] > 0.0 or result[i] == 0 }
+  }
+
+  claim if can_share(weights) {
+    every i in 0..4 {
+      is_share_of(result[i], weights[i], weights[0] + weights[1] + weights[2] + weights[3])
+    }
   }
 
   total = weights[0] + weights[1] + weights[2] + weights[3]
@@ -29,21 +50,13 @@ pub inline fn to_shares(weights: [F64; 4]) -> [i32; 4] {
   third = to_share(scaled(weights[2], total))
   fourth = to_share(scaled(weights[3], total))
   proof if can_share(weights) {
-    prove scaled(weights[0], total)
-      >= scaled(weights[1], total)
-      >= scaled(weights[2], total)
-      >= scaled(weights[3], total)
-      >= 0.0
-    prove scaled(weights[0], total)
-        + scaled(weights[1], total)
-        + scaled(weights[2], total)
-        + scaled(weights[3], total)
-      <= F64(whole) + 0.1
-    prove F64(second) <= scaled(weights[1], total)
-    prove F64(third) <= scaled(weights[2], total)
-    prove F64(fourth) <= scaled(weights[3], total)
-    prove second >= third >= fourth
-    prove 2 * second + third + fourth <= whole
+    scaling_keeps_the_whole(weights, total)
+    cutting_down(
+      scaled(weights[0], total),
+      scaled(weights[1], total),
+      scaled(weights[2], total),
+      scaled(weights[3], total),
+    )
   }
 
   [whole - second - third - fourth, second, third, fourth]

@@ -66,6 +66,10 @@ type Place = Int where 0 <= it < 4
 pub spec fn byte_at(weights: u32, place: Place) -> u8 { u8.wrap(weights >> (8 * place)) }
 pub spec fn bone_at(bones: u64, place: Place) -> u16 { u16.wrap(bones >> (16 * place)) }
 
+pub spec fn bones_in(bones: u64) -> [u16; 4] {
+  [bone_at(bones, 0), bone_at(bones, 1), bone_at(bones, 2), bone_at(bones, 3)]
+}
+
 pub spec fn add_up(weights: u32) -> Bool {
   Int(byte_at(weights, 0)) + byte_at(weights, 1) + byte_at(weights, 2) + byte_at(weights, 3) == 255
 }
@@ -77,12 +81,41 @@ pub spec fn has_bone(bones: u64, bone: u16) -> Bool {
     or bone_at(bones, 3) == bone
 }
 
+// The byte is the weight's part of 255, rounded up or down. The thousandth is for float error.
+pub spec fn is_fair(byte: u8, weight: F64, total: F64) -> Bool {
+  opaque
+
+  (F64(byte) - 255.0 * weight / total).abs() < 1.001
+}
+
+// Each byte is fair, and so is 0 for each dropped bone, unless there's no place to spare.
+pub spec fn are_fair(
+  list: [Influence],
+  keep: Int,
+  bones: [u16; 4],
+  bytes: [u8; 4],
+  total: F64,
+) -> Bool {
+  opaque
+
+  1 <= keep <= 4
+    and (every place, byte in bytes {
+      byte == 0 or is_fair(byte, F64(weight_on(list, bones[place])), total)
+    })
+    and every bone: u16 {
+      bytes[keep - 1] > 0 or bones.has(bone) or is_fair(0, F64(weight_on(list, bone)), total)
+    }
+}
+
 // bonetrim.trim says the same, one claim at a time.
 pub spec fn is_trimmed(list: [Influence], keep: Int, bones: u64, weights: u32) -> Bool {
   opaque
 
   is_acceptable(list)
     and add_up(weights)
+    and (any total: F64 {
+      are_fair(list, keep, bones_in(bones), weights.le_bytes(), total)
+    })
     and byte_at(weights, 0) >= byte_at(weights, 1) >= byte_at(weights, 2) >= byte_at(weights, 3)
     and every place in 0..4 {
       (if byte_at(weights, place) > 0 {

@@ -7,6 +7,7 @@ import ./input { BonesPerVertex, Influence, TrimError }
 import ./loading { Loader, strip_size }
 import ./network { Key, bone_of, weight_of }
 import ./ranking { Ranking }
+import ./rounding
 import ./rules { bone_at, byte_at, is_trimmed, list_of, start_of, weight_on }
 
 // The trimmed vertices, with a list for each field, so that a whole vector is stored at once.

@@ -98,6 +98,72 @@ proof fn stages_trim(
       }
     }
   }
+
+  prove every total: F64 {
+    if ranking.are_in_proportion(shares, four, keep, total) {
+      rules.are_fair(list, keep, rules.bones_in(bones), weights.le_bytes(), total)
+    }
+  } by {
+    stages_are_fair(list, keys, four, shares, keep, bones, weights, total)
+  }
+}
+
+proof fn stages_are_fair(
+  list: [Influence],
+  keys: [Key],
+  four: [Key; 4],
+  shares: [i32; 4],
+  keep: BonesPerVertex,
+  bones: u64,
+  weights: u32,
+  total: F64,
+) {
+  require loading.are_keys_of(keys, list), network.are_strongest(four, keys)
+  require rounding.are_valid(shares), ranking.are_in_proportion(shares, four, keep, total)
+  require ranking.are_rounded(weights, shares), ranking.are_kept(bones, weights, four)
+  require every place in 0..4 {
+    if byte_at(weights, place) > 0 { place < keep and loading.is_key_of(four[place], list) }
+  }
+
+  claim rules.are_fair(list, keep, rules.bones_in(bones), weights.le_bytes(), total)
+
+  prove every place in 0..4 {
+    weights.le_bytes()[place] == byte_at(weights, place)
+      and rules.bones_in(bones)[place] == bone_at(bones, place)
+  }
+
+  prove every place in 0..4 { rounding.is_near(byte_at(weights, place), shares[place]) }
+  prove every place in 0..4 {
+    if byte_at(weights, place) > 0 {
+      rules.is_fair(byte_at(weights, place), F64(weight_on(list, bone_at(bones, place))), total)
+    }
+  } by {
+    prove bone_at(bones, place) == bone_of(four[place])
+    rounding.rounding_is_fair(byte_at(weights, place), shares[place], weight_of(four[place]), total)
+  }
+
+  if byte_at(weights, keep - 1) > 0 { return }
+
+  // A bone that was dropped weighs no more than the first one whose byte is 0.
+  spare = if byte_at(weights, 1) == 0 { 1 } else if byte_at(weights, 2) == 0 { 2 } else { 3 }
+  prove spare < keep and byte_at(weights, spare) == 0
+  prove every key in keys {
+    if not rules.has_bone(bones, bone_of(key)) {
+      weight_on(list, bone_of(key)) >= 0.0
+        and F64(weight_on(list, bone_of(key))) <= weight_of(four[spare])
+    }
+  } by {
+    prove network.copies(four, key) > 0 or key <= four[3]
+    prove key <= four[spare]
+    prove loading.is_key_of(key, list)
+    network.keys_are_in_order_of_weight(four[spare], key)
+  }
+
+  prove every bone: u16 {
+    if not rules.has_bone(bones, bone) { rules.is_fair(0, F64(weight_on(list, bone)), total) }
+  } by {
+    rounding.less_is_fair(shares[spare], weight_of(four[spare]), F64(weight_on(list, bone)), total)
+  }
 }
 
 // Some of the vertices have the same lists by themselves as among the rest.
