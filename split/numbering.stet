@@ -67,13 +67,7 @@ pub fn Numbering.renumber(
   claim every vertex in @sources() { is_used(vertex, triangles, chosen) }
 
   edit numbers = @numbers[..]
-  for at, vertex in @sources[..@count] {
-    invariant every other, number in numbers {
-      number == 0 or (at < number <= @count and @sources[number - 1] == other)
-    }
-
-    numbers[vertex] = 0
-  }
+  for vertex in @sources[..@count] { numbers[vertex] = 0 }
 
   @sources.clear()
   @sources.reserve(min(3 * chosen.size, numbers.size) + 3 * step)

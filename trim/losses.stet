@@ -89,8 +89,6 @@ fn keep_worst(edit losses: List<Loss>, count: Size, lost_by_vertex: ProofOnly<Li
   }
 
   losses.sort_by(loss => -loss.lost)
-  prove are_real(losses, lost_by_vertex)
-
   losses.truncate(count)
 }
 

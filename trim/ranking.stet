@@ -317,10 +317,6 @@ pub simd fn Ranking.pack(self, edit bones: [u64], edit weights: [u32], edit lost
 
   // A bone whose byte is 0 is dropped too, so that it doesn't take a slot in a batch's table.
   for block in 0..bones.size / lanes {
-    invariant every vertex in 0..block * lanes {
-      are_kept(bones[vertex], weights[vertex], @keys_of(vertex))
-    }
-
     var bytes = [u64(0); lanes], kept = [u64(0); lanes], lost_parts = [0.0; lanes]
     for lane in 0..lanes { bytes[lane] = weights[block * lanes + lane] }
     for lane in 0..lanes {

@@ -97,7 +97,6 @@ pub fn trim(influences: [Influence], counts: [u32], keep: BonesPerVertex) -> Tri
     edit run_bones = bones.chunk_up_to(run, run_size)
     edit run_weights = weights.chunk_up_to(run, run_size)
     edit run_lost = lost.chunk_up_to(run, run_size)
-    proof lists_of_part(influences, counts, first, first + run_counts.size)
     highest_bones[run] = trim_run(
       in_run,
       run_counts,

@@ -9,8 +9,6 @@ proof fn adding_a_weight(sum: F64, weight: F32) {
   claim F32(sum + F64(weight)) >= F32(sum) and F32(sum + F64(weight)) >= weight
 
   prove sum + F64(weight) >= F64(weight)
-  prove F32(sum + F64(weight)) >= F32(F64(weight))
-  prove F32(F64(weight)) == weight
 }
 
 // With no bone twice, each has just its own weight.
@@ -27,6 +25,13 @@ proof fn weights_without_repeats(list: [Influence]) {
   }
 
   if list.size > 0 { weights_without_repeats(list[..list.size - 1]) }
+}
+
+proof fn lone_weight(list: [Influence], influence: Influence) {
+  require is_good(influence.weight), sum_on(list, influence.bone) == F64(influence.weight)
+
+  claim weight_on(list, influence.bone) == influence.weight
+  claim is_key_of(network.key_of(influence.bone, influence.weight), list)
 }
 
 proof fn keys_without_repeats(keys: [Key], list: [Influence]) {
@@ -46,9 +51,11 @@ proof fn keys_without_repeats(keys: [Key], list: [Influence]) {
     weight_on(list[..at + 1], influence.bone) <= F32.max_value()
   } by {
     weights_without_repeats(list[..at + 1])
-    prove sum_on(list[..at + 1], list[..at + 1][at].bone) == F64(influence.weight)
+    lone_weight(list[..at + 1], list[..at + 1][at])
   }
 
   prove rules.are_in_range(list)
-  prove every i, key in keys { bone_of(key) == list[i].bone and is_key_of(key, list) }
+  prove every i, key in keys { bone_of(key) == list[i].bone and is_key_of(key, list) } by {
+    lone_weight(list, list[i])
+  }
 }

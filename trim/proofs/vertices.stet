@@ -22,7 +22,6 @@ proof fn keys_are_acceptable(key: Key, keys: [Key], list: [Influence]) {
 
   claim rules.is_acceptable(list)
 
-  prove rules.are_in_range(list)
   prove loading.is_key_of(key, list)
 
   if every influence in list { influence.weight == 0.0 } { weight_was_listed(list, bone_of(key)) }
@@ -59,7 +58,6 @@ proof fn stages_trim(
     }
   } by {
     prove weight_of(four[place]) > 0.0
-    prove four[place] != network.padding
     prove keys.has(four[place])
   }
 
@@ -128,12 +126,6 @@ proof fn stages_are_fair(
   claim rules.are_fair(list, keep, rules.bones_in(bones), weights.le_bytes(), total)
 
   prove every place in 0..4 {
-    weights.le_bytes()[place] == byte_at(weights, place)
-      and rules.bones_in(bones)[place] == bone_at(bones, place)
-  }
-
-  prove every place in 0..4 { rounding.is_near(byte_at(weights, place), shares[place]) }
-  prove every place in 0..4 {
     if byte_at(weights, place) > 0 {
       rules.is_fair(byte_at(weights, place), F64(weight_on(list, bone_at(bones, place))), total)
     }
@@ -146,16 +138,12 @@ proof fn stages_are_fair(
 
   // A bone that was dropped weighs no more than the first one whose byte is 0.
   spare = if byte_at(weights, 1) == 0 { 1 } else if byte_at(weights, 2) == 0 { 2 } else { 3 }
-  prove spare < keep and byte_at(weights, spare) == 0
   prove every key in keys {
     if not rules.has_bone(bones, bone_of(key)) {
       weight_on(list, bone_of(key)) >= 0.0
         and F64(weight_on(list, bone_of(key))) <= weight_of(four[spare])
     }
   } by {
-    prove network.copies(four, key) > 0 or key <= four[3]
-    prove key <= four[spare]
-    prove loading.is_key_of(key, list)
     network.keys_are_in_order_of_weight(four[spare], key)
   }
 
