@@ -106,4 +106,4 @@ The claims are on the public functions in bonetrim.stet.
 
 test/large.stet checks the weights, the report and the batches of meshes of up to a million vertices in a built program, with the real vector code and threads. It keeps one to four bones, gives bad input, and compares checksums with those from before the package was tuned. test/cores.sh runs it again on 1, 3 and 16 cores, without AVX-512. No other kind of processor has been tried.
 
-The first release of a program that uses this package proves some of its claims again, which takes about half a minute.
+The first release of a program that uses this package proves some of its claims again, which takes about half a minute. test/release.sh makes such a release of the example above.

@@ -34,10 +34,11 @@ proof fn cutting_down(a: F64, b: F64, c: F64, d: F64) {
   prove 2 * to_share(b) + to_share(c) + to_share(d) <= whole
 }
 
-pub proof fn rounding_is_fair(byte: u8, share: i32, weight: F64, total: F64) {
-  require is_share_of(share, weight, total), is_near(byte, share)
+// Floats that are equal may not be identical, so the caller names the one that it needs.
+pub proof fn rounding_is_fair(byte: u8, share: i32, weight: F64, equal: F64, total: F64) {
+  require is_share_of(share, weight, total), is_near(byte, share), equal == weight
 
-  claim rules.is_fair(byte, weight, total)
+  claim rules.is_fair(byte, equal, total)
 }
 
 pub proof fn less_is_fair(share: i32, weight: F64, less: F64, total: F64) {

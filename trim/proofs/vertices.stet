@@ -106,6 +106,15 @@ proof fn stages_trim(
   }
 }
 
+proof fn kept_is_fair(list: [Influence], key: Key, bone: u16, byte: u8, share: i32, total: F64) {
+  require loading.is_key_of(key, list), bone == bone_of(key)
+  require rounding.is_share_of(share, weight_of(key), total), rounding.is_near(byte, share)
+
+  claim rules.is_fair(byte, F64(weight_on(list, bone)), total)
+
+  rounding.rounding_is_fair(byte, share, weight_of(key), F64(weight_on(list, bone)), total)
+}
+
 proof fn stages_are_fair(
   list: [Influence],
   keys: [Key],
@@ -130,8 +139,14 @@ proof fn stages_are_fair(
       rules.is_fair(byte_at(weights, place), F64(weight_on(list, bone_at(bones, place))), total)
     }
   } by {
-    prove bone_at(bones, place) == bone_of(four[place])
-    rounding.rounding_is_fair(byte_at(weights, place), shares[place], weight_of(four[place]), total)
+    kept_is_fair(
+      list,
+      four[place],
+      bone_at(bones, place),
+      byte_at(weights, place),
+      shares[place],
+      total,
+    )
   }
 
   if byte_at(weights, keep - 1) > 0 { return }
