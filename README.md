@@ -47,7 +47,7 @@ fn main() {
 | `triangles` | Triangles of the batch's own vertices. |
 | `source_vertices`, `source_triangles` | Their numbers in the mesh, by which to copy positions and other attributes. |
 
-`trim` fails if a weight is negative or isn't finite, if a vertex has no weight, or if the counts don't add up. `split` fails if a triangle names a vertex that doesn't exist, or needs more bones than the table holds, which can't happen with 12 slots or more. Bones are numbered by a `u16`, and vertices and triangles by a `u32`.
+`trim` fails if a weight is negative or isn't finite, if a repeated bone's weights add up to more than an `F32` holds, if a vertex has no weight, or if the counts don't add up. `split` fails if a triangle names a vertex that doesn't exist, or needs more bones than the table holds, which can't happen with 12 slots or more. Bones are numbered by a `u16`, and vertices and triangles by a `u32`.
 
 demo/main.stet packs a small arm and reads the bytes back. Build it with `stet build demo/main.stet -o tmp/demo`, and run `tmp/demo`.
 
@@ -76,6 +76,8 @@ In bench/main.stet, each mesh has a million vertices and two million triangles, 
 | Cloth with a bone for every 15 vertices | 65,536 | 4 ms | 70 ms | 3,550 |
 | Random bones and corners | 256 | 8 ms | 8 s | 195,577 |
 
+With more bones, a mesh that has no structure is slower still: the last one takes a minute to split with 32,000.
+
 A `Skin` takes 16 bytes for each vertex, and a character's batches about 45. Packing a character of a million vertices peaks at 55 to 85 MB above its input, or 75 to 115 MB if its triangles are shuffled.
 
 ## What's proved, and what's tested
@@ -97,13 +99,13 @@ The claims are on the public functions in bonetrim.stet.
 
 **Only tested:**
 - Which bytes are rounded up, and which down. They're compared with a plain version, and for whole-number weights with exact arithmetic.
-- That the order of a list makes no difference to the bytes.
+- That the order of a list makes no difference to the bytes. NOTES.md has the one exception.
 - The value of `lost`, and which vertex or bone wins a tie.
 - That a failure names the first fault, and that a table of fewer than 12 slots is accepted if every triangle fits it.
 - Which triangles share a batch, that there are few batches, and the order of what's in one. The four ways to split are compared with each other, and `split` with a plain version.
 - That the fast planners' batches pass their checks. If they didn't, `split` would only be slower.
 - That a call ends, and doesn't panic in some other way. Indexes and sums that aren't proved are checked as they run.
 
-test/large.stet checks the weights, the report and the batches of meshes of up to a million vertices in a built program, with the real vector code and threads. It keeps one to four bones, gives bad input, and compares checksums with those from before the package was tuned. test/cores.sh runs it again on 1, 3 and 16 cores, without AVX-512. No other kind of processor has been tried.
+test/large.stet checks the weights, the report and the batches of meshes of up to a million vertices in a built program, with the real vector code and threads. It keeps one to four bones, gives bad input, and compares checksums with recorded ones. test/cores.sh runs it again on 1, 3 and 16 cores, without AVX-512. No other kind of processor has been tried.
 
 The first release of a program that uses this package proves some of its claims again, which takes about half a minute. test/release.sh makes such a release of the example above.

@@ -30,7 +30,7 @@ pub proof fn lists_follow_one_another(counts: [u32]) {
 }
 
 // A bone pulls with the sum of its weights. That's only rounded to an F32 once, so that small
-// weights aren't lost, and their order doesn't matter.
+// weights aren't lost, and their order hardly ever matters (NOTES.md).
 pub spec fn weight_on(list: [Influence], bone: u16) -> F32 { F32(sum_on(list, bone)) }
 
 pub spec fn sum_on(list: [Influence], bone: u16) -> F64 {
