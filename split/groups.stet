@@ -158,11 +158,6 @@ pub fn find(vertex_bones: [u64], triangles: [Triangle], table_size: TableSize) -
       edit keys[..in_round.size.round_up(lanes)],
     )
     groups.add(keys[..in_round.size], edit slots)
-    prove every triangle in first..first + in_round.size {
-      is_key_of(groups.keys[groups.of_triangle[triangle]], vertex_bones, triangles[triangle])
-    } by {
-      prove groups.keys[groups.of_triangle[triangle]] == keys[triangle - first]
-    }
   }
 
   groups

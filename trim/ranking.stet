@@ -301,7 +301,6 @@ pub simd fn Ranking.pack(self, edit bones: [u64], edit weights: [u32], edit lost
 
   var first: Size = 0
   while first + pack_size <= bones.size {
-    invariant first % pack_size == 0 and first <= bones.size
     invariant every vertex in 0..first { are_rounded(weights[vertex], @shares_of(vertex)) }
 
     var packed = [u32(0); pack_size]

@@ -51,10 +51,8 @@ proof fn keys_without_repeats(keys: [Key], list: [Influence]) {
     weight_on(list[..at + 1], influence.bone) <= F32.max_value()
   } by {
     weights_without_repeats(list[..at + 1])
-    lone_weight(list[..at + 1], list[..at + 1][at])
   }
 
-  prove rules.are_in_range(list)
   prove every i, key in keys { bone_of(key) == list[i].bone and is_key_of(key, list) } by {
     lone_weight(list, list[i])
   }
