@@ -86,7 +86,7 @@ The claims are on the public functions in bonetrim.stet.
 **Proved,** for every call that returns or fails:
 - Each vertex's weights add up to exactly 255, and are in descending order. At most `keep` are above zero, and no two of those belong to the same bone.
 - No bone that a vertex lost outweighs one that it kept, and each that it kept had some weight in its list. A bone that's listed twice counts with the sum of its weights, rounded to an F32.
-- The bytes are in proportion to the bones' weights: with one scale for the whole vertex, each is less than 1.001 from its bone's weight. A vertex that has fewer than `keep` bones has only lost ones that come to less than 1.001 on that scale.
+- The bytes are in proportion to the bones' weights: each vertex has one scale that brings every kept weight within 1.001 of its byte. If it keeps fewer than `keep` bones, each that it lost comes to less than 1.001 on that scale.
 - Every triangle is in exactly one batch, with the same corners in the same order.
 - No table is larger than `table_size`.
 - Each copy of a vertex has that vertex's weights, and its slots in the batch's table hold that vertex's bones. So a table has every bone that its triangles use.
