@@ -1,10 +1,7 @@
 # Notes
 
 ## Open questions
-- **May a vertex keep more than four bones?** SPEC.md only speaks of four. A caller may ask for one to four, and a packed vertex always has four slots.
-- **What should a vertex with no weight become?** Its bytes can't add up to 255 without a guess at a bone, so it's refused, even if no triangle uses it.
-- **What if one triangle needs more bones than the table holds?** That takes a table of fewer than 12. Dropping more bones would change the neighboring triangles too, so the mesh is refused.
-- **How long may a mesh with no structure take?** SPEC.md sets no limit, so it's split however long that takes, which can be a minute for two million triangles. Smaller allowances (split/planner.stet) would be faster, but would change some meshes' batches.
+- **Which bone is named if weights overflow when they meet on an heir?** No single weight is bad, and the heir may not be in the caller's list. It's refused as a bad weight, under the bone that the caller gave for the entry that made the sum overflow.
 
 ## Rules that must always hold
 1. Each vertex's packed weights add up to exactly 255.
@@ -12,17 +9,34 @@
 3. Every triangle is in exactly one batch, with the same corners in the same order.
 4. A batch's table has every bone that its triangles use, and is never larger than the caller allows.
 5. A vertex has the same bones and weights in every batch that it's copied to.
-6. No vertex that's left out of the report of losses lost more than one that's in it.
+6. No vertex that's left out of the report of losses lost more than one that's in it. The same goes for the report of moves.
+7. Weight only ever goes to its bone's heir, so no removed bone is in a vertex or a table.
+8. No more bones stay than the budget, and they include every protected bone and every ancestor of one that stays.
+9. Without a reduction, every answer and the speed are as they were before there were reductions.
 
 ## Other rules
+- A vertex with no weight is refused even if no triangle uses it. A mesh with no structure has no time limit.
 - Between equal weights, the bone with the lower number is the stronger. So two vertices on a seam get the same bytes, even if their lists are in different orders.
 - A bone that's listed more than once on a vertex pulls with the sum of its weights, added as F64s and then rounded to an F32. If that overflows, it's a bad weight. Their order can only matter if there are three or more, and one is under a 500-millionth of the sum.
 - The kept weights are scaled to 255 and rounded by largest remainder. The stronger bone wins a tie, and never gets a smaller byte than a weaker one. Remainders that are within a millionth of each other may count as a tie.
 - A bone whose byte would be 0 is dropped. It counts as lost, and takes no slot in a table. Other rounding isn't counted as a loss.
-- The report leaves out vertices that lost nothing, or too little for an F32 to hold, and puts the lower vertex first in a tie.
+- Each report leaves out vertices that lost or moved nothing, or too little for an F32 to hold, and puts the lower vertex first in a tie.
 - In a batch, the table is in ascending order, the triangles keep their order, and the vertices are in the order that they're first used.
 - A vertex that no triangle uses is in no batch, but can be in the report. A triangle with repeated corners is kept.
 - A mesh with no structure can get several batches that have the same table.
 - A mesh whose bones all fit in one table is one batch, and a mesh with no triangles has none.
 - A failure names the first vertex or triangle that's at fault.
 - The results don't depend on the processor or the number of cores.
+
+### Reducing a skeleton
+- A skeleton may have several roots, and a parent may have a higher number than its child. A refusal names the lowest bone whose parent doesn't exist or that's its own ancestor, and not one that only descends from such a bone.
+- A skeleton may be empty. One with more than 65,536 bones is refused, since a `u16` can't number them.
+- A bone's pull is the total of the weight bytes that it and all its descendants have, over every vertex of the meshes. That includes descendants that are listed for removal, and vertices that no triangle uses.
+- Roots, protected bones and their ancestors must stay. A bone that's listed for removal goes with all its descendants, even if the budget has room.
+- Then, while more bones remain than the budget allows, the one with the least pull goes, of those that may go and have no remaining child. In a tie, the higher number goes.
+- A bone's heir is itself if it stays, and otherwise its nearest ancestor that stays. Bones keep their numbers.
+- A choice is refused for, in this order: a bone outside the skeleton in either list or in a mesh, a bone that's listed for removal but must stay, and a budget too small for the bones that must stay. It names the lowest such bone, or the smallest budget that would do. Repeats in a list are harmless.
+- With a reduction, a vertex's bones, bytes and loss are what they'd be if each entry in its list named its bone's heir.
+- An entry for a bone outside the skeleton is refused unless its weight is zero, and for that reason even if its weight is bad too. A bad weight is reported under the bone that the caller gave. If a vertex has several faulty entries, the first is named.
+- Moved weight isn't a loss in itself. A vertex's `moved` is the part of its original weight that belonged to removed bones, whether or not their heirs were then kept. Without a reduction it's 0.
+- Choosing and trimming each take well under a second for a million vertices and 65,536 bones, even in a single chain.
