@@ -3,6 +3,7 @@
 
 pub module
 
+import ./reduce/skeletons
 import ./split/batches
 import ./split/coverage { times_drawn }
 import ./split/groups
@@ -20,6 +21,8 @@ pub type Triangle = groups.Triangle
 pub type TableSize = groups.TableSize
 pub type SplitError = groups.SplitError
 pub type Batch = batches.Batch
+pub type Skeleton = skeletons.Skeleton
+pub type SkeletonError = skeletons.SkeletonError
 
 // The number of bytes that each vertex has in a batch's `vertex_bytes`.
 pub const vertex_size = packing.vertex_size
