@@ -3,6 +3,7 @@
 
 pub module
 
+import ./reduce/reductions
 import ./reduce/skeletons
 import ./split/batches
 import ./split/coverage { times_drawn }
@@ -23,6 +24,8 @@ pub type SplitError = groups.SplitError
 pub type Batch = batches.Batch
 pub type Skeleton = skeletons.Skeleton
 pub type SkeletonError = skeletons.SkeletonError
+pub type Reduction = reductions.Reduction
+pub type ReduceError = reductions.ReduceError
 
 // The number of bytes that each vertex has in a batch's `vertex_bytes`.
 pub const vertex_size = packing.vertex_size
@@ -196,4 +199,21 @@ pub fn Skin.split(self, triangles: [Triangle], table_size: TableSize) -> List<Ba
   made = batches.split(@trimmed, triangles, table_size)
   proof coverage.each_is_drawn_once(made, triangles.size)
   made
+}
+
+// Chooses at most `budget` of the skeleton's bones to stay, for any number of later trims.
+//
+// Roots, the bones in `protect` and their ancestors stay. Those in `remove` go, with all their
+// descendants. Then the leaves with the least pull on `skins` go, one at a time, until the rest
+// fit.
+pub fn reduce(
+  skeleton: Skeleton,
+  skins: [Skin],
+  budget: Size,
+  protect: [u16] = [],
+  remove: [u16] = [],
+) -> Reduction fails ReduceError {
+  var weights = List<Int>()
+  for skin in skins { skin.trimmed.add_weights_to(edit weights) }
+  reductions.choose(skeleton, weights, budget, protect, remove)
 }

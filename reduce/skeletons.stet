@@ -24,7 +24,7 @@ pub type Skeleton {
   // Each bone's parent, or none for a root.
   pub readonly parents: List<u16?>,
   // Every bone, with each before its parent.
-  children_first: List<u16>,
+  internal readonly children_first: List<u16>,
 }
 
 // `parents` has each bone's parent, or none for a root. A parent may have any number.

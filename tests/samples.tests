@@ -1,6 +1,6 @@
 // Builds inputs for the other tests.
 
-import bonetrim { BonesPerVertex, Influence, Skin }
+import bonetrim { BonesPerVertex, Influence, Skeleton, Skin }
 import random
 
 // A vertex's bones, each with its weight.
@@ -31,4 +31,38 @@ pub fn random_pulls(edit rng: random.Rng) -> Pulls {
 
   rng.shuffle(edit pulls)
   pulls
+}
+
+// Bone 0 is the root, 1 and 5 are its children, 2 is the child of 1, and 3 and 4 are those of 2.
+pub fn six_bones() -> Skeleton { Skeleton.new([none, 0, 1, 2, 2, 0]) }
+
+// These give the six bones pulls of 1020, 663, 510, 153, 306 and 102.
+pub const four_vertices: List<Pulls> = [
+  [(0, 1.0)],
+  [(1, 3.0), (5, 2.0)],
+  [(2, 1.0), (3, 2.0), (4, 2.0)],
+  [(3, 1.0), (4, 4.0)],
+]
+
+// The trees may be deep or bushy, and their bones are numbered in any order.
+pub fn random_parents(edit rng: random.Rng, bone_count: Size) -> List<u16?> {
+  var numbers = List.filled_by(bone_count, bone => u16(bone))
+  rng.shuffle(edit numbers)
+
+  reach = [1, 3, bone_count][rng.below(3)]
+  var parents = List<u16?>.filled(bone_count, none)
+  for i in 1..bone_count {
+    if rng.below(10) > 0 {
+      parents[numbers[i]] = numbers[i - 1 - rng.below(min(i, reach))]
+    }
+  }
+
+  parents
+}
+
+// Valid lists that only name the first `bone_count` bones.
+pub fn random_lists(edit rng: random.Rng, count: Size, bone_count: Size) -> List<Pulls> {
+  List.filled_by(count, _ => {
+    random_pulls(edit rng).map(((bone, weight)) => (u16(bone % bone_count), weight))
+  })
 }

@@ -35,6 +35,15 @@ pub inline fn unpack_bones(bones: u64) -> [u16; 4] {
   [u16.wrap(bones), u16.wrap(bones >> 16), u16.wrap(bones >> 32), u16.wrap(bones >> 48)]
 }
 
+// Adds each weight byte to its bone's total, and makes room for any bone that has none yet.
+pub fn Trimmed.add_weights_to(self, edit totals: List<Int>) {
+  totals.grow_to(Int(@highest_bone) + 1, 0)
+  for vertex, packed in @bones {
+    (bones, weights) = (unpack_bones(packed), @weights[vertex].le_bytes())
+    for place in 0..4 { totals[bones[place]] += weights[place] }
+  }
+}
+
 // The number of vertices that a core takes at a time. It's small enough that a u32 can count their
 // keys.
 const run_size = 16 * strip_size
