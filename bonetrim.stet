@@ -9,6 +9,7 @@ import ./split/batches
 import ./split/coverage { times_drawn }
 import ./split/groups
 import ./split/packing
+import ./trim/inheriting
 import ./trim/input
 import ./trim/losses
 import ./trim/rules { are_fair, list_of, weight_on }
@@ -48,10 +49,26 @@ pub data Vertex {
 //
 // `influences` has all of the vertices' lists, one after another, and `counts` has each list's
 // length. A list may be in any order.
-pub fn trim(influences: [Influence], counts: [u32], keep: BonesPerVertex = 4) -> Skin
-    fails TrimError {
+//
+// With a `reduction`, each entry counts for its bone's heir. One for a bone outside the skeleton is
+// refused, unless its weight is zero.
+pub fn trim(
+  influences: [Influence],
+  counts: [u32],
+  keep: BonesPerVertex = 4,
+  reduction: Reduction? = none,
+) -> Skin fails TrimError {
+  // The claims below are about the lists as they are once the weight has moved.
+  spec inherited = if reduction is some(chosen) {
+    rules.inherited(influences, chosen.heirs)
+  } else {
+    influences
+  }
+
   // Good lists are accepted, and bad ones are refused.
-  claim succeeds == rules.are_acceptable(influences, counts)
+  claim succeeds
+    == (rules.are_acceptable(inherited, counts)
+      and if reduction is some(chosen) { rules.are_in_skeleton(influences, chosen.heirs.size) })
   claim if succeeds {
     counts.sum() == influences.size and result.vertex_count() == counts.size
   }
@@ -59,7 +76,7 @@ pub fn trim(influences: [Influence], counts: [u32], keep: BonesPerVertex = 4) ->
   // No bone that a vertex lost outweighs one that it kept, and each that it kept had some weight.
   claim if succeeds {
     every index in 0..counts.size {
-      list = list_of(influences, counts, index)
+      list = list_of(inherited, counts, index)
       kept = result.vertex(index).bones
       every bone in kept {
         weight_on(list, bone) > 0.0 and every other: u16 {
@@ -97,12 +114,17 @@ pub fn trim(influences: [Influence], counts: [u32], keep: BonesPerVertex = 4) ->
     every index in 0..counts.size {
       Vertex { bones, weights, .. } = result.vertex(index)
       any total: F64 {
-        are_fair(list_of(influences, counts, index), keep, bones, weights, total)
+        are_fair(list_of(inherited, counts, index), keep, bones, weights, total)
       }
     }
   }
 
-  skin = Skin { trimmed: vertices.trim(influences, counts, keep) }
+  skin = if reduction is some(chosen) {
+    Skin { trimmed: inheriting.trim(influences, counts, keep, chosen.heirs) }
+  } else {
+    Skin { trimmed: vertices.trim(influences, counts, keep) }
+  }
+
   prove every index in 0..counts.size {
     identical(skin.vertex(index).bones, rules.bones_in(skin.trimmed.bones[index]))
   }

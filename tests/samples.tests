@@ -1,14 +1,14 @@
 // Builds inputs for the other tests.
 
-import bonetrim { BonesPerVertex, Influence, Skeleton, Skin }
+import bonetrim { BonesPerVertex, Influence, Reduction, Skeleton, Skin }
 import random
 
 // A vertex's bones, each with its weight.
 pub type Pulls = List<(u16, F32)>
 
-pub fn skin_of(lists: [Pulls], keep: BonesPerVertex = 4) -> Skin {
+pub fn skin_of(lists: [Pulls], keep: BonesPerVertex = 4, reduction: Reduction? = none) -> Skin {
   influences = lists.flatten().map(((bone, weight)) => Influence { bone, weight })
-  bonetrim.trim(influences, lists.map(list => u32(list.size)), keep)
+  bonetrim.trim(influences, lists.map(list => u32(list.size)), keep, reduction)
 }
 
 // A valid list, which often has ties, zeros, repeated bones and weights too small for a byte.

@@ -9,6 +9,7 @@ pub type TrimError =
   | wrong_counts(counted: Int, given: Int)
   | bad_weight(vertex: Int, bone: u16)
   | no_weight(vertex: Int)
+  | outside_skeleton(vertex: Int, bone: u16)
 
 pub TrimError is Shown {
   fn text(self) -> Text {
@@ -18,6 +19,8 @@ pub TrimError is Shown {
       :bad_weight(vertex, bone) =>
         "bone {bone}'s weight on vertex {vertex} is negative or isn't finite"
       :no_weight(vertex) => "no bone has any weight on vertex {vertex}"
+      :outside_skeleton(vertex, bone) =>
+        "bone {bone} has weight on vertex {vertex}, but isn't in the skeleton"
     }
   }
 }

@@ -60,6 +60,19 @@ pub spec fn are_acceptable(influences: [Influence], counts: [u32]) -> Bool {
     and every vertex in 0..counts.size { is_acceptable(list_of(influences, counts, vertex)) }
 }
 
+// Only padding, which has no weight, names a bone outside the skeleton.
+pub spec fn are_in_skeleton(influences: [Influence], bone_count: Int) -> Bool {
+  every influence in influences { influence.bone < bone_count or influence.weight == 0.0 }
+}
+
+// Each entry names its bone's heir instead, if it has one.
+pub spec fn inherited(influences: [Influence], heirs: [u16]) -> [Influence] {
+  influences.map(influence => Influence {
+    ..influence,
+    bone: heirs.get(influence.bone) else influence.bone,
+  })
+}
+
 type Place = Int where 0 <= it < 4
 
 // One of the four weights or bones that are packed in a word.

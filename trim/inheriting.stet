@@ -1,0 +1,36 @@
+// Trims a mesh whose removed bones pass their weight to their heirs.
+
+import parallel
+import ./input { BonesPerVertex, Influence, TrimError }
+import ./vertices { Trimmed }
+
+// `heirs` has one for each of the skeleton's bones.
+pub fn trim(influences: [Influence], counts: [u32], keep: BonesPerVertex, heirs: [u16]) -> Trimmed {
+  inherited = parallel.map(influences, influence => passed_on(influence, heirs))
+  vertices.trim(inherited, counts, keep) catch fault {
+    :bad_weight(vertex, heir) = fault else fail fault
+    if heir >= heirs.size { fail TrimError.outside_skeleton(vertex, heir) }
+
+    start = counts[..vertex].sum(count => Int(count))
+    fail TrimError.bad_weight(vertex, culprit(influences[start..][..counts[vertex]], heirs, heir))
+  }
+}
+
+// A bone outside the skeleton has no heir. Unless it's only padding, it's given a weight that will
+// be refused, so that the first fault is found whatever its kind.
+inline fn passed_on(influence: Influence, heirs: [u16]) -> Influence {
+  if heirs.get(influence.bone) is some(heir) { return Influence { ..influence, bone: heir } }
+  if influence.weight == 0.0 { influence } else { Influence { ..influence, weight: F32.nan() } }
+}
+
+// Returns the bone that the caller gave for the entry that made an heir's weight bad.
+fn culprit(list: [Influence], heirs: [u16], heir: u16) -> u16 {
+  var sum = 0.0
+  for Influence { bone, weight } in list {
+    if heirs.get(bone) != heir { continue }
+    sum += F64(weight)
+    if weight < 0.0 or not F32(sum).is_finite() { return bone }
+  }
+
+  panic("the heir's weight was refused")
+}
