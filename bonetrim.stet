@@ -32,8 +32,13 @@ pub type ReduceError = reductions.ReduceError
 pub const vertex_size = packing.vertex_size
 
 // A mesh's trimmed vertices, in their original order.
-pub type Skin { trimmed: vertices.Trimmed }
+pub type Skin {
+  trimmed: vertices.Trimmed,
+  // Each vertex's `moved`. Without a reduction it's empty, and so costs nothing.
+  moved: List<F32> = [],
+}
   claim @trimmed.is_valid()
+  claim @moved.is_empty() or @moved.size == @trimmed.bones.size
   claim every weights in @trimmed.weights { rules.add_up(weights) }
 
 // What's left of a vertex's list, strongest first. A place that isn't needed has a weight of 0, and
@@ -43,7 +48,13 @@ pub data Vertex {
   weights: [u8; 4],
   // The part of the original weight that belonged to dropped bones, from 0 to 1.
   lost: F32,
+  // The part of the original weight that belonged to bones that a reduction removed, from 0 to 1,
+  // whether or not their heirs were then kept.
+  moved: F32 = 0.0,
 }
+
+// A line of the report of moves.
+pub data Move { vertex: Int, moved: F32 }
 
 // Keeps each vertex's `keep` strongest bones, and packs their weights into bytes.
 //
@@ -120,7 +131,8 @@ pub fn trim(
   }
 
   skin = if reduction is some(chosen) {
-    Skin { trimmed: inheriting.trim(influences, counts, keep, chosen.heirs) }
+    trimmed = inheriting.trim(influences, counts, keep, chosen.heirs)
+    Skin { trimmed, moved: inheriting.moved_parts(influences, counts, chosen.heirs) }
   } else {
     Skin { trimmed: vertices.trim(influences, counts, keep) }
   }
@@ -143,6 +155,7 @@ pub fn Skin.vertex(self, index: Int) -> Vertex {
     bones: vertices.unpack_bones(@trimmed.bones[index]),
     weights: @trimmed.weights[index].le_bytes(),
     lost: @trimmed.lost[index],
+    moved: if @moved.is_empty() { 0.0 } else { @moved[index] },
   }
 }
 
@@ -169,6 +182,33 @@ pub fn Skin.worst_losses(self, count: Size) -> List<Loss> {
   }
 
   losses.worst(@trimmed.lost, count)
+}
+
+// Returns the `count` vertices whose weight a reduction moved most, by the rules of `worst_losses`.
+pub fn Skin.worst_moves(self, count: Size) -> List<Move> {
+  claim result.size <= count
+  claim every move in result {
+    0 <= move.vertex < @vertex_count()
+      and move.moved == @vertex(move.vertex).moved
+      and move.moved > 0.0
+  }
+
+  claim every later in 0..result.size {
+    every i in 0..later {
+      result[i].moved > result[later].moved
+        or (result[i].moved == result[later].moved and result[i].vertex < result[later].vertex)
+    }
+  }
+
+  // A vertex that moved at all is only left out of a full report, whose vertices all moved as much.
+  claim every index in 0..@vertex_count() {
+    moved = @vertex(index).moved
+    if moved > 0.0 and not result.any(move => move.vertex == index) {
+      result.size == count and every move in result { move.moved >= moved }
+    }
+  }
+
+  losses.worst(@moved, count).map(found => Move { vertex: found.vertex, moved: found.lost })
 }
 
 // Divides the triangles into batches that each use at most `table_size` bones. A vertex is copied

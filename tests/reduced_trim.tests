@@ -1,4 +1,4 @@
-import bonetrim { BonesPerVertex, Influence, Reduction, Skeleton, Skin, TableSize, Vertex, reduce }
+import bonetrim { BonesPerVertex, Influence, Move, Reduction, Skeleton, Skin, Vertex, reduce }
 import random
 import ../bench/meshes { random_triangle }
 import ./samples { Pulls, four_vertices, random_lists, random_parents, six_bones, skin_of }
@@ -16,30 +16,56 @@ fn reduced(lists: [Pulls], keep: BonesPerVertex = 4) -> Skin {
 test "a removed bone's weight goes to its heir, and isn't lost" {
   skin = skin_of(four_vertices, reduction: four_bones())
   expect skin.vertex(0) == Vertex { bones: [0, 0, 0, 0], weights: [255, 0, 0, 0], lost: 0.0 }
-  expect skin.vertex(1) == Vertex { bones: [1, 0, 1, 1], weights: [153, 102, 0, 0], lost: 0.0 }
-  expect skin.vertex(2) == Vertex { bones: [2, 4, 2, 2], weights: [153, 102, 0, 0], lost: 0.0 }
-  expect skin.vertex(3) == Vertex { bones: [4, 2, 4, 4], weights: [204, 51, 0, 0], lost: 0.0 }
+  expect skin.vertex(1)
+    == Vertex { bones: [1, 0, 1, 1], weights: [153, 102, 0, 0], lost: 0.0, moved: 0.4 }
+  expect skin.vertex(2)
+    == Vertex { bones: [2, 4, 2, 2], weights: [153, 102, 0, 0], lost: 0.0, moved: 0.4 }
+  expect skin.vertex(3)
+    == Vertex { bones: [4, 2, 4, 4], weights: [204, 51, 0, 0], lost: 0.0, moved: 0.2 }
   expect skin.worst_losses(10).is_empty()
   expect skin.split([[0, 1, 2], [1, 2, 3]], table_size: 4).map(batch => batch.bones)
     == [[0, 1, 2, 4]]
 }
 
+test "the report of moves is worst first, and leaves out a vertex that didn't move" {
+  all = [
+    Move { vertex: 1, moved: 0.4 },
+    Move { vertex: 2, moved: 0.4 },
+    Move { vertex: 3, moved: 0.2 },
+  ]
+  count = each(0..=10)
+  expect skin_of(four_vertices, reduction: four_bones()).worst_moves(count)
+    == all.first_items(count)
+}
+
+test "without a reduction, nothing moves" {
+  skin = skin_of(four_vertices, keep: 1)
+  expect skin.vertex(each(0..4)).moved == 0.0
+  expect skin.worst_moves(10).is_empty()
+}
+
+test "the largest and the smallest weights move" {
+  weight = each(F32.max_value(), F32.from_bits(1))
+  expect reduced([[(0, weight), (3, weight), (5, weight), (5, 0.0), (2, -0.0)]]).vertex(0).moved
+    == 1.0 / 3.0
+}
+
 test "weights that meet on one bone compete as one" {
   pulls: Pulls = [(5, 6.0), (0, 1.0), (2, 3.0), (3, 3.0), (4, 3.0)]
   expect reduced([pulls]).vertex(0)
-    == Vertex { bones: [1, 5, 0, 1], weights: [143, 96, 16, 0], lost: 0.0 }
+    == Vertex { bones: [1, 5, 0, 1], weights: [143, 96, 16, 0], lost: 0.0, moved: 0.5625 }
   expect reduced([pulls], keep: 1).vertex(0)
-    == Vertex { bones: [1; 4], weights: [255, 0, 0, 0], lost: 0.4375 }
+    == Vertex { bones: [1; 4], weights: [255, 0, 0, 0], lost: 0.4375, moved: 0.5625 }
 }
 
 test "an heir can be dropped" {
   vertex = reduced([[(5, 6.0), (3, 1.0), (0, 1.0)]], keep: 1).vertex(0)
-  expect vertex == Vertex { bones: [5; 4], weights: [255, 0, 0, 0], lost: 0.25 }
+  expect vertex == Vertex { bones: [5; 4], weights: [255, 0, 0, 0], lost: 0.25, moved: 0.125 }
 }
 
 test "padding may name a bone outside the skeleton" {
   vertex = reduced([[(3, 1.0), (65_535, each(F32(0), -F32(0)))]]).vertex(0)
-  expect vertex == Vertex { bones: [1; 4], weights: [255, 0, 0, 0], lost: 0.0 }
+  expect vertex == Vertex { bones: [1; 4], weights: [255, 0, 0, 0], lost: 0.0, moved: 1.0 }
   expect reduced([[(65_535, 0.0)]]) fails :no_weight(0)
 }
 
@@ -100,7 +126,9 @@ test "the answers are those for lists that name the heirs" (seed: u64, keep: Bon
 
   (skin, plain) = (skin_of(lists, keep, reduction), skin_of(renamed, keep))
   expect skin.vertex_count() == lists.size
-  for index in 0..lists.size { expect skin.vertex(index) == plain.vertex(index) }
+  for index in 0..lists.size {
+    expect Vertex { ..skin.vertex(index), moved: 0.0 } == plain.vertex(index)
+  }
 }
 
 test "no removed bone is in a vertex or a table" (seed: u64) {
@@ -115,4 +143,27 @@ test "no removed bone is in a vertex or a table" (seed: u64) {
   for batch in skin.split(triangles, table_size: [12, 16, 64][rng.below(3)]) {
     expect batch.bones.all(bone => reduction.kept.has(bone))
   }
+}
+
+test "what moved is the removed bones' part of the weight" (seed: u64, keep: BonesPerVertex) {
+  var rng = random.new(seed)
+  (lists, reduction) = random_character(edit rng)
+  skin = skin_of(lists, keep, reduction)
+  for index, pulls in lists {
+    removed = pulls.filter(((bone, _)) => not reduction.kept.has(bone))
+    part = removed.sum(((_, weight)) => F64(weight)) / pulls.sum(((_, weight)) => F64(weight))
+    expect skin.vertex(index).moved == F32(part) and 0.0 <= part <= 1.0
+  }
+}
+
+test "the report of moves agrees with a sort of all the vertices" (seed: u64, count: Size) {
+  var rng = random.new(seed)
+  (lists, reduction) = random_character(edit rng)
+  skin = skin_of(lists, 4, reduction)
+  sorted = List
+    .filled_by(skin.vertex_count(), vertex => Move { vertex, moved: skin.vertex(vertex).moved })
+    .filter(move => move.moved > 0.0)
+    .sorted_by(move => -move.moved)
+
+  expect skin.worst_moves(count) == sorted.first_items(count)
 }

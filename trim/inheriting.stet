@@ -34,3 +34,23 @@ fn culprit(list: [Influence], heirs: [u16], heir: u16) -> u16 {
 
   panic("the heir's weight was refused")
 }
+
+// The part of each vertex's weight that belongs to removed bones. The lists have to be ones that
+// `trim` accepts, so each has some weight, and only padding is outside the skeleton.
+pub fn moved_parts(influences: [Influence], counts: [u32], heirs: [u16]) -> List<F32> {
+  claim result.size == counts.size
+
+  var parts = List.filled(counts.size, F32(0)), at: Size = 0
+  for vertex, count in counts {
+    var moved = 0.0, total = 0.0
+    for Influence { bone, weight } in influences[at..at + count] {
+      moved += if heirs.get(bone) == bone { 0.0 } else { F64(weight) }
+      total += F64(weight)
+    }
+
+    parts[vertex] = F32(moved / total)
+    at += count
+  }
+
+  parts
+}
