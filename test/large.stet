@@ -1,10 +1,13 @@
 // Packs large meshes in a built program, which has the vector code and the threads that the other
 // tests don't use, and checks each rule on the result.
 
-import bonetrim { Batch, BonesPerVertex, Influence, Loss, Skin, TableSize }
+import bonetrim {
+  Batch, BonesPerVertex, Influence, Loss, Move, Reduction, Skeleton, Skin, TableSize, Vertex,
+}
 import ../bench/characters
 import ../bench/checksums { Checksum }
 import ../bench/meshes { Mesh }
+import ../bench/skeletons { Shape }
 import ../split/batches as splitting
 import ../split/groups
 import ../split/order { Order }
@@ -226,6 +229,75 @@ fn check_fast_planners(mesh: Mesh, table_size: TableSize, is_for_bitmaps: Bool) 
   )
 }
 
+fn check_reduced_mesh(mesh: Mesh, reduction: Reduction) {
+  skin = bonetrim.trim(mesh.influences, mesh.counts, reduction: reduction)
+  renamed = mesh.influences.map(each => Influence { ..each, bone: reduction.heirs[each.bone] })
+  plain = bonetrim.trim(renamed, mesh.counts)
+  stays = Set.of(reduction.kept)
+
+  var moves = List<Move>(), at = 0
+  for index, count in mesh.counts {
+    list = mesh.influences[at..at + count]
+    at += count
+
+    removed = list.sum(each => if stays.has(each.bone) { 0.0 } else { F64(each.weight) })
+    moved = F32(removed / list.sum(each => F64(each.weight)))
+    check(skin.vertex(index) == Vertex { ..plain.vertex(index), moved }, "weight goes to the heirs")
+    if moved > 0.0 { moves.push(Move { vertex: index, moved }) }
+  }
+
+  moves.sort_by(move => -move.moved)
+  check(skin.worst_moves(100) == moves.first_items(100), "the worst moves are reported")
+
+  batches = skin.split(mesh.triangles, 64)
+  check_batches(mesh, skin, batches, 64)
+  check(
+    batches.all(batch => batch.bones.all(bone => stays.has(bone))),
+    "no removed bone is in a table",
+  )
+  check(stays.size > 64 or batches.size == 1, "bones that fit one table take one batch")
+}
+
+fn check_reduction(mesh: Mesh, shape: Shape, bone_count: Size, budget: Size) {
+  skeleton = skeletons.skeleton(shape, bone_count)
+  skins = [bonetrim.trim(mesh.influences, mesh.counts)]
+  reduction = bonetrim.reduce(skeleton, skins, budget)
+  check(reduction.kept.size == budget, "the budget is spent")
+
+  stays = Set.of(reduction.kept)
+  for bone, heir in reduction.heirs {
+    parent = skeleton.parents[bone] else u16(bone)
+    check(stays.has(heir), "an heir stays")
+    if stays.has(u16(bone)) {
+      check(heir == bone and stays.has(parent), "a bone that stays keeps its weight and its parent")
+    } else {
+      check(heir == reduction.heirs[parent], "a removed bone has its parent's heir")
+    }
+  }
+
+  check_reduced_mesh(mesh, reduction)
+
+  check_is_quick(() => {
+    _ = bonetrim.reduce(Skeleton.new(skeleton.parents), skins, budget)
+  })
+
+  check_is_quick(() => {
+    _ = bonetrim.trim(mesh.influences, mesh.counts, reduction: reduction)
+  })
+}
+
+// These calls take about a tenth of the limit, or less. They get three tries, in case the machine
+// stalls.
+fn check_is_quick<E>(work: fn() fails E) {
+  for _ in 0..3 {
+    start = Clock.monotonic()
+    work()
+    if Clock.monotonic() - start < 1s { return }
+  }
+
+  panic("it took a second or more")
+}
+
 // The checksums were made before the package was tuned, when split/planner.stet planned every mesh.
 // The two meshes that repeat bones have newer ones, made from lists that were added up beforehand.
 fn main() {
@@ -236,7 +308,9 @@ fn main() {
     most_batches: 9,
     expected: 0x7fc6_4271_60ee_a71a,
   )
-  check_mesh(meshes.cloth(1000, 256, 256), 64, most_batches: 3550, expected: 0xf088_3ed2_03c0_f7f1)
+
+  crowd = meshes.cloth(1000, 256, 256)
+  check_mesh(crowd, 64, most_batches: 3550, expected: 0xf088_3ed2_03c0_f7f1)
   check_mesh(meshes.noise(20_001, 256), 64, most_batches: 3500, expected: 0xeb11_eb07_51ca_c425)
 
   small_rig = characters.character(1, 200_000, 60, :smooth)
@@ -275,6 +349,11 @@ fn main() {
     check_fast_planners(mesh, 32, is_for_bitmaps: true)
     check_fast_planners(with_root(mesh), 16, is_for_bitmaps: false)
   }
+
+  check_reduction(crowd, :chain, 65_536, budget: 64)
+  check_reduction(crowd, :reversed_chain, 65_536, budget: 40_000)
+  check_reduction(with_joined_lists(large_rig), :tree, 400, budget: 64)
+  check_reduction(meshes.shuffled(large_rig), :fan, 65_536, budget: 200)
 
   check_bad_vertices(large_rig)
   check_bad_triangles(small_rig)
