@@ -138,6 +138,15 @@ pub fn trim(
   }
 
   prove every index in 0..counts.size {
+    rules.is_trimmed(
+      list_of(inherited, counts, index),
+      keep,
+      skin.trimmed.bones[index],
+      skin.trimmed.weights[index],
+    )
+  }
+
+  prove every index in 0..counts.size {
     identical(skin.vertex(index).bones, rules.bones_in(skin.trimmed.bones[index]))
   }
 

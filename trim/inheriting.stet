@@ -2,17 +2,67 @@
 
 import parallel
 import ./input { BonesPerVertex, Influence, TrimError }
+import ./rules { is_trimmed, list_of }
 import ./vertices { Trimmed }
 
 // `heirs` has one for each of the skeleton's bones.
 pub fn trim(influences: [Influence], counts: [u32], keep: BonesPerVertex, heirs: [u16]) -> Trimmed {
-  inherited = parallel.map(influences, influence => passed_on(influence, heirs))
-  vertices.trim(inherited, counts, keep) catch fault {
+  spec inherited = rules.inherited(influences, heirs)
+
+  claim if succeeds {
+    result.is_valid()
+      and result.bones.size == counts.size
+      and counts.sum() == influences.size
+      and every vertex in 0..counts.size {
+        is_trimmed(
+          list_of(inherited, counts, vertex),
+          keep,
+          result.bones[vertex],
+          result.weights[vertex],
+        )
+      }
+  }
+
+  claim if succeeds { rules.are_in_skeleton(influences, heirs.size) }
+  claim if rules.are_acceptable(inherited, counts)
+      and rules.are_in_skeleton(influences, heirs.size) {
+    succeeds
+  }
+
+  passed = parallel.map(influences, influence => passed_on(influence, heirs))
+  prove if rules.are_in_skeleton(influences, heirs.size) { identical(passed[..], inherited) }
+  trimmed = vertices.trim(passed, counts, keep) catch fault {
     :bad_weight(vertex, heir) = fault else fail fault
     if heir >= heirs.size { fail TrimError.outside_skeleton(vertex, heir) }
 
     start = counts[..vertex].sum(count => Int(count))
     fail TrimError.bad_weight(vertex, culprit(influences[start..][..counts[vertex]], heirs, heir))
+  }
+
+  proof no_weight_is_nan(passed, counts, counts.size)
+  prove every i, influence in influences {
+    passed[i].weight >= 0.0 and (influence.bone < heirs.size or influence.weight == 0.0)
+  }
+
+  trimmed
+}
+
+// Each entry is in some vertex's list, so it has been checked.
+proof fn no_weight_is_nan(influences: [Influence], counts: [u32], done: Int) {
+  require rules.are_acceptable(influences, counts), 0 <= done <= counts.size
+
+  claim every i in 0..min(rules.start_of(counts, done), influences.size) {
+    influences[i].weight >= 0.0
+  }
+
+  if done == 0 { return }
+  no_weight_is_nan(influences, counts, done - 1)
+  rules.lists_follow_one_another(counts)
+  start = rules.start_of(counts, done - 1)
+  list = list_of(influences, counts, done - 1)
+  prove rules.are_in_range(list)
+  prove every i in start..start + counts[done - 1] { influences[i].weight >= 0.0 } by {
+    prove list[i - start].weight >= 0.0
   }
 }
 
