@@ -1,6 +1,6 @@
 // Checks that a skeleton's bones make trees, and puts them in order.
 
-import ./pruning { Pruning }
+import ./pruning { Pruning, are_children_first, are_known }
 
 // As many as a u16 can number.
 const most_bones = 1 << 16
@@ -26,9 +26,14 @@ pub type Skeleton {
   // Every bone, with each before its parent.
   internal readonly children_first: List<u16>,
 }
+  // That leaves no room for a loop.
+  claim are_known(@parents) and are_children_first(@children_first, @parents)
+  claim every bone in 0..@parents.size { @children_first.has(u16(bone)) }
 
 // `parents` has each bone's parent, or none for a root. A parent may have any number.
 pub fn Skeleton.new(parents: [u16?]) -> Skeleton fails SkeletonError {
+  claim if succeeds { result.parents == parents }
+
   if parents.size > most_bones { fail SkeletonError.too_many_bones(parents.size) }
 
   // A missing parent isn't refused yet, since a lower bone may be in a loop.
@@ -38,8 +43,12 @@ pub fn Skeleton.new(parents: [u16?]) -> Skeleton fails SkeletonError {
   // Once there are no leaves left to cut, just the bones in loops remain.
   var pruning = Pruning.new(existing)
   for start in 0..parents.size {
+    invariant pruning.parents == existing
+
     var bone = u16(start)
     while pruning.is_leaf(bone) {
+      invariant pruning.parents == existing
+
       pruning.cut(bone)
       bone = existing[bone] else break
     }
