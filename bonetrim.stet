@@ -284,6 +284,37 @@ pub fn reduce(
   protect: [u16] = [],
   remove: [u16] = [],
 ) -> Reduction fails ReduceError {
+  // No more bones stay than the budget. They include each protected bone, and none that's listed
+  // for removal.
+  claim if succeeds {
+    result.kept.size <= budget
+      and (every bone in protect { result.kept.has(bone) })
+      and (every bone in remove { not result.kept.has(bone) })
+      and (every bone in result.kept { bone < skeleton.parents.size })
+      and result.heirs.size == skeleton.parents.size
+  }
+
+  // A bone that stays is its own heir, and its parent stays. Any other has a parent, and shares its
+  // heir. So every root and ancestor stays, and an heir is the nearest ancestor that does.
+  claim if succeeds {
+    every bone, parent in skeleton.parents {
+      if result.kept.has(u16(bone)) {
+        result.heirs[bone] == bone and if parent is some(above) { result.kept.has(above) }
+      } else {
+        parent is some(above) and result.heirs[bone] == result.heirs[above]
+      }
+    }
+  }
+
+  // While the budget has room, a bone only goes if it's listed or its parent has gone.
+  claim if succeeds and result.kept.size < budget {
+    every bone, parent in skeleton.parents {
+      result.kept.has(u16(bone))
+        or remove.has(u16(bone))
+        or (parent is some(above) and not result.kept.has(above))
+    }
+  }
+
   var weights = List<Int>()
   for skin in skins { skin.trimmed.add_weights_to(edit weights) }
   reductions.choose(skeleton, weights, budget, protect, remove)

@@ -90,7 +90,8 @@ pub fn Pruning.is_leaf(self, bone: u16) -> Bool {
 }
 
 pub fn Pruning.cut(edit self, bone: u16) {
-  require bone < @parents.size and @is_leaf(bone)
+  proved require bone < @parents.size and @remains[bone]
+  proved require every child, parent in @parents { parent != bone or not @remains[child] }
 
   claim @parents == old @parents and @remains == (old @remains).with_item_at(bone, false)
 
