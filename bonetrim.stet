@@ -130,6 +130,21 @@ pub fn trim(
     }
   }
 
+  // Weight only goes to its bone's heir, so no removed bone is in a vertex.
+  claim if succeeds and reduction is some(chosen) {
+    every index in 0..counts.size {
+      every bone in result.vertex(index).bones {
+        chosen.kept.has(bone)
+          and rules.inherits(bone, list_of(influences, counts, index), chosen.heirs)
+      }
+    }
+  }
+
+  // Without a reduction, nothing moves.
+  claim if succeeds and reduction is none {
+    every index in 0..counts.size { result.vertex(index).moved == 0.0 }
+  }
+
   skin = if reduction is some(chosen) {
     trimmed = inheriting.trim(influences, counts, keep, chosen.heirs)
     Skin { trimmed, moved: inheriting.moved_parts(influences, counts, chosen.heirs) }

@@ -1,8 +1,10 @@
 // Trims a mesh whose removed bones pass their weight to their heirs.
 
+part proofs/inheriting
+
 import parallel
 import ./input { BonesPerVertex, Influence, TrimError }
-import ./rules { is_trimmed, list_of }
+import ./rules { bone_at, is_trimmed, list_of }
 import ./vertices { Trimmed }
 
 // `heirs` has one for each of the skeleton's bones.
@@ -21,6 +23,18 @@ pub fn trim(influences: [Influence], counts: [u32], keep: BonesPerVertex, heirs:
           result.weights[vertex],
         )
       }
+  }
+
+  claim if succeeds {
+    every vertex in 0..counts.size {
+      every place in 0..4 {
+        rules.inherits(
+          bone_at(result.bones[vertex], place),
+          list_of(influences, counts, vertex),
+          heirs,
+        )
+      }
+    }
   }
 
   claim if succeeds { rules.are_in_skeleton(influences, heirs.size) }
@@ -44,26 +58,19 @@ pub fn trim(influences: [Influence], counts: [u32], keep: BonesPerVertex, heirs:
     passed[i].weight >= 0.0 and (influence.bone < heirs.size or influence.weight == 0.0)
   }
 
+  prove every vertex in 0..counts.size {
+    every place in 0..4 {
+      rules.inherits(
+        bone_at(trimmed.bones[vertex], place),
+        list_of(influences, counts, vertex),
+        heirs,
+      )
+    }
+  } by {
+    weight_was_inherited(influences, counts, vertex, heirs, bone_at(trimmed.bones[vertex], place))
+  }
+
   trimmed
-}
-
-// Each entry is in some vertex's list, so it has been checked.
-proof fn no_weight_is_nan(influences: [Influence], counts: [u32], done: Int) {
-  require rules.are_acceptable(influences, counts), 0 <= done <= counts.size
-
-  claim every i in 0..min(rules.start_of(counts, done), influences.size) {
-    influences[i].weight >= 0.0
-  }
-
-  if done == 0 { return }
-  no_weight_is_nan(influences, counts, done - 1)
-  rules.lists_follow_one_another(counts)
-  start = rules.start_of(counts, done - 1)
-  list = list_of(influences, counts, done - 1)
-  prove rules.are_in_range(list)
-  prove every i in start..start + counts[done - 1] { influences[i].weight >= 0.0 } by {
-    prove list[i - start].weight >= 0.0
-  }
 }
 
 // A bone outside the skeleton has no heir. Unless it's only padding, it's given a weight that will

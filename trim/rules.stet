@@ -73,6 +73,11 @@ pub spec fn inherited(influences: [Influence], heirs: [u16]) -> [Influence] {
   })
 }
 
+// The list gives some weight to a bone whose heir this is.
+pub spec fn inherits(heir: u16, list: [Influence], heirs: [u16]) -> Bool {
+  any influence in list { influence.weight > 0.0 and heirs.get(influence.bone) == heir }
+}
+
 type Place = Int where 0 <= it < 4
 
 // One of the four weights or bones that are packed in a word.
