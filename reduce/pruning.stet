@@ -77,15 +77,6 @@ pub fn Pruning.is_leaf(self, bone: u16) -> Bool {
     == (@remains[bone]
       and every child, parent in @parents { parent != bone or not @remains[child] })
 
-  proof count_range(
-    range_list(0, @parents.size),
-    child => is_child(child, bone, @parents, @remains),
-  )
-  prove every child, parent in @parents {
-    range_list(0, @parents.size)[child] == child
-      and is_child(child, bone, @parents, @remains) == (parent == bone and @remains[child])
-  }
-
   @remains[bone] and @child_counts[bone] == 0
 }
 
@@ -98,12 +89,4 @@ pub fn Pruning.cut(edit self, bone: u16) {
   @remains[bone] = false
   @gone.push(bone)
   if @parents[bone] is some(parent) { @child_counts[parent] -= 1 }
-  prove every other, count in @child_counts { count == children_of(other, @parents, @remains) } by {
-    count_differs_at(
-      range_list(0, @parents.size),
-      bone,
-      child => is_child(child, other, @parents, old @remains),
-      child => is_child(child, other, @parents, @remains),
-    )
-  }
 }

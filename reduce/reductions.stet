@@ -71,15 +71,12 @@ pub fn choose(
     fail ReduceError.no_such_bone(bone)
   }
 
-  prove every bone in protect { named.has(bone) and bone < bone_count }
-  prove every bone in remove { named.has(bone) and bone < bone_count }
   must_stay = needed_for(protect, skeleton.parents)
   if remove.filter(bone => must_stay[bone]).min() is some(bone) { fail ReduceError.must_stay(bone) }
 
   needed = must_stay.count(stays => stays)
   if budget < needed { fail ReduceError.budget_too_small(needed) }
 
-  prove every bone in remove { not must_stay[bone] }
   var pruning = without(remove, skeleton, proof_only(must_stay))
   cut_weakest(edit pruning, pulls_of(skeleton, weights), must_stay, budget)
   Reduction { kept: bones_where(pruning.remains), heirs: heirs_of(skeleton, pruning.remains) }
@@ -95,9 +92,6 @@ fn bones_where(is_marked: [Bool]) -> List<u16> {
 
   var bones = List<u16>()
   for bone in 0..is_marked.size {
-    invariant are_ascending(bones) and bones.size == is_marked[..bone].count(marked => marked)
-    invariant every other: u16 { bones.has(other) == (other < bone and is_marked[other]) }
-
     if is_marked[bone] { bones.push(u16(bone)) }
   }
 
@@ -113,9 +107,6 @@ fn needed_for(protect: [u16], parents: [u16?]) -> List<Bool> {
 
   var is_needed = parents.map(parent => parent is none)
   for at, start in protect {
-    invariant has_parents(is_needed, parents) and every done in 0..at { is_needed[protect[done]] }
-    invariant every other, parent in parents { parent is not none or is_needed[other] }
-
     var bone = start
     while not is_needed[bone] {
       invariant is_needed.size == parents.size
@@ -156,14 +147,12 @@ fn without(remove: [u16], skeleton: Skeleton, must_stay: ProofOnly<List<Bool>>) 
   order = skeleton.children_first
   var must_go = List.filled(skeleton.parents.size, false)
   for at, bone in remove {
-    invariant must_go.size == parents.size
     invariant every other, goes in must_go { goes == remove[..at].has(u16(other)) }
 
     must_go[bone] = true
   }
 
   for at, bone in reverse order {
-    invariant must_go.size == parents.size
     invariant every other, goes in must_go { not (goes and must_stay[other]) }
     invariant every i, other in order {
       must_go[other]
@@ -175,20 +164,11 @@ fn without(remove: [u16], skeleton: Skeleton, must_stay: ProofOnly<List<Bool>>) 
 
   prove every bone, parent in parents {
     must_go[bone] == (remove.has(u16(bone)) or (parent is some(above) and must_go[above]))
-  } by {
-    prove order.has(u16(bone))
   }
 
   var pruning = Pruning.new(skeleton.parents)
   for at, bone in order {
-    invariant pruning.parents == parents
     invariant every i, other in order { pruning.remains[other] == (i >= at or not must_go[other]) }
-
-    prove every child, parent in parents {
-      if parent == bone and must_go[bone] { not pruning.remains[child] }
-    } by {
-      prove order.has(u16(child))
-    }
 
     if must_go[bone] { pruning.cut(bone) }
   }
@@ -261,20 +241,11 @@ fn cut_weakest(edit pruning: Pruning, pulls: [Int], must_stay: [Bool], budget: S
       or budget
         <= pruning.parents.size - pruning.gone.size
         <= (old pruning.remains).count(remains => remains)
-    invariant every bone, remained in old pruning.remains {
-      if remained {
-        pruning.remains[bone] or not must_stay[bone]
-      } else {
-        not pruning.remains[bone]
-      }
-    }
 
     spec before = leaves.items()
     leaf = leaves.pop(goes_before) else panic("the bones that must stay fit the budget")
     proof taking_a_leaf(before, leaves.items(), leaf, pruning, must_stay)
-    prove every other in leaves.items() { pruning.parents[leaf.bone] != other.bone }
     pruning.cut(leaf.bone)
-    prove may_go(leaves.items(), pruning, must_stay)
     if pruning.parents[leaf.bone] is some(parent)
         and pruning.is_leaf(parent)
         and not must_stay[parent] {
@@ -303,7 +274,6 @@ fn heirs_of(skeleton: Skeleton, stays: [Bool]) -> List<u16> {
   order = skeleton.children_first
   var heirs = List.filled_by(stays.size, bone => u16(bone))
   for at, bone in reverse order {
-    invariant heirs.size == stays.size
     invariant every other, heir in heirs {
       heir < stays.size and (heir == other or not stays[other])
     }
@@ -318,12 +288,6 @@ fn heirs_of(skeleton: Skeleton, stays: [Bool]) -> List<u16> {
     if not stays[bone] {
       heirs[bone] = heirs[skeleton.parents[bone] else panic("each root stays")]
     }
-  }
-
-  prove every bone, parent in parents {
-    stays[heirs[bone]] and (stays[bone] or (parent is some(above) and heirs[bone] == heirs[above]))
-  } by {
-    prove order.has(u16(bone))
   }
 
   heirs

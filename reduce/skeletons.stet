@@ -43,12 +43,8 @@ pub fn Skeleton.new(parents: [u16?]) -> Skeleton fails SkeletonError {
   // Once there are no leaves left to cut, just the bones in loops remain.
   var pruning = Pruning.new(existing)
   for start in 0..parents.size {
-    invariant pruning.parents == existing
-
     var bone = u16(start)
     while pruning.is_leaf(bone) {
-      invariant pruning.parents == existing
-
       pruning.cut(bone)
       bone = existing[bone] else break
     }

@@ -53,10 +53,8 @@ pub fn trim(influences: [Influence], counts: [u32], keep: BonesPerVertex, heirs:
     fail TrimError.bad_weight(vertex, culprit(influences[start..][..counts[vertex]], heirs, heir))
   }
 
+  // Nothing was refused, so `passed_on` only changed the bones.
   proof no_weight_is_nan(passed, counts, counts.size)
-  prove every i, influence in influences {
-    passed[i].weight >= 0.0 and (influence.bone < heirs.size or influence.weight == 0.0)
-  }
 
   prove every vertex in 0..counts.size {
     every place in 0..4 {

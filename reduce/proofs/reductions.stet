@@ -14,14 +14,7 @@ proof fn taking_a_leaf(
   claim may_go(after, pruning, must_stay) and may_go([leaf], pruning, must_stay)
   claim every other in after { other.bone != leaf.bone }
 
-  prove every bone: u16 {
-    after.count(other => other.bone == bone) + Int(leaf.bone == bone)
-      == before.count(other => other.bone == bone)
-  }
-
   prove after.count(other => other.bone == leaf.bone) == 0
-  prove before.has(leaf)
-  prove every other in after { before.has(other) }
 }
 
 proof fn adding_a_leaf(
@@ -35,12 +28,4 @@ proof fn adding_a_leaf(
   require is_permutation(after, before + [leaf]), every other in before { other.bone != leaf.bone }
 
   claim may_go(after, pruning, must_stay)
-
-  prove before.count(other => other.bone == leaf.bone) == 0
-  prove every bone: u16 {
-    after.count(other => other.bone == bone)
-      == before.count(other => other.bone == bone) + Int(leaf.bone == bone)
-  }
-
-  prove every other in after { other == leaf or before.has(other) }
 }

@@ -12,13 +12,6 @@ proof fn no_weight_is_nan(influences: [Influence], counts: [u32], done: Int) {
 
   if done == 0 { return }
   no_weight_is_nan(influences, counts, done - 1)
-  rules.lists_follow_one_another(counts)
-  start = rules.start_of(counts, done - 1)
-  list = list_of(influences, counts, done - 1)
-  prove rules.are_in_range(list)
-  prove every i in start..start + counts[done - 1] { influences[i].weight >= 0.0 } by {
-    prove list[i - start].weight >= 0.0
-  }
 }
 
 proof fn sum_has_a_source(list: [Influence], bone: u16) {
@@ -45,10 +38,7 @@ proof fn weight_was_inherited(
   claim rules.inherits(heir, list_of(influences, counts, vertex), heirs)
 
   list = list_of(inherited, counts, vertex)
-  if list.find_where(influence => influence.bone == heir and influence.weight != 0.0) is some(at) {
-    given = list_of(influences, counts, vertex)[at]
-    prove given.weight > 0.0 and heirs.get(given.bone) == heir
-  } else {
+  if list.all(influence => influence.bone != heir or influence.weight == 0.0) {
     sum_has_a_source(list, heir)
   }
 }
