@@ -80,6 +80,7 @@ pub fn Pruning.is_leaf(self, bone: u16) -> Bool {
   @remains[bone] and @child_counts[bone] == 0
 }
 
+// Only a leaf can be cut, so no bone is ever left without its parent.
 pub fn Pruning.cut(edit self, bone: u16) {
   proved require bone < @parents.size and @remains[bone]
   proved require every child, parent in @parents { parent != bone or not @remains[child] }

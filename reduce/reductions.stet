@@ -14,7 +14,7 @@ pub ReduceError is Shown {
   fn text(self) -> Text {
     match self {
       :no_such_bone(bone) => "bone {bone} isn't in the skeleton"
-      :must_stay(bone) => "bone {bone} can't be removed, since it's a root, is protected or has a protected descendant"
+      :must_stay(bone) => "bone {bone} must stay, as a root, a protected bone or an ancestor of one"
       :budget_too_small(needed) =>
         "the budget has to be at least {needed}, for the bones that must stay"
     }
@@ -129,7 +129,7 @@ fn needed_for(protect: [u16], parents: [u16?]) -> List<Bool> {
   is_needed
 }
 
-// Cuts off the listed bones and all their descendants.
+// Cuts off the listed bones and all their descendants. None of those is one that must stay.
 fn without(remove: [u16], skeleton: Skeleton, must_stay: ProofOnly<List<Bool>>) -> Pruning {
   spec parents = skeleton.parents
 
@@ -212,6 +212,7 @@ spec fn may_go(leaves: [Leaf], pruning: Pruning, must_stay: [Bool]) -> Bool {
     }
 }
 
+// Cuts the weakest leaf that needn't stay, again and again, until the rest fit the budget.
 fn cut_weakest(edit pruning: Pruning, pulls: [Int], must_stay: [Bool], budget: Size) {
   proved require must_stay.size == pruning.parents.size
 
