@@ -99,7 +99,7 @@ bench/reduce.stet reduces 65,536 bones, as a chain, a fan or a tree, for a milli
 Otherwise a `Skin` takes 16 bytes for each vertex, and a character's batches about 45. Packing a character of a million vertices peaks at 55 to 85 MB above its input, or 75 to 115 MB if its triangles are shuffled.
 
 ## What's proved, and what's tested
-The claims are on the public functions in bonetrim.stet.
+The claims are on the public functions in bonetrim.stet, and on `Skeleton` and `Reduction` in reduce/.
 
 **Proved,** for every call that returns or fails. With a reduction, a vertex's list here means the one whose entries name their bones' heirs.
 - Each vertex's weights add up to exactly 255, and are in descending order. At most `keep` are above zero, and no two of those belong to the same bone.

@@ -262,6 +262,7 @@ fn heirs_of(skeleton: Skeleton, stays: [Bool]) -> List<u16> {
   spec parents = skeleton.parents
 
   proved require stays.size == parents.size
+  proved require every bone, parent in parents { parent is not none or stays[bone] }
 
   claim result.size == stays.size and every heir in result { heir < stays.size and stays[heir] }
   claim every bone, parent in parents {

@@ -67,7 +67,7 @@ fn Request.plain_kept(self) -> List<u16> {
   kept
 }
 
-// Most requests can be met, and the rest have each kind of fault.
+// Many requests can be met, and the rest have each kind of fault.
 fn random_request(edit rng: random.Rng) -> Request {
   bone_count = rng.between(1, 20)
   named = if rng.below(8) == 0 { bone_count + 3 } else { bone_count }
