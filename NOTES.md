@@ -1,7 +1,7 @@
 # Notes
 
 ## Open questions
-- **Which bone is named if weights overflow when they meet on an heir?** No single weight is bad, and the heir may not be in the caller's list. It's refused as a bad weight, under the bone that the caller gave for the entry that made the sum overflow.
+- **What does a vertex get if all of its bones are under the least weight?** Five equal bones are, with 0.25. Dropping them all would break rule 1, so its strongest bone stays, alone and with 255, and the rest count as lost. That puts such a vertex high in the report of losses. It could instead keep its strongest four, or be refused.
 
 ## Rules that must always hold
 1. Each vertex's packed weights add up to exactly 255.
@@ -13,6 +13,8 @@
 7. Weight only ever goes to its bone's heir, so no removed bone is in a vertex or a table.
 8. No more bones stay than the budget, and they include every protected bone and every ancestor of one that stays.
 9. Without a reduction, every answer and the speed are as they were before there were reductions.
+10. Whatever the least weight drops is counted as lost.
+11. With no least weight, or one of 0, every answer and the speed are as they were before there was one.
 
 ## Other rules
 - A vertex with no weight is refused even if no triangle uses it. A mesh with no structure has no time limit.
@@ -28,6 +30,13 @@
 - A failure names the first vertex or triangle that's at fault.
 - The results don't depend on the processor or the number of cores.
 
+### The least weight
+- It's from 0 to 0.25, and -0 counts as 0. Any other value is refused before the lists or their counts are looked at.
+- A bone's part is its weight divided by the vertex's whole weight, before any bone is dropped. Repeats, and weights that meet on an heir, are added up first. The whole weight is the one that a loss is a part of: the sum of the bones' F32 weights, added as F64s.
+- A bone whose part, rounded to an F32, is under the least weight is dropped even if there's a place to spare, unless it's the vertex's strongest. One that's exactly on it isn't under it. The bones that are left are kept, scaled and rounded by the rules above.
+- A list's order can only change its whole weight if a bone has under a 500-millionth of it, and then only in an F64's last bits. That only matters to a part that's as close as that to being rounded the other way.
+- It makes no difference to a vertex's `moved`.
+
 ### Reducing a skeleton
 - A skeleton may have several roots, and a parent may have a higher number than its child. A refusal names the lowest bone whose parent doesn't exist or that's its own ancestor, and not one that only descends from such a bone.
 - A skeleton may be empty. One with more than 65,536 bones is refused, since a `u16` can't number them.
@@ -37,6 +46,6 @@
 - A bone's heir is itself if it stays, and otherwise its nearest ancestor that stays. Bones keep their numbers.
 - A choice is refused for, in this order: a bone outside the skeleton in either list or in a mesh, a bone that's listed for removal but must stay, and a budget too small for the bones that must stay. It names the lowest such bone, or the smallest budget that would do. Repeats in a list are harmless.
 - With a reduction, a vertex's bones, bytes and loss are what they'd be if each entry in its list named its bone's heir.
-- An entry for a bone outside the skeleton is refused unless its weight is zero, and for that reason even if its weight is bad too. A bad weight is reported under the bone that the caller gave. If a vertex has several faulty entries, the first is named.
+- An entry for a bone outside the skeleton is refused unless its weight is zero, and for that reason even if its weight is bad too. A bad weight is reported under the bone that the caller gave. Weights that overflow when they meet on an heir are a bad weight, under the caller's bone whose entry tipped the sum. If a vertex has several faulty entries, the first is named.
 - Moved weight isn't a loss in itself. A vertex's `moved` is the part of its original weight that belonged to removed bones, whether or not their heirs were then kept. Without a reduction it's 0.
 - Choosing and trimming each take well under a second for a million vertices and 65,536 bones, even in a single chain.
