@@ -63,11 +63,15 @@ pub data Move { vertex: Int, moved: F32 }
 //
 // With a `reduction`, each entry counts for its bone's heir. One for a bone outside the skeleton is
 // refused, unless its weight is zero.
+//
+// A bone with less than `least_weight` of its vertex's whole weight is dropped and counts as lost,
+// unless it's the vertex's strongest. That may be from 0 to 0.25.
 pub fn trim(
   influences: [Influence],
   counts: [u32],
   keep: BonesPerVertex = 4,
   reduction: Reduction? = none,
+  least_weight: F32 = 0.0,
 ) -> Skin fails TrimError {
   // The claims below are about the lists as they are once the weight has moved.
   spec inherited = if reduction is some(chosen) {
@@ -145,11 +149,12 @@ pub fn trim(
     every index in 0..counts.size { result.vertex(index).moved == 0.0 }
   }
 
+  least = input.LeastWeight.of(least_weight) else fail TrimError.bad_least_weight
   skin = if reduction is some(chosen) {
-    trimmed = inheriting.trim(influences, counts, keep, chosen.heirs)
+    trimmed = inheriting.trim(influences, counts, keep, least, chosen.heirs)
     Skin { trimmed, moved: inheriting.moved_parts(influences, counts, chosen.heirs) }
   } else {
-    Skin { trimmed: vertices.trim(influences, counts, keep) }
+    Skin { trimmed: vertices.trim(influences, counts, keep, least) }
   }
 
   prove every index in 0..counts.size {

@@ -19,6 +19,10 @@ fn best_time(work: fn() fails bonetrim.TrimError | bonetrim.SplitError) -> Durat
 fn measure(name: Str, mesh: Mesh, table_size: TableSize) {
   var skin = bonetrim.trim([], []), batches = List<bonetrim.Batch>(), losses = List<bonetrim.Loss>()
   trim = best_time(() => { skin = bonetrim.trim(mesh.influences, mesh.counts) })
+  with_least = best_time(() => {
+    _ = bonetrim.trim(mesh.influences, mesh.counts, least_weight: 0.05)
+  })
+
   report = best_time(() => { losses = skin.worst_losses(100) })
   split = best_time(() => { batches = skin.split(mesh.triangles, table_size) })
 
@@ -27,6 +31,7 @@ fn measure(name: Str, mesh: Mesh, table_size: TableSize) {
     "{name}: {mesh.counts.size} vertices, {mesh.influences.size} influences, table of {table_size}"
   )
   Console.print("  trim {trim}, {losses.size} losses {report}, split {split}")
+  Console.print("  trim with a least weight of 0.05 {with_least}")
   Console.print("  {batches.size} batches, {copies.to_fixed(3)} copies of each vertex")
 }
 

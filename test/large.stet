@@ -211,7 +211,7 @@ fn check_bad_triangles(take mesh: Mesh) {
 // `split` drops a fast planner's batches if they're wrong, so its answers alone wouldn't show that.
 fn check_fast_planners(mesh: Mesh, table_size: TableSize, is_for_bitmaps: Bool) {
   expected = bonetrim.trim(mesh.influences, mesh.counts).split(mesh.triangles, table_size)
-  trimmed = vertices.trim(mesh.influences, mesh.counts, 4)
+  trimmed = vertices.trim(mesh.influences, mesh.counts, 4, least: 0.0)
   whole = splitting.Mesh {
     vertices: trimmed,
     triangles: mesh.triangles,

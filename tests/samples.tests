@@ -6,9 +6,14 @@ import random
 // A vertex's bones, each with its weight.
 pub type Pulls = List<(u16, F32)>
 
-pub fn skin_of(lists: [Pulls], keep: BonesPerVertex = 4, reduction: Reduction? = none) -> Skin {
+pub fn skin_of(
+  lists: [Pulls],
+  keep: BonesPerVertex = 4,
+  reduction: Reduction? = none,
+  least_weight: F32 = 0.0,
+) -> Skin {
   influences = lists.flatten().map(((bone, weight)) => Influence { bone, weight })
-  bonetrim.trim(influences, lists.map(list => u32(list.size)), keep, reduction)
+  bonetrim.trim(influences, lists.map(list => u32(list.size)), keep, reduction, least_weight)
 }
 
 // A valid list, which often has ties, zeros, repeated bones and weights too small for a byte.

@@ -3,12 +3,18 @@
 part proofs/inheriting
 
 import parallel
-import ./input { BonesPerVertex, Influence, TrimError }
+import ./input { BonesPerVertex, Influence, LeastWeight, TrimError }
 import ./rules { bone_at, is_trimmed, list_of }
 import ./vertices { Trimmed }
 
 // `heirs` has one for each of the skeleton's bones.
-pub fn trim(influences: [Influence], counts: [u32], keep: BonesPerVertex, heirs: [u16]) -> Trimmed {
+pub fn trim(
+  influences: [Influence],
+  counts: [u32],
+  keep: BonesPerVertex,
+  least: LeastWeight,
+  heirs: [u16],
+) -> Trimmed {
   spec inherited = rules.inherited(influences, heirs)
 
   claim if succeeds {
@@ -45,7 +51,7 @@ pub fn trim(influences: [Influence], counts: [u32], keep: BonesPerVertex, heirs:
 
   passed = parallel.map(influences, influence => passed_on(influence, heirs))
   prove if rules.are_in_skeleton(influences, heirs.size) { identical(passed[..], inherited) }
-  trimmed = vertices.trim(passed, counts, keep) catch fault {
+  trimmed = vertices.trim(passed, counts, keep, least) catch fault {
     :bad_weight(vertex, heir) = fault else fail fault
     if heir >= heirs.size { fail TrimError.outside_skeleton(vertex, heir) }
 

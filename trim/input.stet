@@ -5,11 +5,15 @@ pub data Influence { bone: u16, weight: F32 }
 
 pub type BonesPerVertex = Int where 1 <= it <= 4
 
+// A bone with less than this part of its vertex's weight is dropped.
+pub type LeastWeight = F32 where 0.0 <= it <= 0.25
+
 pub type TrimError =
   | wrong_counts(counted: Int, given: Int)
   | bad_weight(vertex: Int, bone: u16)
   | no_weight(vertex: Int)
   | outside_skeleton(vertex: Int, bone: u16)
+  | bad_least_weight
 
 pub TrimError is Shown {
   fn text(self) -> Text {
@@ -21,6 +25,7 @@ pub TrimError is Shown {
       :no_weight(vertex) => "no bone has any weight on vertex {vertex}"
       :outside_skeleton(vertex, bone) =>
         "bone {bone} has weight on vertex {vertex}, but isn't in the skeleton"
+      :bad_least_weight => "the least weight isn't a number from 0 to 0.25"
     }
   }
 }

@@ -1,7 +1,7 @@
 // Finds a strip of vertices' strongest bones and packs them, with one vertex in each lane of a
 // vector. Each loop over the lanes becomes a run of vector instructions.
 
-import ./input { BonesPerVertex }
+import ./input { BonesPerVertex, LeastWeight }
 import ./loading { Loader, strip_size }
 import ./network { Key, are_strongest, bone_of, padding, weight_of }
 import ./rounding
@@ -268,6 +268,37 @@ inline fn four_rows(loader: Loader, block: Size, lengths: [Int; lanes], at: Size
   rows
 }
 
+// Shares out the first `count` vertices' weights again, without the keys that are under the least
+// weight. Those stay among the strongest, so `pack` finds that their bytes are 0 and they're lost.
+pub simd fn Ranking.drop_faint(edit self, count: Size, keep: BonesPerVertex, least: LeastWeight) {
+  require count <= strip_size
+
+  for block in 0..count.ceil_div(lanes) {
+    for lane in 0..lanes {
+      keys = column(@strongest[block], lane)
+      whole = whole_weight(keys, @dropped[block][lane])
+      shares = shares_for(keys, places_for(keys, whole, keep, least))
+      for place in 0..4 { @shares[place][block * lanes + lane] = shares[place] }
+    }
+  }
+}
+
+// How many of a vertex's keys get a share. The first does even if it's under the least weight,
+// since the bytes have to add up to 255.
+inline fn places_for(
+  keys: [Key; 4],
+  whole: F64,
+  keep: BonesPerVertex,
+  least: LeastWeight,
+) -> BonesPerVertex {
+  var places = keep
+  for place in reverse 1..4 {
+    places = if F32(weight_of(keys[place]) / whole) < least { min(place, keep) } else { places }
+  }
+
+  places
+}
+
 // The weights are the shares, rounded.
 pub spec fn are_rounded(weights: u32, shares: [i32; 4]) -> Bool {
   opaque
@@ -327,7 +358,7 @@ pub simd fn Ranking.pack(self, edit bones: [u64], edit weights: [u32], edit lost
       dropped = @dropped[block][lane]
       (packed, lost_weight) = packed_bones(keys, bytes[lane], dropped)
       kept[lane] = packed
-      lost_parts[lane] = lost_weight / (dropped + total(weights_of(keys)))
+      lost_parts[lane] = lost_weight / whole_weight(keys, dropped)
     }
 
     for lane in 0..lanes { bones[block * lanes + lane] = kept[lane] }
@@ -376,5 +407,7 @@ inline fn column(rows: [Row; 4], lane: Lane) -> [Key; 4] {
 inline fn weights_of(keys: [Key; 4]) -> [F64; 4] {
   [weight_of(keys[0]), weight_of(keys[1]), weight_of(keys[2]), weight_of(keys[3])]
 }
+
+inline fn whole_weight(keys: [Key; 4], dropped: F64) -> F64 { dropped + total(weights_of(keys)) }
 
 inline fn total(weights: [F64; 4]) -> F64 { weights[0] + weights[1] + weights[2] + weights[3] }

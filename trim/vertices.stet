@@ -3,7 +3,7 @@
 part proofs/vertices
 
 import parallel
-import ./input { BonesPerVertex, Influence, TrimError }
+import ./input { BonesPerVertex, Influence, LeastWeight, TrimError }
 import ./loading { Loader, strip_size }
 import ./network { Key, bone_of, weight_of }
 import ./ranking { Ranking }
@@ -48,7 +48,12 @@ pub fn Trimmed.add_weights_to(self, edit totals: List<Int>) {
 // keys.
 const run_size = 16 * strip_size
 
-pub fn trim(influences: [Influence], counts: [u32], keep: BonesPerVertex) -> Trimmed {
+pub fn trim(
+  influences: [Influence],
+  counts: [u32],
+  keep: BonesPerVertex,
+  least: LeastWeight,
+) -> Trimmed {
   claim if succeeds {
     result.is_valid()
       and result.bones.size == counts.size
@@ -111,6 +116,7 @@ pub fn trim(influences: [Influence], counts: [u32], keep: BonesPerVertex) -> Tri
       run_counts,
       first,
       keep,
+      least,
       edit run_bones,
       edit run_weights,
       edit run_lost,
@@ -137,6 +143,7 @@ fn trim_run(
   counts: [u32],
   first_vertex: Size,
   keep: BonesPerVertex,
+  least: LeastWeight,
   edit bones: [u64],
   edit weights: [u32],
   edit lost: [F32],
@@ -176,6 +183,9 @@ fn trim_run(
         )
       }
     }
+
+    // No part is under 0, so that least weight is spared the time.
+    if least > 0.0 { ranked.drop_faint(strip_counts.size, keep, least) }
 
     end = min(first + strip_size, bones.size)
     ranked.pack(edit bones[first..end], edit weights[first..end], edit lost[first..end])
