@@ -1,5 +1,6 @@
 import bonetrim { BonesPerVertex, Influence, Loss, Vertex, reduce }
-import ./samples { Pulls, six_bones, skin_of }
+import random
+import ./samples { Pulls, random_least_weight, random_pulls, six_bones, skin_of }
 
 fn trim_one(pulls: Pulls, least_weight: F32, keep: BonesPerVertex = 4) -> Vertex {
   skin_of([pulls], keep, least_weight: least_weight).vertex(0)
@@ -68,6 +69,27 @@ test "if every bone is under it, the strongest stays and the rest are lost" {
   many = Pulls.filled_by(48, bone => (u16(bone), 1.0)) + [(700, 2.0)]
   expect trim_one(many, 0.05, keep)
     == Vertex { bones: [700; 4], weights: [255, 0, 0, 0], lost: 0.96 }
+}
+
+test "a whole number of percent is exactly on that least weight, and under the next F32" {
+  percent = F32(each(1..25))
+  pulls: Pulls = [(0, 100.0 - percent), (1, percent)]
+  least_weight = percent / 100.0
+  expect trim_one(pulls, least_weight) == trim_one(pulls, 0.0)
+  expect trim_one(pulls, F32.from_bits(least_weight.bits() + 1))
+    == Vertex { bones: [0; 4], weights: [255, 0, 0, 0], lost: least_weight }
+}
+
+test "whatever isn't in a vertex is counted as lost" (seed: u64, keep: BonesPerVertex) {
+  var rng = random.new(seed)
+  pulls = random_pulls(edit rng)
+  vertex = trim_one(pulls, random_least_weight(edit rng), keep)
+  missing = pulls.filter(((bone, _)) => not vertex.bones.has(bone))
+  part = missing.sum(((_, weight)) => F64(weight)) / pulls.sum(((_, weight)) => F64(weight))
+
+  // A repeated bone's weight is rounded to an F32, and so is the loss, which may be too small for
+  // one.
+  expect (F64(vertex.lost) - part).abs() <= 2e-7 * part + 1e-45
 }
 
 test "a bad least weight is refused before the lists are looked at" {

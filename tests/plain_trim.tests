@@ -3,7 +3,7 @@
 
 import bonetrim { BonesPerVertex, Vertex }
 import random
-import ./samples { Pulls, random_pulls, skin_of }
+import ./samples { Pulls, random_least_weight, random_pulls, skin_of }
 
 fn weights_by_bone(pulls: Pulls) -> Map<u16, F32> {
   var listed = Map<u16, List<F64>>()
@@ -27,14 +27,16 @@ fn plain_bytes(weights: [F64]) -> List<Int> {
   bytes
 }
 
-fn plain_vertex(pulls: Pulls, keep: Int) -> Vertex {
+fn plain_vertex(pulls: Pulls, keep: Int, least_weight: F32 = 0.0) -> Vertex {
   ranked = weights_by_bone(pulls)
     .map((bone, weight) => (bone, F64(weight)))
     .sorted_by(((bone, weight)) => (-weight, bone))
 
   weights = ranked.map(((_, weight)) => weight)
-  bytes = plain_bytes(weights.first_items(keep)).filter(byte => byte > 0)
-  lost = F32(weights[bytes.size..].sum() / weights.sum())
+  whole = weights.sum()
+  not_under = weights.count(weight => F32(weight / whole) >= least_weight)
+  bytes = plain_bytes(weights.first_items(not_under.clamp(1, keep))).filter(byte => byte > 0)
+  lost = F32(weights[bytes.size..].sum() / whole)
 
   var vertex = Vertex { bones: [ranked[0].0; 4], weights: [0; 4], lost }
   for place, byte in bytes {
@@ -63,13 +65,13 @@ fn expect_alike(vertex: Vertex, plain: Vertex) {
   expect (Int(vertex.lost.bits()) - plain.lost.bits()).abs() <= 1
 }
 
-fn expect_plain_answers(lists: [Pulls], keep: BonesPerVertex) {
-  skin = skin_of(lists, keep)
+fn expect_plain_answers(lists: [Pulls], keep: BonesPerVertex, least_weight: F32 = 0.0) {
+  skin = skin_of(lists, keep, least_weight: least_weight)
   expect skin.vertex_count() == lists.size
   for index, pulls in lists {
     vertex = skin.vertex(index)
     expect_rules(pulls, keep, vertex)
-    expect_alike(vertex, plain_vertex(pulls, keep))
+    expect_alike(vertex, plain_vertex(pulls, keep, least_weight))
   }
 }
 
@@ -78,13 +80,23 @@ test "random vertices" (seed: u64, keep: BonesPerVertex) {
   expect_plain_answers(List.filled_by(rng.below(30), _ => random_pulls(edit rng)), keep)
 }
 
+test "random vertices with a least weight" (seed: u64, keep: BonesPerVertex) {
+  var rng = random.new(seed)
+  lists = List.filled_by(rng.below(30), _ => random_pulls(edit rng))
+  expect_plain_answers(lists, keep, random_least_weight(edit rng))
+}
+
 test "every list of six bones with weights of 0, 1 or 2" {
   lists = List.filled_by(3.pow(6), number => {
     List.filled_by(6, bone => (u16(bone), F32(number / 3.pow(bone) % 3)))
   })
 
   // The first is all zeros.
-  expect_plain_answers(lists[1..], each(1, 2, 3, 4))
+  expect_plain_answers(
+    lists[1..],
+    each(1, 2, 3, 4),
+    least_weight: each(F32(0), F32(0.125), F32(0.2), F32(0.25)),
+  )
 }
 
 // For whole numbers, the rule needs no floats. They're in descending order, and the sort is stable.
@@ -113,17 +125,18 @@ test "whole numbers are rounded exactly by the rule" (seed: u64) {
 
 test "a list that has every bone, and some twice" {
   long = List.filled_by(70_000, i => (u16(i % 65_536), F32(i % 1000)))
-  expect_plain_answers([[(1, 1.0)], long, [(2, 1.0), (1, 3.0)]], 4)
+  expect_plain_answers([[(1, 1.0)], long, [(2, 1.0), (1, 3.0)]], 4, each(F32(0), F32(0.25)))
 }
 
 // Each core takes 2,048 vertices at a time.
 test "meshes that end on each side of a core's share" {
   var rng = random.new(1)
   few = List.filled_by(101, _ => random_pulls(edit rng))
-  expected = few.map(pulls => plain_vertex(pulls, 4))
+  least_weight = each(F32(0), F32(0.1))
+  expected = few.map(pulls => plain_vertex(pulls, 4, least_weight))
 
   size = each(16_383, 16_384, 32_769)
-  skin = skin_of(List.filled_by(size, i => few[i % 101]))
+  skin = skin_of(List.filled_by(size, i => few[i % 101]), least_weight: least_weight)
   expect skin.vertex_count() == size
   for i in 0..size { expect_alike(skin.vertex(i), expected[i % 101]) }
 }

@@ -1,7 +1,9 @@
 import bonetrim { BonesPerVertex, Influence, Move, Reduction, Skeleton, Skin, Vertex, reduce }
 import random
 import ../bench/meshes { random_triangle }
-import ./samples { Pulls, four_vertices, random_lists, random_parents, six_bones, skin_of }
+import ./samples {
+  Pulls, four_vertices, random_least_weight, random_lists, random_parents, six_bones, skin_of,
+}
 
 // The heirs are 0, 1, 2, 2, 4 and 0.
 fn four_bones() -> Reduction { reduce(six_bones(), [skin_of(four_vertices)], budget: 4) }
@@ -124,7 +126,9 @@ test "the answers are those for lists that name the heirs" (seed: u64, keep: Bon
     pulls.map(((bone, weight)) => (reduction.heirs.get(bone) else bone, weight))
   })
 
-  (skin, plain) = (skin_of(lists, keep, reduction), skin_of(renamed, keep))
+  least_weight = each(F32(0), random_least_weight(edit rng))
+  skin = skin_of(lists, keep, reduction, least_weight)
+  plain = skin_of(renamed, keep, least_weight: least_weight)
   expect skin.vertex_count() == lists.size
   for index in 0..lists.size {
     expect Vertex { ..skin.vertex(index), moved: 0.0 } == plain.vertex(index)
@@ -148,7 +152,7 @@ test "no removed bone is in a vertex or a table" (seed: u64) {
 test "what moved is the removed bones' part of the weight" (seed: u64, keep: BonesPerVertex) {
   var rng = random.new(seed)
   (lists, reduction) = random_character(edit rng)
-  skin = skin_of(lists, keep, reduction)
+  skin = skin_of(lists, keep, reduction, least_weight: each(F32(0), random_least_weight(edit rng)))
   for index, pulls in lists {
     removed = pulls.filter(((bone, _)) => not reduction.kept.has(bone))
     part = removed.sum(((_, weight)) => F64(weight)) / pulls.sum(((_, weight)) => F64(weight))

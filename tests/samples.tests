@@ -38,6 +38,15 @@ pub fn random_pulls(edit rng: random.Rng) -> Pulls {
   pulls
 }
 
+// Lists of small whole numbers often have a part that's exactly one of the simple fractions.
+pub fn random_least_weight(edit rng: random.Rng) -> F32 {
+  match rng.below(3) {
+    0 => 1.0 / F32(rng.between(4, 20))
+    1 => F32(rng.float() / 4.0)
+    else => F32(rng.float().powi(8) / 4.0)
+  }
+}
+
 // Bone 0 is the root, 1 and 5 are its children, 2 is the child of 1, and 3 and 4 are those of 2.
 pub fn six_bones() -> Skeleton { Skeleton.new([none, 0, 1, 2, 2, 0]) }
 

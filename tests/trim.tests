@@ -1,6 +1,6 @@
 import bonetrim { BonesPerVertex, Influence, Vertex }
 import random
-import ./samples { Pulls, random_pulls, skin_of }
+import ./samples { Pulls, random_least_weight, random_pulls, skin_of }
 
 fn trim_one(pulls: Pulls, keep: BonesPerVertex = 4) -> Vertex { skin_of([pulls], keep).vertex(0) }
 
@@ -67,11 +67,13 @@ expect bonetrim.trim([Influence { bone: 0, weight: 1.0 }], []) fails :wrong_coun
 expect skin_of([]).vertex_count() == 0
 
 fn expect_same_in_any_order(edit rng: random.Rng, lists: [Pulls], keep: BonesPerVertex) {
-  skin = skin_of(lists, keep)
+  least_weight = each(F32(0), random_least_weight(edit rng))
+  skin = skin_of(lists, keep, least_weight: least_weight)
   for index, pulls in lists {
     var shuffled = copy pulls
     rng.shuffle(edit shuffled)
-    (vertex, alone) = (skin.vertex(index), trim_one(shuffled, keep))
+    (vertex, alone) =
+      (skin.vertex(index), skin_of([shuffled], keep, least_weight: least_weight).vertex(0))
     expect (vertex.bones, vertex.weights) == (alone.bones, alone.weights)
   }
 }
