@@ -117,6 +117,45 @@ fn check_mesh(
   check(checksum.value == expected, "the answers are those of the plain code")
 }
 
+// A trim with a least weight is a plain trim of lists that had their faint bones taken out by hand,
+// except that those count as lost.
+fn check_least_weight(mesh: Mesh, least_weight: F32, keep: BonesPerVertex = 4) {
+  skin = bonetrim.trim(mesh.influences, mesh.counts, keep, least_weight: least_weight)
+  check_vertices(mesh, skin, keep)
+  check_losses(skin)
+
+  by_hand = without_faint_bones(mesh, least_weight)
+  plain = bonetrim.trim(by_hand.influences, by_hand.counts, keep)
+  for index in 0..mesh.counts.size {
+    check(
+      Vertex { ..skin.vertex(index), lost: plain.vertex(index).lost } == plain.vertex(index),
+      "just the faint bones are dropped",
+    )
+  }
+
+  check(skin.split(mesh.triangles, 24) == plain.split(mesh.triangles, 24), "they take no slots")
+}
+
+fn without_faint_bones(mesh: Mesh, least_weight: F32) -> Mesh {
+  var strong = Mesh {}, at = 0
+  for count in mesh.counts {
+    list = mesh.influences[at..at + count]
+    at += count
+
+    merged = Set.of(list.map(each => each.bone))
+      .keys()
+      .map(bone => Influence { bone, weight: weight_on(list, bone) })
+      .sorted_by(each => (-each.weight, each.bone))
+
+    whole = merged.sum(each => F64(each.weight))
+    left = merged.filter(each => each == merged[0] or F32(F64(each.weight) / whole) >= least_weight)
+    strong.influences.extend(left)
+    strong.counts.push(u32(left.size))
+  }
+
+  strong
+}
+
 // Gives every vertex one more bone, as the head's is given to a face.
 fn with_root(mesh: Mesh) -> Mesh {
   var rooted = Mesh { triangles: mesh.triangles }, at = 0
@@ -349,6 +388,12 @@ fn main() {
     check_fast_planners(mesh, 32, is_for_bitmaps: true)
     check_fast_planners(with_root(mesh), 16, is_for_bitmaps: false)
   }
+
+  check_least_weight(crowd, 0.05)
+  check_least_weight(with_joined_lists(large_rig), 0.1, keep: 3)
+
+  // Many of these vertices have no bone that reaches it.
+  check_least_weight(large_rig, 0.25)
 
   check_reduction(crowd, :chain, 65_536, budget: 64)
   check_reduction(crowd, :reversed_chain, 65_536, budget: 40_000)
