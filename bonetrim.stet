@@ -14,6 +14,7 @@ import ./trim/input
 import ./trim/losses
 import ./trim/rules { are_fair, list_of, weight_on }
 import ./trim/vertices
+import ./trim/wholes { is_whole_of }
 
 pub type Influence = input.Influence
 pub type BonesPerVertex = input.BonesPerVertex
@@ -80,9 +81,12 @@ pub fn trim(
     influences
   }
 
-  // Good lists are accepted, and bad ones are refused.
+  // A bad least weight is refused, whatever the lists are. Otherwise good lists are accepted, and
+  // bad ones are refused.
+  claim if not (0.0 <= least_weight <= 0.25) { fails :bad_least_weight }
   claim succeeds
-    == (rules.are_acceptable(inherited, counts)
+    == (0.0 <= least_weight <= 0.25
+      and rules.are_acceptable(inherited, counts)
       and if reduction is some(chosen) { rules.are_in_skeleton(influences, chosen.heirs.size) })
   claim if succeeds {
     counts.sum() == influences.size and result.vertex_count() == counts.size
@@ -124,12 +128,16 @@ pub fn trim(
   }
 
   // Each byte is within about 1 of its bone's share of some total, which is the same for them all.
-  // While there's a place to spare, a bone is only dropped if 0 is that close to its share.
+  // No bone but the strongest is kept if its part of the whole weight is under the least. While
+  // there's a place to spare, any other is only dropped if 0 is within about 1 of its share.
   claim if succeeds {
     every index in 0..counts.size {
       Vertex { bones, weights, .. } = result.vertex(index)
-      any total: F64 {
-        are_fair(list_of(inherited, counts, index), keep, bones, weights, total)
+      list = list_of(inherited, counts, index)
+      any whole: F64 {
+        is_whole_of(whole, list) and any total: F64 {
+          are_fair(list, keep, least_weight, bones, weights, total, whole)
+        }
       }
     }
   }
@@ -161,6 +169,7 @@ pub fn trim(
     rules.is_trimmed(
       list_of(inherited, counts, index),
       keep,
+      least,
       skin.trimmed.bones[index],
       skin.trimmed.weights[index],
     )

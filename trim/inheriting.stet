@@ -25,6 +25,7 @@ pub fn trim(
         is_trimmed(
           list_of(inherited, counts, vertex),
           keep,
+          least,
           result.bones[vertex],
           result.weights[vertex],
         )

@@ -5,7 +5,8 @@ import ./input { BonesPerVertex, LeastWeight }
 import ./loading { Loader, strip_size }
 import ./network { Key, are_strongest, bone_of, padding, weight_of }
 import ./rounding
-import ./rules { bone_at, byte_at }
+import ./rules { bone_at, byte_at, is_faint }
+import ./wholes
 
 // The number of vertices in a block, whose keys fill a vector.
 const lanes = 8
@@ -41,6 +42,12 @@ pub spec fn Ranking.shares_of(self, vertex: Int) -> [i32; 4] {
   [@shares[0][vertex], @shares[1][vertex], @shares[2][vertex], @shares[3][vertex]]
 }
 
+pub spec fn Ranking.whole_of(self, vertex: Int) -> F64 {
+  require 0 <= vertex < strip_size
+
+  whole_weight(@keys_of(vertex), @dropped[vertex / lanes][vertex % lanes])
+}
+
 pub spec fn are_in_proportion(shares: [i32; 4], keys: [Key; 4], keep: Int, total: F64) -> Bool {
   every place in 0..4 {
     place >= keep or rounding.is_share_of(shares[place], weight_of(keys[place]), total)
@@ -68,6 +75,8 @@ pub spec fn Ranking.is_ranked(self, loader: Loader, vertex: Int, keep: Int) -> B
   require 0 <= vertex < strip_size
 
   are_strongest(@keys_of(vertex), loader.keys_of(vertex))
+    and wholes.is_sum_of(@whole_of(vertex), loader.keys_of(vertex))
+    and @whole_of(vertex) >= weight_of(@keys_of(vertex)[0])
     and if @has_weight(vertex) { are_shared(@shares_of(vertex), @keys_of(vertex), keep) }
 }
 
@@ -126,6 +135,33 @@ pub simd fn Ranking.rank(edit self, loader: Loader, count: Size, keep: BonesPerV
       shares = shares_for(column(strongest, lane), keep)
       for place in 0..4 { @shares[place][block * lanes + lane] = shares[place] }
     }
+
+    prove every vertex in 0..block * lanes { identical(@whole_of(vertex), before.whole_of(vertex)) }
+    prove every lane in 0..lanes {
+      identical(
+        @whole_of(block * lanes + lane),
+        whole_weight(column(strongest, lane), dropped[lane]),
+      )
+    }
+
+    prove every vertex in 0..block * lanes { @is_ranked(loader, vertex, keep) } by {
+      prove before.is_ranked(loader, vertex, keep)
+      prove @keys_of(vertex) == before.keys_of(vertex)
+    }
+
+    prove every lane in 0..lanes { @is_ranked(loader, block * lanes + lane, keep) } by {
+      prove @keys_of(block * lanes + lane) == column(strongest, lane)
+      prove are_strongest(column(strongest, lane), loader.keys_of(block * lanes + lane))
+      prove if @has_weight(block * lanes + lane) {
+        are_shared(@shares_of(block * lanes + lane), column(strongest, lane), keep)
+      }
+    }
+
+    prove every vertex in 0..block * lanes + lanes { @is_ranked(loader, vertex, keep) } by {
+      if vertex >= block * lanes {
+        prove @is_ranked(loader, block * lanes + (vertex - block * lanes), keep)
+      }
+    }
   }
 
   weighted.sum() == count
@@ -137,6 +173,17 @@ inline fn strongest_of(loader: Loader, block: Size) -> ([Row; 4], [F64; lanes]) 
 
   claim every lane in 0..lanes {
     are_strongest(column(result.0, lane), loader.keys_of(block * lanes + lane))
+  }
+
+  claim every lane in 0..lanes {
+    wholes.is_sum_of(
+      whole_weight(column(result.0, lane), result.1[lane]),
+      loader.keys_of(block * lanes + lane),
+    )
+  }
+
+  claim every lane in 0..lanes {
+    whole_weight(column(result.0, lane), result.1[lane]) >= weight_of(result.0[0][lane])
   }
 
   var lengths = [0; lanes], longest = 0
@@ -159,7 +206,28 @@ inline fn strongest_of(loader: Loader, block: Size) -> ([Row; 4], [F64; lanes]) 
     network.sorting_starts(column(first, lane), loader.keys_of(block * lanes + lane))
   }
 
+  prove every lane in 0..lanes {
+    wholes.is_rest_of(
+      dropped[lane],
+      column(strongest, lane),
+      loader.keys_of(block * lanes + lane),
+      at,
+    )
+  } by {
+    wholes.sorting_drops_nothing(column(first, lane), loader.keys_of(block * lanes + lane))
+  }
+
   while at < longest {
+    invariant at <= longest + 4
+    invariant every lane in 0..lanes {
+      wholes.is_rest_of(
+        dropped[lane],
+        column(strongest, lane),
+        loader.keys_of(block * lanes + lane),
+        at,
+      )
+    }
+
     invariant every lane in 0..lanes {
       are_strongest(
         column(strongest, lane),
@@ -169,7 +237,20 @@ inline fn strongest_of(loader: Loader, block: Size) -> ([Row; 4], [F64; lanes]) 
 
     more = four_rows(loader, block, lengths, at)
     spec before = strongest
+    spec rest = dropped
     for lane in 0..lanes {
+      invariant every other in 0..lanes {
+        identical(
+          dropped[other],
+          if other < lane {
+            rest[other]
+              + wholes.weight_in(network.merge(column(before, other), column(more, other)).dropped)
+          } else {
+            rest[other]
+          },
+        )
+      }
+
       invariant every other in 0..lanes {
         column(strongest, other)
           == if other < lane {
@@ -198,7 +279,41 @@ inline fn strongest_of(loader: Loader, block: Size) -> ([Row; 4], [F64; lanes]) 
       )
     }
 
+    prove every lane in 0..lanes {
+      wholes.is_rest_of(
+        dropped[lane],
+        column(strongest, lane),
+        loader.keys_of(block * lanes + lane),
+        at + 4,
+      )
+    } by {
+      spec merged = network.merge(column(before, lane), column(more, lane))
+      prove column(strongest, lane) == merged.kept
+      prove identical(dropped[lane], rest[lane] + wholes.weight_in(merged.dropped))
+      wholes.merging_adds_the_dropped(
+        rest[lane],
+        column(before, lane),
+        column(more, lane),
+        loader.keys_of(block * lanes + lane),
+        at,
+      )
+    }
+
     at += 4
+  }
+
+  prove every lane in 0..lanes {
+    wholes.is_sum_of(
+      whole_weight(column(strongest, lane), dropped[lane]),
+      loader.keys_of(block * lanes + lane),
+    ) and whole_weight(column(strongest, lane), dropped[lane]) >= weight_of(strongest[0][lane])
+  } by {
+    wholes.rest_makes_the_sum(
+      dropped[lane],
+      column(strongest, lane),
+      loader.keys_of(block * lanes + lane),
+      at,
+    )
   }
 
   (strongest, dropped)
@@ -268,13 +383,52 @@ inline fn four_rows(loader: Loader, block: Size, lengths: [Int; lanes], at: Size
   rows
 }
 
+pub spec fn Ranking.places_of(
+  self,
+  vertex: Int,
+  keep: BonesPerVertex,
+  least: LeastWeight,
+) -> BonesPerVertex {
+  require 0 <= vertex < strip_size
+
+  places_for(@keys_of(vertex), @whole_of(vertex), keep, least)
+}
+
+// The keys that have places end at the first faint one after the strongest, or else at `keep`.
+pub spec fn ends_at_faint(
+  places: Int,
+  keys: [Key; 4],
+  whole: F64,
+  keep: BonesPerVertex,
+  least: F32,
+) -> Bool {
+  1 <= places <= keep
+    and (places == keep or is_faint(weight_of(keys[places]), whole, least))
+    and every place in 1..4 {
+      place >= places or not is_faint(weight_of(keys[place]), whole, least)
+    }
+}
+
 // Shares out the first `count` vertices' weights again, without the keys that are under the least
 // weight. Those stay among the strongest, so `pack` finds that their bytes are 0 and they're lost.
 pub simd fn Ranking.drop_faint(edit self, count: Size, keep: BonesPerVertex, least: LeastWeight) {
   require count <= strip_size
 
+  claim identical(@strongest, old @strongest) and identical(@dropped, old @dropped)
+  claim every vertex in 0..count {
+    @shares_of(vertex) == shares_for(@keys_of(vertex), @places_of(vertex, keep, least))
+  }
+
   for block in 0..count.ceil_div(lanes) {
+    invariant every vertex in 0..block * lanes {
+      @shares_of(vertex) == shares_for(@keys_of(vertex), @places_of(vertex, keep, least))
+    }
+
     for lane in 0..lanes {
+      invariant every vertex in 0..block * lanes + lane {
+        @shares_of(vertex) == shares_for(@keys_of(vertex), @places_of(vertex, keep, least))
+      }
+
       keys = column(@strongest[block], lane)
       whole = whole_weight(keys, @dropped[block][lane])
       shares = shares_for(keys, places_for(keys, whole, keep, least))
@@ -291,6 +445,8 @@ inline fn places_for(
   keep: BonesPerVertex,
   least: LeastWeight,
 ) -> BonesPerVertex {
+  claim if least > 0.0 { ends_at_faint(result, keys, whole, keep, least) }
+
   var places = keep
   for place in reverse 1..4 {
     places = if F32(weight_of(keys[place]) / whole) < least { min(place, keep) } else { places }

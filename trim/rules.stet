@@ -1,6 +1,7 @@
 // What trimming promises, in terms of the caller's own lists. Only claims use this.
 
 import ./input { Influence }
+import ./wholes { is_whole_of }
 
 // Where a vertex's list starts among the influences.
 pub spec fn start_of(counts: [u32], vertex: Int) -> Int {
@@ -106,13 +107,21 @@ pub spec fn is_fair(byte: u8, weight: F64, total: F64) -> Bool {
   (F64(byte) - 255.0 * weight / total).abs() < 1.001
 }
 
-// Each byte is fair, and so is 0 for each dropped bone, unless there's no place to spare.
+// The weight's part of the whole is under the least weight. None is under 0.
+pub spec fn is_faint(weight: F64, whole: F64, least: F32) -> Bool {
+  least > 0.0 and F32(weight / whole) < least
+}
+
+// Each byte is fair, and no bone that has one is faint, but for the strongest. Unless there's no
+// place to spare, each dropped bone is faint, or 0 is fair for it.
 pub spec fn are_fair(
   list: [Influence],
   keep: Int,
+  least: F32,
   bones: [u16; 4],
   bytes: [u8; 4],
   total: F64,
+  whole: F64,
 ) -> Bool {
   opaque
 
@@ -120,19 +129,27 @@ pub spec fn are_fair(
     and (every place, byte in bytes {
       byte == 0 or is_fair(byte, F64(weight_on(list, bones[place])), total)
     })
+    and (every place in 1..4 {
+      bytes[place] == 0 or not is_faint(F64(weight_on(list, bones[place])), whole, least)
+    })
     and every bone: u16 {
-      bytes[keep - 1] > 0 or bones.has(bone) or is_fair(0, F64(weight_on(list, bone)), total)
+      bytes[keep - 1] > 0
+        or bones.has(bone)
+        or is_faint(F64(weight_on(list, bone)), whole, least)
+        or is_fair(0, F64(weight_on(list, bone)), total)
     }
 }
 
 // bonetrim.trim says the same, one claim at a time.
-pub spec fn is_trimmed(list: [Influence], keep: Int, bones: u64, weights: u32) -> Bool {
+pub spec fn is_trimmed(list: [Influence], keep: Int, least: F32, bones: u64, weights: u32) -> Bool {
   opaque
 
   is_acceptable(list)
     and add_up(weights)
-    and (any total: F64 {
-      are_fair(list, keep, bones_in(bones), weights.le_bytes(), total)
+    and (any whole: F64 {
+      is_whole_of(whole, list) and any total: F64 {
+        are_fair(list, keep, least, bones_in(bones), weights.le_bytes(), total, whole)
+      }
     })
     and byte_at(weights, 0) >= byte_at(weights, 1) >= byte_at(weights, 2) >= byte_at(weights, 3)
     and every place in 0..4 {

@@ -9,6 +9,7 @@ import ./network { Key, bone_of, weight_of }
 import ./ranking { Ranking }
 import ./rounding
 import ./rules { bone_at, byte_at, is_trimmed, list_of, start_of, weight_on }
+import ./wholes
 
 // The trimmed vertices, with a list for each field, so that a whole vector is stored at once.
 pub data Trimmed {
@@ -62,6 +63,7 @@ pub fn trim(
         is_trimmed(
           list_of(influences, counts, vertex),
           keep,
+          least,
           result.bones[vertex],
           result.weights[vertex],
         )
@@ -98,7 +100,7 @@ pub fn trim(
 
     invariant every vertex in 0..min(run * run_size, counts.size) {
       if faults[vertex / run_size] is none {
-        is_trimmed(list_of(influences, counts, vertex), keep, bones[vertex], weights[vertex])
+        is_trimmed(list_of(influences, counts, vertex), keep, least, bones[vertex], weights[vertex])
           and every place in 0..4 {
             bone_at(bones[vertex], place) <= highest_bones[vertex / run_size]
           }
@@ -154,7 +156,7 @@ fn trim_run(
 
   claim if succeeds {
     are_at_most(bones[..counts.size], result) and every vertex in 0..counts.size {
-      is_trimmed(list_of(influences, counts, vertex), keep, bones[vertex], weights[vertex])
+      is_trimmed(list_of(influences, counts, vertex), keep, least, bones[vertex], weights[vertex])
     }
   }
 
@@ -184,21 +186,33 @@ fn trim_run(
       }
     }
 
+    prove every vertex in 0..strip_counts.size {
+      ranked.has_weight(vertex) and ranked.is_ranked(loader, vertex, keep)
+    }
+
+    spec undropped = ranked
+
     // No part is under 0, so that least weight is spared the time.
     if least > 0.0 { ranked.drop_faint(strip_counts.size, keep, least) }
 
     end = min(first + strip_size, bones.size)
     ranked.pack(edit bones[first..end], edit weights[first..end], edit lost[first..end])
     prove every vertex in first..first + strip_counts.size {
-      is_trimmed(list_of(influences, counts, vertex), keep, bones[vertex], weights[vertex])
+      is_trimmed(list_of(influences, counts, vertex), keep, least, bones[vertex], weights[vertex])
     } by {
       place = vertex - first
+      prove undropped.is_ranked(loader, place, keep)
+      prove ranked.keys_of(place) == undropped.keys_of(place)
+        and identical(ranked.whole_of(place), undropped.whole_of(place))
       stages_trim(
         list_of(in_strip, strip_counts, place),
         loader.keys_of(place),
         ranked.keys_of(place),
         ranked.shares_of(place),
+        ranked.whole_of(place),
+        if least > 0.0 { ranked.places_of(place, keep, least) } else { keep },
         keep,
+        least,
         bones[vertex],
         weights[vertex],
       )

@@ -33,15 +33,20 @@ proof fn stages_trim(
   keys: [Key],
   four: [Key; 4],
   shares: [i32; 4],
+  whole: F64,
+  places: BonesPerVertex,
   keep: BonesPerVertex,
+  least: LeastWeight,
   bones: u64,
   weights: u32,
 ) {
   require loading.are_keys_of(keys, list), network.are_strongest(four, keys)
-  require weight_of(four[0]) > 0.0, ranking.are_shared(shares, four, keep)
+  require weight_of(four[0]) > 0.0, ranking.are_shared(shares, four, places)
+  require wholes.is_sum_of(whole, keys), whole >= weight_of(four[0]), keys.size <= Size.max_items()
+  require ranking.ends_at_faint(places, four, whole, keep, least)
   require ranking.are_rounded(weights, shares), ranking.are_kept(bones, weights, four)
 
-  claim is_trimmed(list, keep, bones, weights)
+  claim is_trimmed(list, keep, least, bones, weights)
 
   keys_are_acceptable(four[0], keys, list)
   prove rules.add_up(weights)
@@ -54,7 +59,7 @@ proof fn stages_trim(
 
   prove every place in 0..4 {
     if byte_at(weights, place) > 0 {
-      place < keep and weight_of(four[place]) > 0.0 and loading.is_key_of(four[place], list)
+      place < places and weight_of(four[place]) > 0.0 and loading.is_key_of(four[place], list)
     }
   } by {
     prove weight_of(four[place]) > 0.0
@@ -97,12 +102,17 @@ proof fn stages_trim(
     }
   }
 
+  prove wholes.is_whole_of(whole, list)
   prove every total: F64 {
-    if ranking.are_in_proportion(shares, four, keep, total) {
-      rules.are_fair(list, keep, rules.bones_in(bones), weights.le_bytes(), total)
+    if ranking.are_in_proportion(shares, four, places, total) {
+      rules.are_fair(list, keep, least, rules.bones_in(bones), weights.le_bytes(), total, whole)
     }
   } by {
-    stages_are_fair(list, keys, four, shares, keep, bones, weights, total)
+    stages_are_fair(list, keys, four, shares, whole, places, keep, least, bones, weights, total)
+  }
+
+  prove any total: F64 {
+    rules.are_fair(list, keep, least, rules.bones_in(bones), weights.le_bytes(), total, whole)
   }
 }
 
@@ -115,24 +125,36 @@ proof fn kept_is_fair(list: [Influence], key: Key, bone: u16, byte: u8, share: i
   rounding.rounding_is_fair(byte, share, weight_of(key), F64(weight_on(list, bone)), total)
 }
 
+proof fn less_is_faint(less: F64, weight: F64, whole: F64, least: F32) {
+  require 0.0 <= less <= weight <= 1e39, whole >= 1e-46
+
+  claim if rules.is_faint(weight, whole, least) { rules.is_faint(less, whole, least) }
+
+  prove F32(less / whole) <= F32(weight / whole)
+}
+
 proof fn stages_are_fair(
   list: [Influence],
   keys: [Key],
   four: [Key; 4],
   shares: [i32; 4],
+  whole: F64,
+  places: BonesPerVertex,
   keep: BonesPerVertex,
+  least: LeastWeight,
   bones: u64,
   weights: u32,
   total: F64,
 ) {
   require loading.are_keys_of(keys, list), network.are_strongest(four, keys)
-  require rounding.are_valid(shares), ranking.are_in_proportion(shares, four, keep, total)
+  require rounding.are_valid(shares), ranking.are_in_proportion(shares, four, places, total)
+  require whole >= weight_of(four[0]) > 0.0, ranking.ends_at_faint(places, four, whole, keep, least)
   require ranking.are_rounded(weights, shares), ranking.are_kept(bones, weights, four)
   require every place in 0..4 {
-    if byte_at(weights, place) > 0 { place < keep and loading.is_key_of(four[place], list) }
+    if byte_at(weights, place) > 0 { place < places and loading.is_key_of(four[place], list) }
   }
 
-  claim rules.are_fair(list, keep, rules.bones_in(bones), weights.le_bytes(), total)
+  claim rules.are_fair(list, keep, least, rules.bones_in(bones), weights.le_bytes(), total, whole)
 
   prove every place in 0..4 {
     if byte_at(weights, place) > 0 {
@@ -149,6 +171,16 @@ proof fn stages_are_fair(
     )
   }
 
+  network.keys_are_in_order_of_weight(four[0], network.padding)
+  prove whole >= 1e-46
+  prove every place in 1..4 {
+    if byte_at(weights, place) > 0 {
+      not rules.is_faint(F64(weight_on(list, bone_at(bones, place))), whole, least)
+    }
+  } by {
+    less_is_faint(weight_of(four[place]), F64(weight_on(list, bone_at(bones, place))), whole, least)
+  }
+
   if byte_at(weights, keep - 1) > 0 { return }
 
   // A bone that was dropped weighs no more than the first one whose byte is 0.
@@ -160,6 +192,19 @@ proof fn stages_are_fair(
     }
   } by {
     network.keys_are_in_order_of_weight(four[spare], key)
+  }
+
+  if spare == places {
+    network.keys_are_in_order_of_weight(four[spare], network.padding)
+    prove every bone: u16 {
+      if not rules.has_bone(bones, bone) {
+        rules.is_faint(F64(weight_on(list, bone)), whole, least)
+      }
+    } by {
+      less_is_faint(F64(weight_on(list, bone)), weight_of(four[spare]), whole, least)
+    }
+
+    return
   }
 
   prove every bone: u16 {
