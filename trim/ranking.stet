@@ -157,11 +157,7 @@ pub simd fn Ranking.rank(edit self, loader: Loader, count: Size, keep: BonesPerV
       }
     }
 
-    prove every vertex in 0..block * lanes + lanes { @is_ranked(loader, vertex, keep) } by {
-      if vertex >= block * lanes {
-        prove @is_ranked(loader, block * lanes + (vertex - block * lanes), keep)
-      }
-    }
+    prove every vertex in 0..block * lanes + lanes { @is_ranked(loader, vertex, keep) }
   }
 
   weighted.sum() == count
@@ -420,10 +416,6 @@ pub simd fn Ranking.drop_faint(edit self, count: Size, keep: BonesPerVertex, lea
   }
 
   for block in 0..count.ceil_div(lanes) {
-    invariant every vertex in 0..block * lanes {
-      @shares_of(vertex) == shares_for(@keys_of(vertex), @places_of(vertex, keep, least))
-    }
-
     for lane in 0..lanes {
       invariant every vertex in 0..block * lanes + lane {
         @shares_of(vertex) == shares_for(@keys_of(vertex), @places_of(vertex, keep, least))

@@ -171,7 +171,6 @@ proof fn stages_are_fair(
     )
   }
 
-  network.keys_are_in_order_of_weight(four[0], network.padding)
   prove whole >= 1e-46
   prove every place in 1..4 {
     if byte_at(weights, place) > 0 {
@@ -195,7 +194,6 @@ proof fn stages_are_fair(
   }
 
   if spare == places {
-    network.keys_are_in_order_of_weight(four[spare], network.padding)
     prove every bone: u16 {
       if not rules.has_bone(bones, bone) {
         rules.is_faint(F64(weight_on(list, bone)), whole, least)

@@ -28,8 +28,6 @@ pub proof fn sorting_drops_nothing(four: [Key; 4], keys: [Key]) {
   } by {
     next_are_counted(four, keys, 0, key)
   }
-
-  prove have_just(fours + [network.sort_four(four)], keys[..min(4, keys.size)])
 }
 
 pub proof fn merging_adds_the_dropped(
@@ -39,16 +37,17 @@ pub proof fn merging_adds_the_dropped(
   keys: [Key],
   at: Int,
 ) {
-  require network.are_next(more, keys, at),
-    is_rest_of(rest, strongest, keys, at),
-    at <= Size.max_items()
-
-  require every place in 0..4 {
-    network.is_key(strongest[place]) and network.is_key(more[place])
-  }
+  require network.are_next(more, keys, at), at <= Size.max_items()
+  require is_rest_of(rest, strongest, keys, at)
+  require network.are_strongest(strongest, keys[..min(at, keys.size)])
+  require every key in keys { network.is_key(key) }
 
   spec merged = network.merge(strongest, more)
   claim is_rest_of(rest + weight_in(merged.dropped), merged.kept, keys, at + 4)
+
+  prove every place in 0..4 {
+    network.is_key(strongest[place]) and network.is_key(more[place])
+  }
 
   prove every place in 0..4 { weight_of(merged.dropped[place]) >= 0.0 } by {
     prove copies(strongest, merged.dropped[place]) + copies(more, merged.dropped[place]) > 0
@@ -79,7 +78,6 @@ pub proof fn merging_adds_the_dropped(
 
 pub proof fn rest_makes_the_sum(rest: F64, four: [Key; 4], keys: [Key], count: Int) {
   require is_rest_of(rest, four, keys, count), keys.size <= count <= Size.max_items()
-
   require every place in 0..4 { network.is_key(four[place]) }
 
   claim is_sum_of(rest + weight_in(four), keys) and rest + weight_in(four) >= weight_of(four[0])
