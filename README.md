@@ -31,6 +31,11 @@ fn main() {
     Console.print("vertex {loss.vertex} lost {loss.lost}")  // vertex 1 lost 0.05
   }
 
+  // Drop any bone that has under 12% of a vertex's weight, to spare its slot.
+  lean = bonetrim.trim(influences, counts: [1, 5, 1], least_weight: 0.12)
+  Console.print("{lean.split([[0, 1, 2]], table_size: 64)[0].bones}")  // [7, 8, 9, 300]
+  Console.print("vertex 1 lost {lean.vertex(1).lost.to_fixed(2)}")  // vertex 1 lost 0.15
+
   // From far away, nine bones will do. This skeleton is one chain, whose root is bone 0.
   parents = List<u16?>.filled_by(301, bone => if bone == 0 { none } else { u16(bone - 1) })
   reduction = bonetrim.reduce(Skeleton.new(parents), [skin], budget: 9)
@@ -45,7 +50,7 @@ fn main() {
 
 | Call | What it does |
 |-|-|
-| `trim(influences, counts, keep = 4, reduction = none)` | Keeps each vertex's strongest one to four bones, and returns a `Skin`. `influences` has the vertices' lists one after another, and `counts` has their lengths. A list may be any length and in any order, and its weights needn't add up to 1. With a reduction, each entry counts for its bone's heir, before the strongest are picked. |
+| `trim(influences, counts, keep = 4, reduction = none, least_weight = 0)` | Keeps each vertex's strongest one to four bones, and returns a `Skin`. `influences` has the vertices' lists one after another, and `counts` has their lengths. A list may be any length and in any order, and its weights needn't add up to 1. With a reduction, each entry counts for its bone's heir, before the strongest are picked. A bone that has less than `least_weight` of its vertex's whole weight is dropped and counts as lost, even if there's a place to spare. The strongest bone always stays, so if they're all under it, that one gets all 255. |
 | `skin.vertex(i)`, `skin.vertex_count()` | Read the trimmed vertices: four bones, four weights, and the parts of the weight that were lost and that moved. |
 | `skin.worst_losses(count)` | Lists the vertices that lost the most, worst first. A loss is the part of a vertex's weight that belonged to its dropped bones, from 0 to 1. |
 | `skin.split(triangles, table_size)` | Returns batches that each use at most `table_size` bones, which can be from 1 to 256. |
@@ -61,7 +66,7 @@ fn main() {
 | `triangles` | Triangles of the batch's own vertices. |
 | `source_vertices`, `source_triangles` | Their numbers in the mesh, by which to copy positions and other attributes. |
 
-`trim` fails if a weight is negative or isn't finite, if a repeated bone's weights add up to more than an `F32` holds, if a vertex has no weight, or if the counts don't add up. `split` fails if a triangle names a vertex that doesn't exist, or needs more bones than the table holds, which can't happen with 12 slots or more. Bones are numbered by a `u16`, and vertices and triangles by a `u32`.
+`trim` fails if the least weight isn't a number from 0 to 0.25, which it checks first. It also fails if a weight is negative or isn't finite, if a repeated bone's weights add up to more than an `F32` holds, if a vertex has no weight, or if the counts don't add up. `split` fails if a triangle names a vertex that doesn't exist, or needs more bones than the table holds, which can't happen with 12 slots or more. Bones are numbered by a `u16`, and vertices and triangles by a `u32`.
 
 `Skeleton.new` fails if a parent doesn't exist, a bone is its own ancestor, or there are more than 65,536 bones. `reduce` fails if a list or a mesh has a bone outside the skeleton, if a bone that must stay is listed for removal, or if the budget is too small for those that must stay. With a reduction, `trim` also fails if a bone outside the skeleton has a weight other than zero, and weights that meet on an heir count as a repeated bone's.
 
@@ -94,6 +99,8 @@ In bench/main.stet, each mesh has a million vertices and two million triangles, 
 
 With more bones, a mesh that has no structure is slower still: the last one takes a minute to split with 32,000.
 
+A least weight above 0 adds 1 to 2 ms to a trim of a million vertices, and takes no memory.
+
 bench/reduce.stet reduces 65,536 bones, as a chain, a fan or a tree, for a million vertices with about eight influences each. Choosing takes 6 to 17 ms, and trimming with the reduction 40 to 80 ms. With 32 influences each, that trim takes 0.3 s. It makes a copy of the influences that names the heirs, which takes 8 bytes for each until it returns, and its `Skin` has 4 more bytes for each vertex.
 
 Otherwise a `Skin` takes 16 bytes for each vertex, and a character's batches about 45. Packing a character of a million vertices peaks at 55 to 85 MB above its input, or 75 to 115 MB if its triangles are shuffled.
@@ -104,13 +111,14 @@ The claims are on the public functions in bonetrim.stet, and on `Skeleton` and `
 **Proved,** for every call that returns or fails. With a reduction, a vertex's list here means the one whose entries name their bones' heirs.
 - Each vertex's weights add up to exactly 255, and are in descending order. At most `keep` are above zero, and no two of those belong to the same bone.
 - No bone that a vertex lost outweighs one that it kept, and each that it kept had some weight in its list. A bone that's listed twice counts with the sum of its weights, rounded to an F32.
-- The bytes are in proportion to the bones' weights: each vertex has one scale that brings every kept weight within 1.001 of its byte. If it keeps fewer than `keep` bones, each that it lost comes to less than 1.001 on that scale.
+- The bytes are in proportion to the bones' weights: each vertex has one scale that brings every kept weight within 1.001 of its byte. If it keeps fewer than `keep` bones, each that it lost is under the least weight, or comes to less than 1.001 on that scale.
+- No bone that a vertex kept is under the least weight, except perhaps its strongest. Here and above, a bone is under it if its weight divided by the whole weight, and rounded to an F32, is less. The whole weight is a sum of F64s, in some order, that has each bone's weight exactly once.
 - Every triangle is in exactly one batch, with the same corners in the same order.
 - No table is larger than `table_size`.
 - Each copy of a vertex has that vertex's weights, and its slots in the batch's table hold that vertex's bones. So a table has every bone that its triangles use.
 - No vertex that's left out of `worst_losses` lost more than one that's in it, and one that lost anything is only left out of a full report. The report is worst first, and has no vertex twice. All of that goes by the `lost` that `skin.vertex` gives.
 - The same holds for `worst_moves`, by the `moved` that `skin.vertex` gives. Without a reduction, that's 0.
-- `trim` accepts good lists, and refuses all others. With a reduction, it also refuses just those that give weight to a bone outside the skeleton.
+- `trim` refuses a bad least weight as that, whatever the lists are. With a good one, it accepts good lists, and refuses all others. With a reduction, it also refuses just those that give weight to a bone outside the skeleton.
 - A skeleton that's accepted has the parents that it was given, none of which is missing, and has no loop.
 - No more bones stay than the budget. They include every root, every protected bone and every ancestor of one that stays, and none that's listed for removal. While the budget has room, only listed bones and their descendants go.
 - A bone's heir is itself if it stays, and otherwise its nearest ancestor that stays.
@@ -122,16 +130,17 @@ The claims are on the public functions in bonetrim.stet, and on `Skeleton` and `
 
 **Only tested:**
 - Which bytes are rounded up, and which down. They're compared with a plain version, and for whole-number weights with exact arithmetic.
-- That the order of a list makes no difference to the bytes. NOTES.md has the one exception.
-- The values of `lost` and `moved`, and which vertex or bone wins a tie.
+- That the order of a list makes no difference to the bytes. NOTES.md has the two exceptions.
+- The values of `lost` and `moved`, and which vertex or bone wins a tie. So it's only tested that what the least weight drops counts as lost, and that it doesn't change `moved`.
+- That a least weight of 0 gives exactly the answers from before there was one. They're compared with recorded checksums.
 - The pulls, and that the leaf with the least goes first. `reduce` is compared with a plain version.
 - That a good skeleton or choice isn't refused, that a mesh with a bone outside the skeleton is, and what those refusals name.
-- That a table has no bone but those of its vertices, and so none that was removed.
+- That a table has no bone but those of its vertices, and so none that was removed or dropped from them all.
 - That a failure names the first fault, and that a table of fewer than 12 slots is accepted if every triangle fits it.
 - Which triangles share a batch, that there are few batches, and the order of what's in one. The four ways to split are compared with each other, and `split` with a plain version.
 - That the fast planners' batches pass their checks. If they didn't, `split` would only be slower.
 - That a call ends, and doesn't panic in some other way. Indexes and sums that aren't proved are checked as they run.
 
-test/large.stet checks the weights, the report and the batches of meshes of up to a million vertices in a built program, with the real vector code and threads. It keeps one to four bones, gives bad input, and compares checksums with recorded ones. It also reduces skeletons of up to 65,536 bones, and holds choosing and trimming to a second each. test/cores.sh runs it again on 1, 3 and 16 cores, without AVX-512. No other kind of processor has been tried.
+test/large.stet checks the weights, the report and the batches of meshes of up to a million vertices in a built program, with the real vector code and threads. It keeps one to four bones, gives bad input, and compares checksums with recorded ones. It compares trims that have a least weight with lists whose faint bones were taken out beforehand. It also reduces skeletons of up to 65,536 bones, and holds choosing and trimming to a second each. test/cores.sh runs it again on 1, 3 and 16 cores, without AVX-512. No other kind of processor has been tried.
 
 The first release of a program that uses this package proves some of its claims again, which takes about half a minute. test/release.sh makes such a release of the example above.
