@@ -143,4 +143,4 @@ The claims are on the public functions in bonetrim.stet, and on `Skeleton` and `
 
 test/large.stet checks the weights, the report and the batches of meshes of up to a million vertices in a built program, with the real vector code and threads. It keeps one to four bones, gives bad input, and compares checksums with recorded ones. It compares trims that have a least weight with lists whose faint bones were taken out beforehand. It also reduces skeletons of up to 65,536 bones, and holds choosing and trimming to a second each. test/cores.sh runs it again on 1, 3 and 16 cores, without AVX-512. No other kind of processor has been tried.
 
-The first release of a program that uses this package proves some of its claims again, which takes about half a minute. test/release.sh makes such a release of the example above.
+The first release of a program that uses this package proves some of its claims again, which can take over a minute. `sh slow/release.sh` makes such a release of the example above, and the gate doesn't run it.
