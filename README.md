@@ -108,38 +108,49 @@ Otherwise a `Skin` takes 16 bytes for each vertex, and a character's batches abo
 ## What's proved, and what's tested
 The claims are on the public functions in bonetrim.stet, and on `Skeleton` and `Reduction` in reduce/.
 
-**Proved,** for every call that returns or fails. With a reduction, a vertex's list here means the one whose entries name their bones' heirs.
-- Each vertex's weights add up to exactly 255, and are in descending order. At most `keep` are above zero, and no two of those belong to the same bone.
-- No bone that a vertex lost outweighs one that it kept, and each that it kept had some weight in its list. A bone that's listed twice counts with the sum of its weights, rounded to an F32.
-- The bytes are in proportion to the bones' weights: each vertex has one scale that brings every kept weight within 1.001 of its byte. If it keeps fewer than `keep` bones, each that it lost is under the least weight, or comes to less than 1.001 on that scale.
-- No bone that a vertex kept is under the least weight, except perhaps its strongest. Here and above, a bone is under it if its weight divided by the whole weight, and rounded to an F32, is less. The whole weight is a sum of F64s, in some order, that has each bone's weight exactly once.
+**Proved,** for every call that returns or fails.
+
+In these rules, a bone's weight on a vertex is the sum of its entries in that vertex's list, rounded to an F32. With a reduction, each entry counts for its bone's heir.
+
+Trimming:
+- Each vertex's bytes add up to exactly 255, and are in descending order. At most `keep` are above zero, and no two of those belong to the same bone.
+- No bone that a vertex lost outweighs one that it kept, and each that it kept had some weight.
+- The bytes are in proportion to the kept bones' weights, give or take 1.001 each.
+- No kept bone is under the least weight, except perhaps the vertex's first. A bone is under it if its part of the vertex's whole weight, rounded to an F32, is less. The whole weight counts each bone once, added as F64s in some order.
+- If a vertex keeps fewer than `keep` bones, each that it lost was under the least weight, or was worth less than 1.001 in the same proportion as the bytes.
+- `trim` fails for the reasons under "Using it", and for no others. A bad least weight gives `bad_least_weight`, whatever else is wrong.
+
+The reports, going by the `lost` and `moved` that `skin.vertex` gives:
+- `worst_losses` is worst first, and has no vertex twice. A vertex that lost anything is only left out if the report is full, and every vertex in it lost at least as much.
+- The same holds for `worst_moves`. Without a reduction, every `moved` is 0.
+
+Splitting:
 - Every triangle is in exactly one batch, with the same corners in the same order.
 - No table is larger than `table_size`.
-- Each copy of a vertex has that vertex's weights, and its slots in the batch's table hold that vertex's bones. So a table has every bone that its triangles use.
-- No vertex that's left out of `worst_losses` lost more than one that's in it, and one that lost anything is only left out of a full report. The report is worst first, and has no vertex twice. All of that goes by the `lost` that `skin.vertex` gives.
-- The same holds for `worst_moves`, by the `moved` that `skin.vertex` gives. Without a reduction, that's 0.
-- `trim` refuses a bad least weight as that, whatever the lists are. With a good one, it accepts good lists, and refuses all others. With a reduction, it also refuses just those that give weight to a bone outside the skeleton.
-- A skeleton that's accepted has the parents that it was given, none of which is missing, and has no loop.
-- No more bones stay than the budget. They include every root, every protected bone and every ancestor of one that stays, and none that's listed for removal. While the budget has room, only listed bones and their descendants go.
-- A bone's heir is itself if it stays, and otherwise its nearest ancestor that stays.
-- Each bone of a vertex that's trimmed with a reduction is one that stays, and is the heir of a bone that had weight in the caller's list.
-- `split` doesn't refuse triangles whose vertices exist if the table has 12 slots or more.
-- `split` never reaches its panic for a bone that's missing from a table.
+- Each copy of a vertex has that vertex's bytes, and its slots in the batch's table hold that vertex's bones. So a table has every bone that its triangles use, and `split` never panics over a missing one.
+- With 12 slots or more, `split` accepts any triangles whose vertices exist.
 
-**Checked on every call.** The proofs about `split` don't look inside bitmap_planner.stet or group_planner.stet. They rest on checks that those planners' tables fit and have their bones, and that the first has put each triangle in one batch. The checks are proved to pass nothing that breaks those rules. The way for one batch, the grouping of triangles and planner.stet are proved to keep the rules by themselves.
+Reducing:
+- A skeleton that's accepted has the parents that it was given, none of which is missing, and has no loop.
+- No more bones stay than the budget. They include every root, every protected bone and every ancestor of one that stays, and none that's listed for removal.
+- If fewer bones stay than the budget allows, only listed bones and their descendants went.
+- A bone's heir is itself if it stays, and otherwise its nearest ancestor that stays.
+- A vertex that's trimmed with a reduction only has bones that stay. Each is the heir of a bone that had weight in the caller's list.
+
+**Checked on every call.** The two fast planners, bitmap_planner.stet and group_planner.stet, aren't proved. `split` checks their batches as it runs, with checks that are proved to pass nothing that breaks the rules above. If a check fails, it goes on to the next way. The last way, planner.stet, is proved to keep the rules by itself, as is the way for one batch.
 
 **Only tested:**
-- Which bytes are rounded up, and which down. They're compared with a plain version, and for whole-number weights with exact arithmetic.
+- Which bytes are rounded up and which down, and that the stronger of two nearly equal bones comes first. They're compared with a plain version, and for whole-number weights with exact arithmetic.
 - That the order of a list makes no difference to the bytes. NOTES.md has the two exceptions.
 - The values of `lost` and `moved`, and which vertex or bone wins a tie. So it's only tested that what the least weight drops counts as lost, and that it doesn't change `moved`.
 - That a least weight of 0 gives exactly the answers from before there was one. They're compared with recorded checksums.
 - The pulls, and that the leaf with the least goes first. `reduce` is compared with a plain version.
-- That a good skeleton or choice isn't refused, that a mesh with a bone outside the skeleton is, and what those refusals name.
+- That `Skeleton.new` and `reduce` accept good input, that `reduce` refuses a mesh with a bone outside the skeleton, and what their refusals name.
 - That a table has no bone but those of its vertices, and so none that was removed or dropped from them all.
-- That a failure names the first fault, and that a table of fewer than 12 slots is accepted if every triangle fits it.
+- That a failure of `trim` or `split` names the first fault and its kind, and that a table of fewer than 12 slots is accepted if every triangle fits it.
 - Which triangles share a batch, that there are few batches, and the order of what's in one. The four ways to split are compared with each other, and `split` with a plain version.
 - That the fast planners' batches pass their checks. If they didn't, `split` would only be slower.
-- That a call ends, and doesn't panic in some other way. Indexes and sums that aren't proved are checked as they run.
+- That a call ends, and doesn't panic. Indexes and sums that aren't proved are checked as they run.
 
 test/large.stet checks the weights, the report and the batches of meshes of up to a million vertices in a built program, with the real vector code and threads. It keeps one to four bones, gives bad input, and compares checksums with recorded ones. It compares trims that have a least weight with lists whose faint bones were taken out beforehand. It also reduces skeletons of up to 65,536 bones, and holds choosing and trimming to a second each. test/cores.sh runs it again on 1, 3 and 16 cores, without AVX-512. No other kind of processor has been tried.
 
