@@ -1,7 +1,7 @@
 # Notes
 
 ## Open questions
-- **What does a vertex get if all of its bones are under the least weight?** Five equal bones are, with 0.25. Dropping them all would break rule 1, so its strongest bone stays, alone and with 255, and the rest count as lost. That puts such a vertex high in the report of losses. It could instead keep its strongest four, or be refused.
+None.
 
 ## Rules that must always hold
 1. Each vertex's packed weights add up to exactly 255.
@@ -34,6 +34,7 @@
 - It's from 0 to 0.25, and -0 counts as 0. Any other value is refused before the lists or their counts are looked at.
 - A bone's part is its weight divided by the vertex's whole weight, before any bone is dropped. Repeats, and weights that meet on an heir, are added up first. The whole weight is the one that a loss is a part of: the sum of the bones' F32 weights, added as F64s.
 - A bone whose part, rounded to an F32, is under the least weight is dropped even if there's a place to spare, unless it's the vertex's strongest. One that's exactly on it isn't under it. The bones that are left are kept, scaled and rounded by the rules above.
+- A vertex whose bones are all under it keeps its strongest alone, with 255, and the rest count as lost.
 - If a bone has under a 500-millionth of the whole weight, the list's order can change the last bits of that F64. That only changes the bytes if another bone's part is within those bits of being rounded to under the least weight.
 - It makes no difference to a vertex's `moved`.
 

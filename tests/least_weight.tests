@@ -69,6 +69,9 @@ test "if every bone is under it, the strongest stays and the rest are lost" {
   many = Pulls.filled_by(48, bone => (u16(bone), 1.0)) + [(700, 2.0)]
   expect trim_one(many, 0.05, keep)
     == Vertex { bones: [700; 4], weights: [255, 0, 0, 0], lost: 0.96 }
+
+  expect trim_one([(0, 24.0), (1, 24.0), (2, 24.0), (3, 24.0), (4, 4.0)], 0.25, keep)
+    == Vertex { bones: [0; 4], weights: [255, 0, 0, 0], lost: 0.76 }
 }
 
 test "a whole number of percent is exactly on that least weight, and under the next F32" {
