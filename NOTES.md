@@ -15,6 +15,7 @@ None.
 9. Without a reduction, every answer and the speed are as they were before there were reductions.
 10. Whatever the least weight drops is counted as lost.
 11. With no least weight, or one of 0, every answer and the speed are as they were before there was one.
+12. No two batches of a split have the same table.
 
 ## Other rules
 - A vertex with no weight is refused even if no triangle uses it. A mesh with no structure has no time limit.
@@ -25,7 +26,6 @@ None.
 - Each report leaves out vertices that lost or moved nothing, or too little for an F32 to hold, and puts the lower vertex first in a tie.
 - In a batch, the table is in ascending order, the triangles keep their order, and the vertices are in the order that they're first used.
 - A vertex that no triangle uses is in no batch, but can be in the report. A triangle with repeated corners is kept.
-- A mesh with no structure can get several batches that have the same table.
 - A mesh whose bones all fit in one table is one batch, and a mesh with no triangles has none.
 - A failure names the first vertex or triangle that's at fault.
 - The results don't depend on the processor or the number of cores.

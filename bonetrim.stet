@@ -281,6 +281,9 @@ pub fn Skin.split(self, triangles: [Triangle], table_size: TableSize) -> List<Ba
     every batch in result { batch.bones.size <= table_size }
   }
 
+  // No two batches have the same table.
+  claim if succeeds { result.all_distinct(batch => batch.bones) }
+
   // Each copy of a vertex has its weights, and its slots in the batch's table hold its bones.
   claim if succeeds {
     every batch in result {

@@ -20,8 +20,14 @@ test "the group that needs the fewest new bones goes first" {
   expect found.tables == [[1, 2, 3, 4], [2, 7, 8, 9]]
 }
 
-fn expect_good_plan(sets: [BoneSet], table_size: TableSize) {
-  found = plan(sets, table_size)
+fn expect_good_plan(
+  sets: [BoneSet],
+  table_size: TableSize,
+  allowances: Allowances = Allowances {},
+) {
+  found = plan(sets, table_size, allowances)
+  expect Set.of(found.tables).size == found.tables.size
+
   var needed = found.tables.map(_ => Set<u16>())
   for group, set in sets { needed[found.batch_of_group[group]].extend(set.bones()) }
 
@@ -63,4 +69,12 @@ test "a root bone that spends its allowance costs no extra batches" {
 test "a plan is still right when every bone has spent its allowance" {
   var rng = random.new(1)
   expect_good_plan(random_sets(edit rng, 8000, most_bones, 40), 13)
+}
+
+test "a plan is still right when a few bones have small allowances" (seed: u64) {
+  var rng = random.new(seed)
+  table_size = rng.between(2, 12)
+  sets = random_sets(edit rng, rng.below(300), table_size, table_size + rng.between(1, 4))
+  allowances = Allowances { base: rng.between(1, 50), per_user: 1, short_look: rng.between(1, 8) }
+  expect_good_plan(sets, table_size, allowances)
 }
