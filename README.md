@@ -127,6 +127,7 @@ The reports, going by the `lost` and `moved` that `skin.vertex` gives:
 Splitting:
 - Every triangle is in exactly one batch, with the same corners in the same order.
 - No table is larger than `table_size`.
+- No two batches have the same list of `bones`. That each list is in ascending order, so that the same bones make the same list, is only tested.
 - Each copy of a vertex has that vertex's bytes, and its slots in the batch's table hold that vertex's bones. So a table has every bone that its triangles use, and `split` never panics over a missing one.
 - With 12 slots or more, `split` accepts any triangles whose vertices exist.
 

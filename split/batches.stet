@@ -56,6 +56,7 @@ spec fn Mesh.has_parts(self, batches: [Batch]) -> Bool {
 spec fn Mesh.is_split_into(self, batches: [Batch], table_size: Int) -> Bool {
   @has_parts(batches)
     and coverage.is_complete(batches, @triangles.size)
+    and batches.all_distinct(batch => batch.bones)
     and every batch in batches { batch.bones.size <= table_size }
 }
 
@@ -77,6 +78,7 @@ pub fn split(vertices: Trimmed, triangles: [Triangle], table_size: TableSize) ->
     }
   }
 
+  claim if succeeds { result.all_distinct(batch => batch.bones) }
   claim if groups.surely_fit(triangles, vertices.bones.size, table_size) { succeeds }
 
   mesh = Mesh { vertices, triangles, order: Order.of(triangles) }
@@ -126,6 +128,7 @@ pub fn Mesh.split_by_bitmaps(self, table_size: TableSize) -> List<Batch>? {
 
   // The planner isn't proved, so what it made is only used if it keeps the rules.
   if batches.any(batch => batch.bones.size > table_size) { return none }
+  if Set.of(batches.map(batch => batch.bones[..])).size < batches.size { return none }
   if coverage.check(batches, @triangles.size) { batches } else { none }
 }
 
@@ -185,6 +188,7 @@ pub fn Mesh.split_groups_by_bitmaps(self, found: Groups, table_size: TableSize) 
 
   plan = try @plan_groups_by_bitmaps(found, table_size)
   if plan.tables.any(table => table.size > table_size) { return none }
+  if Set.of(plan.tables.map(table => table[..])).size < plan.tables.size { return none }
   @build_plan(found, plan)
 }
 

@@ -48,7 +48,7 @@ pub fn plan(
   }
 
   if not planner.table.is_empty() { planner.end_batch(blocks) }
-  take planner.made
+  planner.made.merged()
 }
 
 type Planner {

@@ -33,6 +33,7 @@ pub fn plan(
 
   claim result.fits(table_size)
   claim result.covers(sets)
+  claim result.tables.all_distinct(table => table)
 
   var planner = Planner.new(sets, table_size, allowances)
   for group in 0..sets.size {
@@ -52,7 +53,32 @@ pub fn plan(
   }
 
   if not sets.is_empty() { planner.end_batch(proof_only(sets)) }
-  Plan { tables: take planner.tables, batch_of_group: take planner.batch_of_group }
+  Plan { tables: take planner.tables, batch_of_group: take planner.batch_of_group }.merged()
+}
+
+// Joins the batches that have the same table. A short look can overlook groups that a table covers,
+// and they may then make that table again.
+pub fn Plan.merged(self) -> Plan {
+  claim result.tables.all_distinct(table => table)
+  claim every table in result.tables { @tables.has(table) }
+  claim result.batch_of_group.size == @batch_of_group.size
+  claim every group, batch in result.batch_of_group {
+    batch < result.tables.size and result.tables[batch] == @tables[@batch_of_group[group]]
+  }
+
+  var tables = List<List<u16>>(), numbers = Map<List<u16>, u32>(), renumbered = List<u32>()
+  for batch, table in @tables {
+    invariant every number, kept in tables { numbers.get(kept) == number and @tables.has(kept) }
+    invariant every kept, number in numbers { tables.get(number) == kept }
+    invariant renumbered.size == batch
+      and every done, number in renumbered { tables.get(number) == @tables[done] }
+
+    number = numbers.get_or_insert(table, u32(tables.size))
+    if number == tables.size { tables.push(table) }
+    renumbered.push(number)
+  }
+
+  Plan { tables, batch_of_group: @batch_of_group.map(batch => renumbered[batch]) }
 }
 
 // Adding a bone to a table looks at every group that uses it. In a mesh whose bones are each in
