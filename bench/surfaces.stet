@@ -51,6 +51,62 @@ pub fn rough(side: Size, bones_across: Size, reach: F64, jitter: F64) -> Mesh {
   mesh
 }
 
+// A square over a lattice of bones. Each vertex blends the four bones of its cell.
+pub fn bilinear(side: Size, bones_across: Size) -> Mesh {
+  var mesh = Mesh {}
+  add_square(edit mesh, side, (x, y) => {
+    (column, row) = ((bones_across - 1) * x / side, (bones_across - 1) * y / side)
+    u = position(x, side, bones_across) - F64(column)
+    v = position(y, side, bones_across) - F64(row)
+    first = row * bones_across + column
+    [
+      Influence { bone: u16(first), weight: F32((1.0 - u) * (1.0 - v)) },
+      Influence { bone: u16(first + 1), weight: F32(u * (1.0 - v)) },
+      Influence { bone: u16(first + bones_across), weight: F32((1.0 - u) * v) },
+      Influence { bone: u16(first + bones_across + 1), weight: F32(u * v) },
+    ]
+  })
+
+  mesh
+}
+
+// Separate squares. Each has eight bones of its own across it, and bones 0 to 7 down it.
+pub fn parts(count: Size) -> Mesh {
+  var mesh = Mesh {}
+  for part in 0..count {
+    add_square(edit mesh, 21, (x, y) => blend(8 + 8 * part, x) + blend(0, y))
+  }
+
+  mesh
+}
+
+// The pulls of a chain of bones that are three vertices apart.
+fn blend(first_bone: Int, at: Int) -> List<Influence> {
+  [
+    Influence { bone: u16(first_bone + at / 3), weight: F32(3 - at % 3) },
+    Influence { bone: u16(first_bone + at / 3 + 1), weight: F32(1 + at % 3) },
+  ]
+}
+
+// Gives every vertex some more bones, each with a weight of 0.5.
+pub fn with_shared_bones(mesh: Mesh, bones: [u16]) -> Mesh {
+  var joined = Mesh { triangles: mesh.triangles }, at = 0
+  for count in mesh.counts {
+    joined.influences.extend(mesh.influences[at..at + count])
+    for bone in bones { joined.influences.push(Influence { bone, weight: 0.5 }) }
+    joined.counts.push(u32(count + bones.size))
+    at += count
+  }
+
+  joined
+}
+
+// Puts each triangle far from the one before it.
+pub fn scattered(mesh: Mesh) -> Mesh {
+  count = mesh.triangles.size
+  Mesh { ..mesh, triangles: List.filled_by(count, at => mesh.triangles[100_003 * at % count]) }
+}
+
 // Where a row or a column of vertices is in the lattice.
 fn position(at: Int, side: Size, bones_across: Size) -> F64 {
   F64((bones_across - 1) * at) / F64(side)

@@ -1,6 +1,7 @@
 // Counts the batches of large meshes whose bones are each in many tables, in a built program.
 
 import bonetrim { Batch, TableSize }
+import ../bench/checksums { Checksum }
 import ../bench/meshes { Mesh }
 import ../bench/surfaces
 
@@ -21,9 +22,34 @@ fn checked_split(mesh: Mesh, table_size: TableSize) -> List<Batch> {
   batches
 }
 
+fn check_count(mesh: Mesh, table_size: TableSize, by_rule: Int) {
+  count = checked_split(mesh, table_size).size
+  check(count == by_rule, "it gets the rule's {by_rule} batches, but it got {count}")
+}
+
+// The checksums are from before the rule held for large meshes, when these already followed it.
+fn check_unchanged(mesh: Mesh, table_size: TableSize, count: Int, expected: u64) {
+  batches = checked_split(mesh, table_size)
+  var checksum = Checksum {}
+  for batch in batches { checksum.add_batch(batch) }
+  check(batches.size == count and checksum.value == expected, "it gets the same {count} batches")
+}
+
 fn main() {
-  _ = checked_split(surfaces.rough(1000, 8, reach: 2.5, jitter: 0.3), 16)
-  _ = checked_split(surfaces.rough(300, 8, reach: 2.5, jitter: 0.3), 12)
-  _ = checked_split(surfaces.rough(1000, 12, reach: 3.0, jitter: 1.0), 32)
+  check_count(surfaces.rough(1000, 8, reach: 2.5, jitter: 0.3), 16, by_rule: 202)
+  check_count(surfaces.rough(300, 8, reach: 2.5, jitter: 0.3), 12, by_rule: 931)
+  check_count(surfaces.rough(1000, 12, reach: 3.0, jitter: 1.0), 32, by_rule: 228)
+
+  parts = surfaces.parts(900)
+  check_unchanged(parts, 16, 900, 0xaa52_5d41_f62d_9e87)
+  check_count(surfaces.scattered(parts), 16, by_rule: 900)
+
+  cloth = surfaces.with_shared_bones(surfaces.bilinear(300, 100), [10_000, 10_001, 10_002])
+  check_count(cloth, 24, by_rule: 1002)
+  check_count(surfaces.scattered(cloth), 24, by_rule: 1428)
+
   _ = checked_split(surfaces.random_mesh(50_000, 100_000, 20), 12)
+
+  check_unchanged(surfaces.rough(450, 8, reach: 2.5, jitter: 0.3), 16, 127, 0x4cfc_d8c3_7e03_62e2)
+  check_unchanged(surfaces.rough(150, 8, reach: 2.5, jitter: 0.3), 12, 445, 0xb46c_833c_a400_1dce)
 }
