@@ -16,6 +16,7 @@ None.
 10. Whatever the least weight drops is counted as lost.
 11. With no least weight, or one of 0, every answer and the speed are as they were before there was one.
 12. No two batches of a split have the same table.
+13. A surface whose vertices have nearby bones, with or without some that are shared all over, gets at most a tenth more batches than README.md's greedy rule gives, whatever its size or the order of its triangles.
 
 ## Other rules
 - A vertex with no weight is refused even if no triangle uses it. A mesh with no structure has no time limit.

@@ -89,8 +89,8 @@ fn blend(first_bone: Int, at: Int) -> List<Influence> {
 }
 
 // Gives every vertex some more bones, each with a weight of 0.5.
-pub fn with_shared_bones(mesh: Mesh, bones: [u16]) -> Mesh {
-  var joined = Mesh { triangles: mesh.triangles }, at = 0
+pub fn with_shared_bones(take mesh: Mesh, bones: [u16]) -> Mesh {
+  var joined = Mesh { triangles: take mesh.triangles }, at = 0
   for count in mesh.counts {
     joined.influences.extend(mesh.influences[at..at + count])
     for bone in bones { joined.influences.push(Influence { bone, weight: 0.5 }) }
