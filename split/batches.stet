@@ -291,7 +291,7 @@ fn Mesh.build_each(self, lists: [List<u32>], tables: [List<u16>]) -> List<Batch>
 fn Mesh.plan_groups_by_bitmaps(self, found: Groups, table_size: TableSize) -> Plan? {
   firsts = found.first_triangles.map(triangle => @triangles[triangle])
   blocks = try bitmaps.blocks_of(@vertices.bones, firsts, @order)
-  group_planner.plan(blocks, found, table_size, @allowances)
+  group_planner.plan(blocks, found, table_size)
 }
 
 // Returns none if a bone is missing from the table.

@@ -30,10 +30,10 @@ fn by_bitmaps(
   Mesh { vertices, triangles, order }.split_by_bitmaps(table_size)
 }
 
-// planner.stet is the plain version, which the other two planners have to agree with.
+// planner.stet with no limit is the plain version, which the other planners have to agree with.
 fn expect_same_plans(mesh: Mesh, table_size: TableSize) {
   found = groups.find(mesh.vertices.bones, mesh.triangles, table_size)
-  expected = planner.plan(found.sets(), table_size, mesh.allowances)
+  expected = planner.plan(found.sets(), table_size, planner.never_spent)
   for order in Order.all {
     expect Mesh { ..mesh, order }.plan_groups_by_bitmaps(found, table_size) == expected
   }

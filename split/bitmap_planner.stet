@@ -5,7 +5,8 @@
 // with the table's newest bone, and then to the first. A triangle ends up in the first batch that
 // has all of its bones.
 //
-// This gives up wherever that might not hold, and on any mesh that has to be refused.
+// This gives up once a bone might have spent it, since a bone that's in so many tables makes it
+// worth grouping the triangles. It also gives up on any mesh that has to be refused.
 
 import ../trim/vertices { unpack_bones }
 import ./bitmaps { Block }

@@ -26,11 +26,6 @@ pub fn Block.triangle(self, place: Size) -> Size {
   if @listed.is_empty() { @first + place } else { @listed[place] }
 }
 
-// How many of its places come before a triangle, which can't be before its first.
-pub fn Block.places_before(self, triangle: Size) -> Size {
-  if @listed.is_empty() { triangle - @first } else { @listed.partition_point(it => it < triangle) }
-}
-
 // Past this, a block's bitmaps would take over 64 bytes for each triangle.
 const most_block_bones = 512
 

@@ -20,21 +20,7 @@ pub inline fn first_places(count: Size) -> Bits {
   bits
 }
 
-pub inline fn set(edit bits: Bits, place: Size) { bits[place / 64] |= u64(1) << (place % 64) }
-
 pub inline fn has(bits: Bits, place: Size) -> Bool { bits[place / 64] >> (place % 64) & 1 == 1 }
-
-pub inline fn only(place: Size) -> Bits {
-  var bits = empty
-  set(edit bits, place)
-  bits
-}
-
-pub inline fn either(a: Bits, b: Bits) -> Bits {
-  var bits = empty
-  for word in 0..words { bits[word] = a[word] | b[word] }
-  bits
-}
 
 pub inline fn both(a: Bits, b: Bits) -> Bits {
   var bits = empty

@@ -2,7 +2,8 @@
 //
 // Finding the fewest batches is NP-hard, so this is greedy. A batch starts from the first group
 // that's waiting, and keeps taking whichever related group needs the fewest new bones. When none of
-// those fits, it tries the next group that's waiting, and ends if that doesn't fit either.
+// those fits, it tries the next group that's waiting, and ends if that doesn't fit either. That's
+// the rule, which this follows exactly until a bone has spent its allowance.
 
 import ./groups { BoneSet, TableSize, most_bones }
 
@@ -58,7 +59,7 @@ pub fn plan(
 
 // Joins the batches that have the same table. A short look can overlook groups that a table covers,
 // and they may then make that table again.
-pub fn Plan.merged(self) -> Plan {
+fn Plan.merged(self) -> Plan {
   claim result.tables.all_distinct(table => table)
   claim every table in result.tables { @tables.has(table) }
   claim result.batch_of_group.size == @batch_of_group.size
@@ -86,6 +87,8 @@ pub fn Plan.merged(self) -> Plan {
 // spent, only its first few users are looked at. That can make more batches, but never wrong ones.
 // Only tests choose other numbers.
 pub data Allowances { base: Int = 1 << 18, per_user: Int = 16, short_look: Int = 64 }
+
+pub const never_spent = Allowances { base: 1 << 62 }
 
 type Planner {
   table_size: TableSize,
@@ -184,7 +187,7 @@ fn Planner.fits(self, set: BoneSet) -> Bool {
 // too high, as when a root bone that every group uses has spent its allowance.
 fn Planner.most_missing(self) -> Int { @table_size - @table.size + leeway }
 
-pub const leeway = 2
+const leeway = 2
 
 fn Planner.place(edit self, sets: [BoneSet], group: u32) {
   proved require @is_valid(sets)

@@ -8,13 +8,13 @@ import random
 import ../bench/meshes { Mesh }
 import ../bench/surfaces
 import ../split/groups
-import ../split/planner { Allowances }
+import ../split/planner
 import ../trim/vertices
 
 fn follows_rule(mesh: Mesh, keep: BonesPerVertex, table_size: TableSize) -> Bool {
   trimmed = vertices.trim(mesh.influences, mesh.counts, keep, least: 0.0)
   found = groups.find(trimmed.bones, mesh.triangles, table_size)
-  expected = planner.plan(found.sets(), table_size, Allowances { base: 1 << 60 })
+  expected = planner.plan(found.sets(), table_size, planner.never_spent)
 
   batches = bonetrim.trim(mesh.influences, mesh.counts, keep).split(mesh.triangles, table_size)
   for number, batch in batches {

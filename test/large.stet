@@ -359,13 +359,13 @@ fn main() {
   check_mesh(large_rig, 32, most_batches: 48, expected: 0xb09b_51bf_e12d_f343)
   check_mesh(meshes.shuffled(large_rig), 256, most_batches: 2, expected: 0xa851_f716_0831_fb8d)
 
-  // These spend their root's allowance.
-  check_mesh(with_root(large_rig), 16, most_batches: 174, expected: 0x785d_eadd_5311_b795)
+  // These would spend their root's allowance, so their checksums were made with no limit on that.
+  check_mesh(with_root(large_rig), 16, most_batches: 179, expected: 0x94ea_25e4_78ff_c12e)
   check_mesh(
     meshes.shuffled(with_root(large_rig)),
     16,
-    most_batches: 193,
-    expected: 0xc63e_82f1_c3a5_f516,
+    most_batches: 195,
+    expected: 0x9163_613a_34c2_9785,
   )
 
   check_mesh(large_rig, 3, most_batches: 3399, expected: 0x6ce3_e083_04d7_34cd, keep: 1)
