@@ -6,12 +6,13 @@ import ./bitmap_planner { Draft, Planner }
 import ./bitmaps { Block }
 import ./coverage
 import ./group_planner
-import ./groups { Groups, TableSize, Triangle }
+import ./groups { BoneSet, Groups, TableSize, Triangle }
 import ./members
 import ./numbering { Numbering, has_same_corners }
 import ./order { Order }
 import ./packing { NotInTable, has_bones_of }
 import ./planner { Allowances, Plan }
+import ./structure
 import ./whole
 
 // A part of a mesh that can be drawn with one bone table.
@@ -68,7 +69,8 @@ spec fn Mesh.is_covered(self, chosen: [u32], table: [u16]) -> Bool {
   }
 }
 
-// There are three ways to the same answer, and this takes the fastest that works for the mesh.
+// Takes the fastest way that works for the mesh. They all give the same answer, unless planner.stet
+// spends an allowance, which it only gets the chance to do on a mesh with no structure.
 pub fn split(vertices: Trimmed, triangles: [Triangle], table_size: TableSize) -> List<Batch> {
   proved require vertices.is_valid()
 
@@ -174,19 +176,51 @@ fn Mesh.split_by_groups(self, table_size: TableSize) -> List<Batch> {
   if @split_groups_by_bitmaps(found, table_size) is some(batches) { return batches }
 
   sets = found.sets()
+  if @needs_full_search(found, sets)
+      and @split_sorted_groups(found, sets, table_size) is some(batches) {
+    return batches
+  }
+
   plan = planner.plan(sets, table_size, @allowances)
   proof groups.sets_have_the_bones(found, sets, @vertices.bones, @triangles)
   prove @is_planned(found, plan)
   @build_plan(found, plan) else bone_was_left_out()
 }
 
-// This planner isn't proved either, so its plan is only used if it keeps the rules.
+// Whether planner.stet might stray from the rule, on a mesh that has to follow it.
+fn Mesh.needs_full_search(self, found: Groups, sets: [BoneSet]) -> Bool {
+  not @allowances.are_enough_for(sets) and structure.is_in(@vertices.bones, @triangles, found, sets)
+}
+
+// This gives up if a block has too many bones, or if it would take too many steps.
 pub fn Mesh.split_groups_by_bitmaps(self, found: Groups, table_size: TableSize) -> List<Batch>? {
   proved require found.of_triangle.size == @triangles.size
 
   claim if result is some(batches) { @is_split_into(batches, table_size) }
 
-  plan = try @plan_groups_by_bitmaps(found, table_size)
+  @build_unproved(found, try @plan_groups_by_bitmaps(found, table_size), table_size)
+}
+
+// This takes as long as it has to.
+fn Mesh.split_sorted_groups(
+  self,
+  found: Groups,
+  sets: [BoneSet],
+  table_size: TableSize,
+) -> List<Batch>? {
+  proved require found.of_triangle.size == @triangles.size
+
+  claim if result is some(batches) { @is_split_into(batches, table_size) }
+
+  @build_unproved(found, try @plan_sorted_groups(found, sets, table_size), table_size)
+}
+
+// group_planner.stet isn't proved either, so its plan is only used if it keeps the rules.
+fn Mesh.build_unproved(self, found: Groups, plan: Plan, table_size: TableSize) -> List<Batch>? {
+  proved require found.of_triangle.size == @triangles.size
+
+  claim if result is some(batches) { @is_split_into(batches, table_size) }
+
   if plan.tables.any(table => table.size > table_size) { return none }
   if Set.of(plan.tables.map(table => table[..])).size < plan.tables.size { return none }
   @build_plan(found, plan)
@@ -289,9 +323,18 @@ fn Mesh.build_each(self, lists: [List<u32>], tables: [List<u16>]) -> List<Batch>
 }
 
 fn Mesh.plan_groups_by_bitmaps(self, found: Groups, table_size: TableSize) -> Plan? {
-  firsts = found.first_triangles.map(triangle => @triangles[triangle])
-  blocks = try bitmaps.blocks_of(@vertices.bones, firsts, @order)
-  group_planner.plan(blocks, found, table_size)
+  blocks = try bitmaps.blocks_of(@vertices.bones, @first_of_each(found), @order)
+  group_planner.plan(blocks, found, table_size, may_give_up: true)
+}
+
+fn Mesh.plan_sorted_groups(self, found: Groups, sets: [BoneSet], table_size: TableSize) -> Plan? {
+  listed = group_planner.by_rarest_bone(sets)
+  blocks = try bitmaps.blocks_as_listed(@vertices.bones, @first_of_each(found), listed)
+  group_planner.plan(blocks, found, table_size, may_give_up: false)
+}
+
+fn Mesh.first_of_each(self, found: Groups) -> List<Triangle> {
+  found.first_triangles.map(triangle => @triangles[triangle])
 }
 
 // Returns none if a bone is missing from the table.

@@ -37,6 +37,8 @@ fn expect_same_plans(mesh: Mesh, table_size: TableSize) {
   for order in Order.all {
     expect Mesh { ..mesh, order }.plan_groups_by_bitmaps(found, table_size) == expected
   }
+
+  expect mesh.plan_sorted_groups(found, found.sets(), table_size) == expected
 }
 
 fn expect_same_batches(bones: [u64], triangles: [Triangle], table_size: TableSize) {
@@ -129,6 +131,25 @@ test "groups that would take too many steps are left to the plain planner" {
   triangles = strip(20_000)
   found = groups.find(vertices.bones, triangles, 12)
   expect Mesh { vertices, triangles, order: :surface }.plan_groups_by_bitmaps(found, 12) is none
+}
+
+test "groups are sorted and searched in full, however many bones a block has" {
+  var rng = random.new(1)
+  vertices = trimmed(sliding_vertices(edit rng, 1500, 60_000, 100))
+  mesh = Mesh { vertices, triangles: strip(1500), order: :surface }
+  found = groups.find(vertices.bones, mesh.triangles, 16)
+  expect mesh.plan_groups_by_bitmaps(found, 16) is none
+  expect mesh.plan_sorted_groups(found, found.sets(), 16) == planner.plan(found.sets(), 16)
+}
+
+test "a plan that repeats a table, or has one that's too large, isn't built" {
+  vertices = trimmed([vertex_with([1; 4]), vertex_with([2; 4])])
+  mesh = Mesh { vertices, triangles: [[0, 0, 0], [1, 1, 1]], order: :surface }
+  found = groups.find(vertices.bones, mesh.triangles, 2)
+  good = Plan { tables: [[1, 2], [2]], batch_of_group: [0, 1] }
+  expect mesh.build_unproved(found, good, 2) is not none
+  expect mesh.build_unproved(found, good, 1) is none
+  expect mesh.build_unproved(found, Plan { ..good, tables: [[1, 2], [1, 2]] }, 2) is none
 }
 
 test "a plan that leaves a bone out of a table isn't built" {

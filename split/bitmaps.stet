@@ -73,6 +73,25 @@ fn blocks_in_order(
   blocks
 }
 
+// Makes blocks of the triangles in the order that they're listed, however many bones each has. They
+// end up in order of their first triangles. Returns none if a vertex doesn't exist.
+pub fn blocks_as_listed(vertex_bones: [u64], triangles: [Triangle], listed: [u32]) -> List<Block>? {
+  size = run_size(:surface, listed.size)
+  runs = parallel.filled_by(listed.size.ceil_div(size), run => {
+    var scratch = Scratch { most_bones: most_bones * block_size }, blocks = List<Block>()
+    for chunk in listed.chunk_up_to(run, size).chunks(block_size) {
+      blocks.push(try scratch.listed_block(vertex_bones, triangles, chunk.sorted()))
+    }
+
+    some(blocks)
+  })
+
+  var blocks = List<Block>()
+  for run in take runs { blocks.append(try run) }
+  blocks.sort_by(block => block.first)
+  blocks
+}
+
 const bucket_count = 32
 
 // The numbers of triangles that are waiting to fill a block.
@@ -95,9 +114,7 @@ fn blocks_by_bone(
     size = replace(edit buckets.sizes[full], 0)
     if size == 0 { break }
 
-    listed = buckets.triangles[full][..size]
-    if not gather_listed(vertex_bones, triangles, listed, edit scratch.corners) { return none }
-    blocks.push(try scratch.block_of(size, listed[0], listed))
+    blocks.push(try scratch.listed_block(vertex_bones, triangles, buckets.triangles[full][..size]))
   }
 
   blocks.sort_by(block => block.first)
@@ -140,12 +157,24 @@ const window_size = 16
 
 // Scratch space that one block after another uses.
 type Scratch {
+  most_bones: Size = most_block_bones,
   corners: Corners = [[0; block_size]; 3],
   unpacked: Unpacked = [[[0; lanes]; most_bones]; vectors],
   // The bones of the current window that each triangle uses.
   in_window: [u16; block_size] = [0; block_size],
   bones: List<u16> = [],
   users: List<Bits> = [],
+}
+
+// The triangles have to be listed in ascending order.
+fn Scratch.listed_block(
+  edit self,
+  vertex_bones: [u64],
+  triangles: [Triangle],
+  listed: [u32],
+) -> Block? {
+  if not gather_listed(vertex_bones, triangles, listed, edit @corners) { return none }
+  @block_of(listed.size, listed[0], listed)
 }
 
 // Makes a block of the first `count` places, unless they have too many bones.
@@ -169,7 +198,7 @@ fn Scratch.block_of(edit self, count: Size, first: Size, listed: [u32]) -> Block
       left = masks.clear_first_set_bit(left)
     }
 
-    if @bones.size > most_block_bones { return none }
+    if @bones.size > @most_bones { return none }
     @users.grow_to(@bones.size, bits.empty)
     find_users(@in_window, used, edit @users[known..])
     next += window_size + Int(gap)

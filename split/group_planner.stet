@@ -2,10 +2,11 @@
 // for the meshes that bitmap_planner.stet gives up on, such as a large face with the head's bone on
 // every vertex. Its blocks have one triangle for each group.
 
+import parallel
 import ./bitmaps { Block }
 import ./bits { Counts, above_zero, both, has_any, without }
 import ./bone_index { BoneIndex }
-import ./groups { Groups, TableSize, most_bones }
+import ./groups { BoneSet, Groups, TableSize, most_bones }
 import ./planner { Plan }
 
 // A step is a look at one bitmap. A mesh with no structure would take quadratic time, and is faster
@@ -16,13 +17,13 @@ const steps_per_group = 4
 const steps_per_finished_group = 64
 
 // Returns none if it gives up.
-pub fn plan(blocks: [Block], found: Groups, table_size: TableSize) -> Plan? {
+pub fn plan(blocks: [Block], found: Groups, table_size: TableSize, may_give_up: Bool) -> Plan? {
   group_count = found.first_triangles.size
   var planner = Planner.new(blocks, group_count)
 
   // Each pass adds a group's bones or ends a batch, and then the next adds some.
   for _ in 0..2 * group_count {
-    if planner.steps_left < 0 { return none }
+    if may_give_up and planner.steps_left < 0 { return none }
 
     room = table_size - planner.table.size
     next = planner.next_candidate(blocks, room) else planner.first_waiting() else break
@@ -39,6 +40,20 @@ pub fn plan(blocks: [Block], found: Groups, table_size: TableSize) -> Plan? {
 
   if not planner.table.is_empty() { planner.end_batch(blocks) }
   take planner.made
+}
+
+// Lists the groups so that a block of them has few bones, whatever the order of the triangles and
+// the numbers of the bones. Groups are neighbors if the bone that's in the fewest groups is the
+// same for each.
+pub fn by_rarest_bone(sets: [BoneSet]) -> List<u32> {
+  users = groups.user_counts(sets)
+  rarest = parallel.map(sets, set => {
+    set.bones().min_by(bone => users[bone]) else panic("a group has no bone")
+  })
+
+  var listed = List.filled_by(sets.size, group => u32(group))
+  parallel.sort_by_int(edit listed, group => rarest[group])
+  listed
 }
 
 type Planner {

@@ -84,9 +84,17 @@ fn Plan.merged(self) -> Plan {
 
 // Adding a bone to a table looks at every group that uses it. In a mesh whose bones are each in
 // thousands of tables, that would take quadratic time. So a bone has an allowance, and once that's
-// spent, only its first few users are looked at. That can make more batches, but never wrong ones.
-// Only tests choose other numbers.
+// spent, only its first few users are looked at. That can make many more batches, though never
+// wrong ones, so `split` only lets it happen to a mesh with no structure. Only tests choose other
+// numbers.
 pub data Allowances { base: Int = 1 << 18, per_user: Int = 16, short_look: Int = 64 }
+
+// A bone is in no more tables than it has users, and each of those looks at no more than all of
+// them.
+pub fn Allowances.are_enough_for(self, sets: [BoneSet]) -> Bool {
+  most_users = @base.isqrt()
+  groups.user_counts(sets).all(users => users <= most_users)
+}
 
 pub const never_spent = Allowances { base: 1 << 62 }
 

@@ -78,3 +78,12 @@ test "a plan is still right when a few bones have small allowances" (seed: u64) 
   allowances = Allowances { base: rng.between(1, 50), per_user: 1, short_look: rng.between(1, 8) }
   expect_good_plan(sets, table_size, allowances)
 }
+
+test "allowances that are said to be enough make no difference" (seed: u64) {
+  var rng = random.new(seed)
+  sets = random_sets(edit rng, rng.below(60), 3, rng.between(4, 12))
+  allowances = Allowances { base: rng.between(1, 900), per_user: 0, short_look: 0 }
+  if allowances.are_enough_for(sets) {
+    expect plan(sets, 3, allowances) == plan(sets, 3, never_spent)
+  }
+}
