@@ -95,6 +95,18 @@ pub inline fn above_zero(counts: Counts) -> Bits {
   bits
 }
 
+// The least count that's above 0, or 0 if there's none.
+pub inline fn least_above_zero(counts: Counts) -> u8 {
+  var left = above_zero(counts), least = u8(0)
+  if not has_any(left) { return 0 }
+  for digit in reverse 0..4 {
+    lower = without(left, counts[digit])
+    if has_any(lower) { left = lower } else { least |= u8(1) << digit }
+  }
+
+  least
+}
+
 pub inline fn equal_to(counts: Counts, number: Int) -> Bits {
   var bits = [u64.max_value(); words]
   for digit in 0..4 {

@@ -34,4 +34,5 @@ test "counts agree with a list of numbers" (seed: u64) {
   wanted = rng.below(16)
   expect listed(equal_to(counts, wanted)) == places_where(place => numbers[place] == wanted)
   expect listed(above_zero(counts)) == places_where(place => numbers[place] > 0)
+  expect least_above_zero(counts) == (numbers.filter(number => number > 0).min() else 0)
 }

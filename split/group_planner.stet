@@ -5,7 +5,7 @@
 import parallel
 import ./bitmaps { Block }
 import ./bits { Counts, above_zero, both, has_any, without }
-import ./bone_index { BoneIndex }
+import ./bone_index { BoneIndex, Range }
 import ./groups { BoneSet, Groups, TableSize, most_bones }
 import ./planner { Plan }
 
@@ -26,7 +26,7 @@ pub fn plan(blocks: [Block], found: Groups, table_size: TableSize, may_give_up: 
     if may_give_up and planner.steps_left < 0 { return none }
 
     room = table_size - planner.table.size
-    next = planner.next_candidate(blocks, room) else planner.first_waiting() else break
+    next = planner.next_candidate(blocks, room) else planner.first_waiting(blocks) else break
     set = found.set(next)
     if set.bones().count(bone => not planner.is_in_table[bone]) > room {
       planner.end_batch(blocks)
@@ -44,15 +44,16 @@ pub fn plan(blocks: [Block], found: Groups, table_size: TableSize, may_give_up: 
 
 // Lists the groups so that a block of them has few bones, whatever the order of the triangles and
 // the numbers of the bones. Groups are neighbors if the bone that's in the fewest groups is the
-// same for each.
+// same for each, and then if they have as many bones, which makes a block's `Summary` say more.
 pub fn by_rarest_bone(sets: [BoneSet]) -> List<u32> {
   users = groups.user_counts(sets)
-  rarest = parallel.map(sets, set => {
-    set.bones().min_by(bone => users[bone]) else panic("a group has no bone")
+  keys = parallel.map(sets, set => {
+    rarest = set.bones().min_by(bone => users[bone]) else panic("a group has no bone")
+    Int(rarest) * (most_bones + 1) + set.bones().size
   })
 
   var listed = List.filled_by(sets.size, group => u32(group))
-  parallel.sort_by_int(edit listed, group => rarest[group])
+  parallel.sort_by_int(edit listed, group => keys[group])
   listed
 }
 
@@ -61,8 +62,9 @@ type Planner {
   // A bitmap that has no waiting group is removed from this as it's seen.
   index: BoneIndex,
   is_in_table: List<Bool>,
-  // One for each block.
+  // One of each for each block.
   states: List<State>,
+  summaries: List<Summary>,
   // One for each group. None before `first_unseen` is waiting.
   homes: List<Home>,
   first_unseen: Size = 0,
@@ -81,7 +83,38 @@ type Slot { bone: u16, least_missing: Int = 1 }
 
 // How many bones each of a block's groups has, and how many of those aren't in the open batch's
 // table. Both are 0 once it's in a finished batch, and it's waiting while it's missing any.
-type State { sizes: Counts, missing: Counts, is_noticed: Bool = false }
+// `missing` still includes the bones that the block's summary has put off.
+type State { sizes: Counts, missing: Counts }
+
+// A bone that's shared all over is in every block, and counting it there for each of its tables
+// would take most of the time. So a bone is put off while it can't be the last that a group needs,
+// and is only counted if the block might have the best group.
+type Summary {
+  // None of the block's waiting groups has fewer bones, or is missing fewer.
+  least_size: u8,
+  least_missing: u8,
+  // The indexes of the bitmaps that have been put off.
+  put_off: [u16; most_bones] = [0; most_bones],
+  put_off_count: u8 = 0,
+  is_noticed: Bool = false,
+  // Whether its state's `missing` has been lowered.
+  is_lowered: Bool = false,
+}
+
+inline fn Summary.of(least_size: u8) -> Summary {
+  Summary { least_size, least_missing: least_size }
+}
+
+inline fn Summary.can_put_off(self) -> Bool { @least_missing > 1 }
+
+inline fn Summary.catch_up(edit self, block: Block, edit missing: Counts) {
+  for index in @put_off[..@put_off_count] {
+    bits.count_down(edit missing, both(block.users[index], above_zero(missing)))
+  }
+
+  @put_off_count = 0
+  @is_lowered = true
+}
 
 simd fn Planner.new(blocks: [Block], group_count: Size) -> Planner {
   var homes = List.filled(group_count, Home {})
@@ -97,23 +130,47 @@ simd fn Planner.new(blocks: [Block], group_count: Size) -> Planner {
     is_in_table: List.filled(index.ranges.size, false),
     index,
     states: blocks.map(block => State { sizes: block.sizes, missing: block.sizes }),
+    summaries: blocks.map(block => Summary.of(bits.least_above_zero(block.sizes))),
     homes,
     steps_left: base_steps + steps_per_group * group_count,
   }
 }
 
+// How many bitmaps ahead to fetch. `BoneIndex.retain` would fetch those that are put off too.
+const lead = 8
+
 simd fn Planner.add_to_table(edit self, blocks: [Block], bone: u16) {
   @is_in_table[bone] = true
   @table.push(Slot { bone })
-  @steps_left -= @index.retain(blocks, bone, (block, users) => {
-    edit state = @states[block]
-    waiting = both(users, above_zero(state.missing))
-    if not has_any(waiting) { return false }
 
-    bits.count_down(edit state.missing, waiting)
-    if not replace(edit state.is_noticed, true) { @noticed.push(block) }
-    true
-  })
+  Range { start, end } = @index.ranges[bone]
+  var kept = start
+  for at in start..end {
+    if @index.bitmaps.get(at + lead) is some(later) and not @summaries[later.block].can_put_off() {
+      blocks[later.block].users.prefetch(later.index)
+    }
+
+    bitmap = @index.bitmaps[at]
+    edit summary = @summaries[bitmap.block]
+    if summary.can_put_off() {
+      summary.put_off[summary.put_off_count] = u16(bitmap.index)
+      summary.put_off_count += 1
+      summary.least_missing -= 1
+    } else {
+      edit missing = @states[bitmap.block].missing
+      waiting = both(blocks[bitmap.block].users[bitmap.index], above_zero(missing))
+      if not has_any(waiting) { continue }
+      bits.count_down(edit missing, waiting)
+      summary.is_lowered = true
+    }
+
+    if not replace(edit summary.is_noticed, true) { @noticed.push(bitmap.block) }
+    @index.bitmaps[kept] = bitmap
+    kept += 1
+  }
+
+  @index.ranges[bone].end = kept
+  @steps_left -= end - start
 }
 
 // Returns the best group that has a bone in the table, and is missing at most `room`.
@@ -133,26 +190,32 @@ fn Planner.next_candidate(edit self, blocks: [Block], room: Int) -> Size? {
 simd fn Planner.first_user(edit self, blocks: [Block], number: Size) -> Size? {
   edit slot = @table[number]
   range = @index.ranges[slot.bone]
-  var first = Int.max_value()
+  var first = Int.max_value(), least = u8.max_value()
   for bitmap in @index.bitmaps[range.start..range.end] {
+    @steps_left -= 1
+    edit summary = @summaries[bitmap.block]
+    least = min(least, summary.least_missing)
+    if summary.least_missing > slot.least_missing { continue }
+
     block = blocks[bitmap.block]
     if block.first > first { break }
-    @steps_left -= 1
-
-    tied = bits.equal_to(@states[bitmap.block].missing, slot.least_missing)
-    if bits.first(both(block.users[bitmap.index], tied)) is some(place) {
-      first = min(first, block.triangle(place))
-    }
+    edit missing = @states[bitmap.block].missing
+    summary.catch_up(block, edit missing)
+    tied = both(block.users[bitmap.index], bits.equal_to(missing, slot.least_missing))
+    if bits.first(tied) is some(place) { first = min(first, block.triangle(place)) }
   }
 
   if first < Int.max_value() { return first }
-  slot.least_missing += 1
+  slot.least_missing = max(slot.least_missing + 1, least)
   none
 }
 
-simd fn Planner.first_waiting(edit self) -> Size? {
+simd fn Planner.first_waiting(edit self, blocks: [Block]) -> Size? {
   @first_unseen += try @homes[@first_unseen..].find_where(home => {
-    bits.has(above_zero(@states[home.block].missing), home.place)
+    edit missing = @states[home.block].missing
+    edit summary = @summaries[home.block]
+    if summary.is_lowered { summary.catch_up(blocks[home.block], edit missing) }
+    bits.has(above_zero(missing), home.place)
   })
 
   @first_unseen
@@ -161,15 +224,25 @@ simd fn Planner.first_waiting(edit self) -> Size? {
 simd fn Planner.end_batch(edit self, blocks: [Block]) {
   batch = u32(@made.tables.size)
   for block in @noticed {
-    edit state = @states[block]
-    waiting = above_zero(state.missing)
-    bits.for_each(without(above_zero(state.sizes), waiting), place => {
-      @made.batch_of_group[blocks[block].triangle(place)] = batch
-      @steps_left += steps_per_finished_group
-    })
+    edit summary = @summaries[block]
+    if summary.is_lowered {
+      edit state = @states[block]
+      summary.catch_up(blocks[block], edit state.missing)
+      covered = without(above_zero(state.sizes), above_zero(state.missing))
+      if has_any(covered) {
+        bits.for_each(covered, place => {
+          @made.batch_of_group[blocks[block].triangle(place)] = batch
+        })
 
-    for digit in 0..4 { state.sizes[digit] = both(state.sizes[digit], waiting) }
-    state = State { sizes: state.sizes, missing: state.sizes }
+        @steps_left += steps_per_finished_group * bits.count(covered)
+        for digit in 0..4 { state.sizes[digit] = without(state.sizes[digit], covered) }
+        summary.least_size = bits.least_above_zero(state.sizes)
+      }
+
+      state.missing = state.sizes
+    }
+
+    summary = Summary.of(summary.least_size)
   }
 
   for slot in @table { @is_in_table[slot.bone] = false }
