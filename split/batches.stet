@@ -69,8 +69,8 @@ spec fn Mesh.is_covered(self, chosen: [u32], table: [u16]) -> Bool {
   }
 }
 
-// Takes the fastest way that works for the mesh. They all give the same answer, unless planner.stet
-// spends an allowance, which it only gets the chance to do on a mesh with no structure.
+// Takes the fastest way that works for the mesh. They all give the same answer, except that a mesh
+// with no structure may be left with a plan that strays from the rule.
 pub fn split(vertices: Trimmed, triangles: [Triangle], table_size: TableSize) -> List<Batch> {
   proved require vertices.is_valid()
 
@@ -176,20 +176,14 @@ fn Mesh.split_by_groups(self, table_size: TableSize) -> List<Batch> {
   if @split_groups_by_bitmaps(found, table_size) is some(batches) { return batches }
 
   sets = found.sets()
-  if @needs_full_search(found, sets)
-      and @split_sorted_groups(found, sets, table_size) is some(batches) {
-    return batches
+  plan = planner.plan(sets, table_size, @allowances)
+  if plan.may_stray and structure.is_in(@vertices.bones, @triangles, found, sets) {
+    if @split_sorted_groups(found, sets, table_size) is some(batches) { return batches }
   }
 
-  plan = planner.plan(sets, table_size, @allowances)
   proof groups.sets_have_the_bones(found, sets, @vertices.bones, @triangles)
   prove @is_planned(found, plan)
   @build_plan(found, plan) else bone_was_left_out()
-}
-
-// Whether planner.stet might stray from the rule, on a mesh that has to follow it.
-fn Mesh.needs_full_search(self, found: Groups, sets: [BoneSet]) -> Bool {
-  not @allowances.are_enough_for(sets) and structure.is_in(@vertices.bones, @triangles, found, sets)
 }
 
 // This gives up if a block has too many bones, or if it would take too many steps.

@@ -7,8 +7,13 @@
 
 import ./groups { BoneSet, TableSize, most_bones }
 
-// Each table is in ascending order.
-pub data Plan { tables: List<List<u16>>, batch_of_group: List<u32> }
+pub data Plan {
+  // Each is in ascending order.
+  tables: List<List<u16>>,
+  batch_of_group: List<u32>,
+  // Whether a short look overlooked any group, so that this may not be the rule's plan.
+  may_stray: Bool = false,
+}
 
 pub spec fn Plan.fits(self, table_size: Int) -> Bool {
   every table in @tables { table.size <= table_size }
@@ -54,7 +59,8 @@ pub fn plan(
   }
 
   if not sets.is_empty() { planner.end_batch(proof_only(sets)) }
-  Plan { tables: take planner.tables, batch_of_group: take planner.batch_of_group }.merged()
+  Planner { tables, batch_of_group, may_stray, .. } = take planner
+  Plan { tables, batch_of_group, may_stray }.merged()
 }
 
 // Joins the batches that have the same table. A short look can overlook groups that a table covers,
@@ -79,22 +85,15 @@ fn Plan.merged(self) -> Plan {
     renumbered.push(number)
   }
 
-  Plan { tables, batch_of_group: @batch_of_group.map(batch => renumbered[batch]) }
+  Plan { ..self, tables, batch_of_group: @batch_of_group.map(batch => renumbered[batch]) }
 }
 
 // Adding a bone to a table looks at every group that uses it. In a mesh whose bones are each in
 // thousands of tables, that would take quadratic time. So a bone has an allowance, and once that's
 // spent, only its first few users are looked at. That can make many more batches, though never
-// wrong ones, so `split` only lets it happen to a mesh with no structure. Only tests choose other
-// numbers.
+// wrong ones, so `split` only keeps such a plan for a mesh with no structure. Only tests choose
+// other numbers.
 pub data Allowances { base: Int = 1 << 18, per_user: Int = 16, short_look: Int = 64 }
-
-// A bone is in no more tables than it has users, and each of those looks at no more than all of
-// them.
-pub fn Allowances.are_enough_for(self, sets: [BoneSet]) -> Bool {
-  most_users = @base.isqrt()
-  groups.user_counts(sets).all(users => users <= most_users)
-}
 
 pub const never_spent = Allowances { base: 1 << 62 }
 
@@ -105,6 +104,7 @@ type Planner {
   groups: List<Group>,
   batch_of_group: List<u32>,
   tables: List<List<u16>> = [],
+  may_stray: Bool = false,
   // The open batch's table, and the groups whose `missing` it has lowered.
   table: List<u16> = [],
   noticed: List<u32> = [],
@@ -245,6 +245,7 @@ fn Planner.add_to_table(edit self, bone: u16) {
   edit users = @bones[bone].users
   first = if @bones[bone].allowance > 0 { 0 } else { max(users.size - @short_look, 0) }
   @bones[bone].allowance -= users.size - first
+  @may_stray |= first > 0
 
   var still_waiting = first
   for at in first..users.size {

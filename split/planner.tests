@@ -79,11 +79,13 @@ test "a plan is still right when a few bones have small allowances" (seed: u64) 
   expect_good_plan(sets, table_size, allowances)
 }
 
-test "allowances that are said to be enough make no difference" (seed: u64) {
+test "a plan says so if it may have strayed from the rule" (seed: u64) {
   var rng = random.new(seed)
   sets = random_sets(edit rng, rng.below(60), 3, rng.between(4, 12))
-  allowances = Allowances { base: rng.between(1, 900), per_user: 0, short_look: 0 }
-  if allowances.are_enough_for(sets) {
-    expect plan(sets, 3, allowances) == plan(sets, 3, never_spent)
-  }
+  by_rule = plan(sets, 3, never_spent)
+  expect not by_rule.may_stray
+
+  allowances = Allowances { base: rng.between(1, 60), per_user: 0, short_look: rng.between(1, 8) }
+  found = plan(sets, 3, allowances)
+  expect found.may_stray or found == by_rule
 }
