@@ -15,16 +15,25 @@ const few_corners = 12
 // The vertices all have to exist, and `sets` are those of `found`.
 pub fn is_in(vertex_bones: [u64], triangles: [Triangle], found: Groups, sets: [BoneSet]) -> Bool {
   corners = corners_with_each_bone(vertex_bones, triangles)
+  corner_count = 3 * triangles.size
+  by_chance = extra_by_chance(corners, corner_count)
 
   // If each vertex has bones of its own, its neighbors are no more like it than any other is.
-  if 2 * corners.count(count => count <= few_corners) >= corners.size { return true }
+  rare = corners.filter(count => count <= few_corners)
+  if 2.0 * extra_by_chance(rare, corner_count) >= by_chance { return true }
 
-  // Each of these is the chance that a random corner has a bone.
-  chances = corners.map(count => F64(count) / F64(3 * triangles.size))
-  on_corner = chances.sum()
-  on_three = chances.sum(chance => 1.0 - (1.0 - chance).powi(3))
-  on_triangle = F64(found.of_triangle.sum(group => sets[group].bones().size)) / F64(triangles.size)
-  on_triangle - on_corner < most_of_chance * (on_three - on_corner)
+  on_triangles = found.of_triangle.sum(group => sets[group].bones().size)
+  extra = F64(3 * on_triangles - corners.sum()) / F64(corner_count)
+  extra < most_of_chance * by_chance
+}
+
+// How many of some bones are extra, on average, for three corners that are picked at random.
+fn extra_by_chance(corners_with_bone: [Int], corner_count: Int) -> F64 {
+  corners_with_bone.sum(count => {
+    on_one = F64(count) / F64(corner_count)
+    on_any = 1.0 - (1.0 - on_one).powi(3)
+    on_any - on_one
+  })
 }
 
 // For each bone that a triangle uses, counts the corners that have it.

@@ -21,7 +21,7 @@ test "a surface with a bone for each vertex has structure" {
 }
 
 test "a small surface isn't hidden by a large part that has just the shared bones" {
-  var mesh = surfaces.bilinear(20, 8)
+  var mesh = surfaces.bilinear(20, each(8, 21))
   mesh.triangles.grow_by(60_000, [u32(mesh.counts.size); 3])
   mesh.counts.push(0)
   expect has_structure(surfaces.with_shared_bones(mesh, shared(3)))
@@ -30,6 +30,12 @@ test "a small surface isn't hidden by a large part that has just the shared bone
 test "a random mesh has none, even with a bone that's on every vertex" {
   mesh = surfaces.random_mesh(2000, 6000, each(14, 256, 2000))
   expect not has_structure(surfaces.with_shared_bones(mesh, shared(each(0, 1))))
+}
+
+test "a random mesh has none, even if most of its bones are rare" {
+  var mesh = surfaces.random_mesh(2000, 6000, 64)
+  for vertex in 0..200 { mesh.influences[4 * vertex].bone = u16(100 + vertex) }
+  expect not has_structure(mesh)
 }
 
 test "it's enough for either the bones or the corners to be random" {
