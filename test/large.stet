@@ -8,6 +8,7 @@ import ../bench/characters
 import ../bench/checksums { Checksum }
 import ../bench/meshes { Mesh }
 import ../bench/skeletons { Shape }
+import ../bench/surfaces
 import ../split/batches as splitting
 import ../split/groups
 import ../split/order { Order }
@@ -367,6 +368,10 @@ fn main() {
     most_batches: 195,
     expected: 0x9163_613a_34c2_9785,
   )
+
+  // So was this one's, which takes a full search.
+  cloak = surfaces.with_shared_bones(surfaces.bilinear(300, 100), [10_000, 10_001, 10_002])
+  check_mesh(surfaces.scattered(cloak), 24, most_batches: 1428, expected: 0x528a_b1e9_bf57_29a0)
 
   check_mesh(large_rig, 3, most_batches: 3399, expected: 0x6ce3_e083_04d7_34cd, keep: 1)
   check_mesh(
