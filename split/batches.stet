@@ -176,10 +176,13 @@ fn Mesh.split_by_groups(self, table_size: TableSize) -> List<Batch> {
   if @split_groups_by_bitmaps(found, table_size) is some(batches) { return batches }
 
   sets = found.sets()
-  plan = planner.plan(sets, table_size, @allowances)
-  if plan.may_stray and structure.is_in(@vertices.bones, @triangles, found, sets) {
-    if @split_sorted_groups(found, sets, table_size) is some(batches) { return batches }
+  if planner.is_likely_to_stray(sets)
+      and @search_in_full(found, sets, table_size) is some(batches) {
+    return batches
   }
+
+  plan = planner.plan(sets, table_size, @allowances)
+  if plan.may_stray and @search_in_full(found, sets, table_size) is some(batches) { return batches }
 
   proof groups.sets_have_the_bones(found, sets, @vertices.bones, @triangles)
   prove @is_planned(found, plan)
@@ -195,8 +198,8 @@ pub fn Mesh.split_groups_by_bitmaps(self, found: Groups, table_size: TableSize) 
   @build_unproved(found, try @plan_groups_by_bitmaps(found, table_size), table_size)
 }
 
-// This takes as long as it has to.
-fn Mesh.split_sorted_groups(
+// This takes as long as it has to, so it returns none for a mesh with no structure.
+fn Mesh.search_in_full(
   self,
   found: Groups,
   sets: [BoneSet],
@@ -206,6 +209,7 @@ fn Mesh.split_sorted_groups(
 
   claim if result is some(batches) { @is_split_into(batches, table_size) }
 
+  if not structure.is_in(@vertices.bones, @triangles, found, sets) { return none }
   @build_unproved(found, try @plan_sorted_groups(found, sets, table_size), table_size)
 }
 

@@ -46,11 +46,7 @@ pub fn plan(blocks: [Block], found: Groups, table_size: TableSize, may_give_up: 
 // the numbers of the bones. Groups are neighbors if the bone that's in the fewest groups is the
 // same for each, and then if they have as many bones, which makes a block's `Summary` say more.
 pub fn by_rarest_bone(sets: [BoneSet]) -> List<u32> {
-  var users = List.filled(1 << 16, u32(0))
-  for set in sets {
-    for bone in set.bones() { users[bone] += 1 }
-  }
-
+  users = groups.user_counts(sets)
   keys = parallel.map(sets, set => {
     rarest = set.bones().min_by(bone => users[bone]) else panic("a group has no bone")
     Int(rarest) * (most_bones + 1) + set.bones().size

@@ -121,6 +121,16 @@ pub fn Groups.sets(self) -> List<BoneSet> {
   parallel.map(@keys, bones_of)
 }
 
+// For each bone number, counts the sets that have it.
+pub fn user_counts(sets: [BoneSet]) -> List<u32> {
+  var counts = List.filled(1 << 16, u32(0))
+  for set in sets {
+    for bone in set.bones() { counts[bone] += 1 }
+  }
+
+  counts
+}
+
 // The number of triangles whose keys are made at once, and the number that a core takes of those.
 const round_size = 16 * run_size
 const run_size = 4 * block_size

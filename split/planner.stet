@@ -97,6 +97,12 @@ pub data Allowances { base: Int = 1 << 18, per_user: Int = 16, short_look: Int =
 
 pub const never_spent = Allowances { base: 1 << 62 }
 
+// A bone with this many users spends its allowance in a few dozen tables. This guess only saves
+// making a plan that wouldn't be kept.
+pub fn is_likely_to_stray(sets: [BoneSet]) -> Bool {
+  groups.user_counts(sets).any(users => users > 1 << 14)
+}
+
 type Planner {
   table_size: TableSize,
   short_look: Int,
