@@ -1,7 +1,7 @@
 # Notes
 
 ## Open questions
-None.
+- **Should a mesh that's only partly random follow the greedy rule?** It does, since it counts as having structure. That can halve its batches, but a large one can take minutes, over 50 times as long as with a limit on the search. It could instead be treated as having no structure, but then a surface that's part of it could get too many batches.
 
 ## Rules that must always hold
 1. Each vertex's packed weights add up to exactly 255.
@@ -17,9 +17,10 @@ None.
 11. With no least weight, or one of 0, every answer and the speed are as they were before there was one.
 12. No two batches of a split have the same table.
 13. A surface whose vertices have nearby bones, with or without some that are shared all over, gets at most a tenth more batches than README.md's greedy rule gives, whatever its size or the order of its triangles.
+14. A mesh whose batches followed that rule before large surfaces did, as ordinary characters' do, gets exactly the same batches, and as fast.
 
 ## Other rules
-- A vertex with no weight is refused even if no triangle uses it. A mesh with no structure has no time limit.
+- A vertex with no weight is refused even if no triangle uses it.
 - Between equal weights, the bone with the lower number is the stronger. So two vertices on a seam get the same bytes, even if their lists are in different orders.
 - A bone that's listed more than once on a vertex pulls with the sum of its weights, added as F64s and then rounded to an F32. If that overflows, it's a bad weight. Their order can only matter if there are three or more, and one is under a 500-millionth of the sum.
 - The kept weights are scaled to 255 and rounded by largest remainder. The stronger bone wins a tie, and never gets a smaller byte than a weaker one. Remainders that are within a millionth of each other may count as a tie.
@@ -27,6 +28,7 @@ None.
 - Each report leaves out vertices that lost or moved nothing, or too little for an F32 to hold, and puts the lower vertex first in a tie.
 - In a batch, the table is in ascending order, the triangles keep their order, and the vertices are in the order that they're first used.
 - A vertex that no triangle uses is in no batch, but can be in the report. A triangle with repeated corners is kept.
+- A mesh with no structure, as README.md defines it, has no time limit. But it mustn't take more than twice as long as it did before large surfaces followed the greedy rule.
 - A mesh whose bones all fit in one table is one batch, and a mesh with no triangles has none.
 - A failure names the first vertex or triangle that's at fault.
 - The results don't depend on the processor or the number of cores.

@@ -72,16 +72,29 @@ fn main() {
 
 demo/main.stet packs a small arm and reads the bytes back. Build it with `stet build demo/main.stet -o tmp/demo`, and run `tmp/demo`.
 
+## Which triangles share a batch
+Batches are made by a greedy rule, which gives few of them, but not always the fewest. No two have the same table.
+- A batch starts from the first triangle that's waiting, and gets every waiting triangle whose bones are all in its table.
+- Of the others that have a bone in its table and fit, it takes the one that needs the fewest new bones. A tie goes to the one with the table's newest bone, and then to the first.
+- If there's none, it takes the first triangle that's waiting, or ends if that doesn't fit.
+
+**Only a mesh with no structure can fall short of this rule.** Any other gets exactly the rule's batches, whatever its size or the order of its triangles. To tell which you have, use the trimmed vertices' bones. A triangle's *extra bones* are its number of different bones, less the average number on its three corners. Compare the mesh's triangles with made-up ones, whose three corners are each picked at random from all of the mesh's corners. It has no structure if both of these hold:
+1. On average, its triangles have at least 98% as many extra bones as the made-up ones.
+2. Less than half of the made-up ones' extra bones are rare, where a rare bone is on at most 12 of the mesh's corners.
+
+That's so if its bones or its corners are random. It isn't so for a surface whose vertices have nearby bones, with or without some that are shared all over: even very rough weights on just 16 bones give about 92%. A mesh with no structure can get several times as many batches as the rule gives.
+
 ## How it works, and how fast
-Eight vertices go through the sorting networks at once, one in each vector lane (trim/). Each batch then greedily takes the triangles that need the fewest new bones (split/). That gives few batches, but not always the fewest.
+Eight vertices go through the sorting networks at once, one in each vector lane (trim/).
 
-split/planner.stet defines which triangles share a batch. `split` gets its answer by the first of these ways that works for the mesh:
+`split` gets its answer by the first of these ways that works for the mesh (split/):
 1. If the bone numbers all fit the table, there's one batch and nothing to plan (whole.stet).
-2. Bitmaps of each bone's triangles make the same choices for 512 triangles at a time, while other cores build the batches (bitmap_planner.stet). Most characters go this way.
+2. Bitmaps of each bone's triangles follow the rule for 512 triangles at a time, while other cores build the batches (bitmap_planner.stet). Most characters go this way.
 3. If a bone is in dozens of a large mesh's tables, triangles with the same bones are grouped first (group_planner.stet). That's 10 or more times slower.
-4. planner.stet itself takes a mesh with no structure.
+4. If those bitmaps would be too many or too slow, planner.stet takes one group at a time, with a limit on its search. Its plan is kept if it stayed within the limit, or if the mesh has no structure (structure.stet).
+5. Otherwise the groups are sorted, and group_planner.stet runs again with no limit. A mesh that has structure comes straight here from 3 if a bone is in very many groups.
 
-The planners in 2 and 3 aren't proved. Their batches are checked, and a mesh goes on to the next way if they break a rule. That adds about 5% to the times for `split` below.
+The planners in 2, 3 and 5 aren't proved. Their batches are checked, and dropped if they break a rule. That adds about 5% to the times for `split` below.
 
 These times are from four x86-64 cores with AVX-512, on a shared machine whose speed varies by up to half. All of the meshes are made up.
 
@@ -98,6 +111,8 @@ In bench/main.stet, each mesh has a million vertices and two million triangles, 
 | Random bones and corners | 256 | 8 ms | 8 s | 195,577 |
 
 With more bones, a mesh that has no structure is slower still: the last one takes a minute to split with 32,000.
+
+Following the rule can take time in proportion to the batches times the triangles. bench/surfaces.stet's rough square of a million vertices takes under a second for 228 batches of 32 slots, but about 30 s for 427,246 batches of 12. A mesh that's only partly random counts as having structure, and is slower: half a million triangles of cloth with a million random ones take five to seven minutes.
 
 A least weight above 0 adds 1 to 2 ms to a trim of a million vertices, and takes no memory.
 
@@ -138,7 +153,7 @@ Reducing:
 - A bone's heir is itself if it stays, and otherwise its nearest ancestor that stays.
 - A vertex that's trimmed with a reduction only has bones that stay. Each is the heir of a bone that had weight in the caller's list.
 
-**Checked on every call.** The two fast planners, bitmap_planner.stet and group_planner.stet, aren't proved. `split` checks their batches as it runs, with checks that are proved to pass nothing that breaks the rules above. If a check fails, it goes on to the next way. The last way, planner.stet, is proved to keep the rules by itself, as is the way for one batch.
+**Checked on every call.** The two fast planners, bitmap_planner.stet and group_planner.stet, aren't proved. `split` checks their batches as it runs, with checks that are proved to pass nothing that breaks the rules above. If a check fails, it uses another way, and in the end planner.stet. That one is proved to keep the rules by itself, as is the way for one batch.
 
 **Only tested:**
 - Which bytes are rounded up and which down, and that the stronger of two nearly equal bones comes first. They're compared with a plain version, and for whole-number weights with exact arithmetic.
@@ -149,8 +164,8 @@ Reducing:
 - That `Skeleton.new` and `reduce` accept good input, that `reduce` refuses a mesh with a bone outside the skeleton, and what their refusals name.
 - That a table has no bone but those of its vertices, and so none that was removed or dropped from them all.
 - That a failure of `trim` or `split` names the first fault and its kind, and that a table of fewer than 12 slots is accepted if every triangle fits it.
-- Which triangles share a batch, that there are few batches, and the order of what's in one. The four ways to split are compared with each other, and `split` with a plain version.
-- That the fast planners' batches pass their checks. If they didn't, `split` would only be slower.
+- That batches follow the greedy rule, which meshes have no structure, and the order of what's in a batch. The ways to split are compared with each other, and `split` with a plain version. test/greedy_rule.stet compares 120 large surfaces with planner.stet's answer when it has no limit, and test/batch_counts.stet has counts that were worked out elsewhere.
+- That the fast planners' batches pass their checks. If they didn't, `split` would be slower, and might make more batches.
 - That a call ends, and doesn't panic. Indexes and sums that aren't proved are checked as they run.
 
 test/large.stet checks the weights, the report and the batches of meshes of up to a million vertices in a built program, with the real vector code and threads. It keeps one to four bones, gives bad input, and compares checksums with recorded ones. It compares trims that have a least weight with lists whose faint bones were taken out beforehand. It also reduces skeletons of up to 65,536 bones, and holds choosing and trimming to a second each. test/cores.sh runs it again on 1, 3 and 16 cores, without AVX-512. No other kind of processor has been tried.
