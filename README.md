@@ -61,7 +61,7 @@ fn main() {
 
 | A batch's field | What it holds |
 |-|-|
-| `bones` | The table: the mesh's bone number for each slot. |
+| `bones` | The table: the mesh's bone number for each slot, in ascending order. |
 | `vertex_bytes` | Eight bytes for each vertex: four slots, and then their four weights, strongest first. A place that isn't needed has a weight of 0, and repeats the first slot. |
 | `triangles` | Triangles of the batch's own vertices. |
 | `source_vertices`, `source_triangles` | Their numbers in the mesh, by which to copy positions and other attributes. |
@@ -75,14 +75,14 @@ demo/main.stet packs a small arm and reads the bytes back. Build it with `stet b
 ## Which triangles share a batch
 Batches are made by a greedy rule, which gives few of them, but not always the fewest. No two have the same table.
 - A batch starts from the first triangle that's waiting, and gets every waiting triangle whose bones are all in its table.
-- Of the others that have a bone in its table and fit, it takes the one that needs the fewest new bones. A tie goes to the one with the table's newest bone, and then to the first.
+- Of the others that have a bone in its table and fit, it takes the one that needs the fewest new bones. A tie goes to the one with the table's newest bone, and then to the first. Of the bones that one triangle added, the highest is the newest.
 - If there's none, it takes the first triangle that's waiting, or ends if that doesn't fit.
 
 **Only a mesh with no structure can fall short of this rule.** Any other gets exactly the rule's batches, whatever its size or the order of its triangles. To tell which you have, use the trimmed vertices' bones. A triangle's *extra bones* are its number of different bones, less the average number on its three corners. Compare the mesh's triangles with made-up ones, whose three corners are each picked at random from all of the mesh's corners. It has no structure if both of these hold:
 1. On average, its triangles have at least 98% as many extra bones as the made-up ones.
 2. Less than half of the made-up ones' extra bones are rare, where a rare bone is on at most 12 of the mesh's corners.
 
-That's so if its bones or its corners are random. It isn't so for a surface whose vertices have nearby bones, with or without some that are shared all over: even very rough weights on just 16 bones give about 92%. A mesh with no structure can get several times as many batches as the rule gives.
+That's so if its bones or its corners are random. It isn't so for a surface whose vertices have nearby bones, with or without some that are shared all over: even very rough weights on just 16 bones give about 92%. A mesh with no structure can get several times as many batches as the rule gives. A mesh that's only partly random has structure, so it follows the rule, however long that takes.
 
 ## How it works, and how fast
 Eight vertices go through the sorting networks at once, one in each vector lane (trim/).
