@@ -1,5 +1,6 @@
 // Made-up meshes of any size, for timing and for tests.
 
+import arrays
 import bonetrim { Influence, Triangle }
 import random
 
@@ -71,4 +72,15 @@ pub fn shuffled(take mesh: Mesh) -> Mesh {
   var rng = random.new(2)
   rng.shuffle(edit mesh.triangles)
   mesh
+}
+
+// Puts two meshes together, one after the other. Their bones keep their numbers.
+pub fn joined(first: Mesh, second: Mesh) -> Mesh {
+  raise = u32(first.counts.size)
+  Mesh {
+    influences: first.influences + second.influences,
+    counts: first.counts + second.counts,
+    triangles: first.triangles
+      + second.triangles.map(corners => arrays.map(corners, corner => corner + raise)),
+  }
 }

@@ -48,6 +48,9 @@ fn main() {
   check_count(cloth, 24, by_rule: 1002)
   check_count(surfaces.scattered(cloth), 24, by_rule: 1428)
 
+  partly_random = meshes.joined(surfaces.parts(10), surfaces.random_mesh(20_000, 40_000, 20))
+  check_count(partly_random, 12, by_rule: 5069)
+
   _ = checked_split(surfaces.random_mesh(50_000, 100_000, 20), 12)
 
   check_unchanged(surfaces.rough(450, 8, reach: 2.5, jitter: 0.3), 16, 127, 0x4cfc_d8c3_7e03_62e2)

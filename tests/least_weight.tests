@@ -50,6 +50,24 @@ test "a dropped bone is in the report of losses, and takes no slot" {
   expect skin_of(lists).split([[0, 1, 2]], table_size: 2) fails :table_too_small(0, 4)
 }
 
+test "a reduced mesh fits a table that it would be too much for with its faint bones" {
+  reduction = reduce(six_bones(), [], budget: 6, remove: [2])
+  lists: List<Pulls> = [
+    [(5, 90.0), (3, 3.0), (4, 3.0), (0, 4.0)],
+    [(5, 96.0), (3, 2.0), (4, 2.0)],
+    [(2, 1.0), (4, 1.0)],
+  ]
+
+  skin = skin_of(lists, reduction: reduction, least_weight: 0.05)
+  [batch] = skin.split([[0, 1, 2]], table_size: 2) else panic("there's one batch")
+  expect batch.bones == [1, 5]
+  expect batch.vertex_bytes
+    == [1, 0, 1, 1, 239, 16, 0, 0, 1, 1, 1, 1, 255, 0, 0, 0, 0, 0, 0, 0, 255, 0, 0, 0]
+
+  plain = skin_of(lists, reduction: reduction)
+  expect plain.split([[0, 1, 2]], table_size: 2) fails :table_too_small(0, 3)
+}
+
 test "a bone that isn't under it is still dropped if its byte would be 0" {
   expect trim_one([(0, 999.0), (1, 1.0)], 0.0005)
     == Vertex { bones: [0; 4], weights: [255, 0, 0, 0], lost: 0.001 }

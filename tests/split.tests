@@ -39,6 +39,24 @@ expect skin_of([]).split([[0, 0, 0]], 1) fails :no_such_vertex(0, 0)
 expect strip().split([[0, 1, 2], [0, 1, 6]], 12) fails :no_such_vertex(1, 6)
 expect strip().split([[0, 1, 2], [1, 3, 5]], 3) fails :table_too_small(1, 4)
 
+// Triangle i has vertex i at all three corners.
+fn split_points(lists: [Pulls], table_size: TableSize) -> List<Batch> {
+  skin_of(lists).split(List<Triangle>.filled_by(lists.size, i => [u32(i); 3]), table_size)
+}
+
+test "of a triangle's new bones, the highest is the newest, whichever is the stronger" {
+  (stronger, weaker) = each((u16(1), u16(2)), (u16(2), u16(1)))
+  batches =
+    split_points([[(stronger, 3.0), (weaker, 1.0)], [(1, 1.0), (7, 1.0)], [(2, 1.0), (5, 1.0)]], 3)
+  expect batches.map(batch => batch.bones) == [[1, 2, 5], [1, 7]]
+  expect batches.map(batch => batch.source_triangles) == [[0, 2], [1]]
+}
+
+test "a batch ends when the first waiting triangle doesn't fit, though a later one would" {
+  batches = split_points([[(1, 1.0), (2, 1.0)], [(3, 1.0), (4, 1.0)], [(5, 1.0)]], 3)
+  expect batches.map(batch => batch.bones) == [[1, 2], [3, 4, 5]]
+}
+
 // Reads the batches as a renderer would, and expects to get the mesh back.
 fn expect_same_mesh(skin: Skin, triangles: [Triangle], table_size: Int, batches: [Batch]) {
   expect batches.flat_map(batch => batch.source_triangles).sorted()
