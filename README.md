@@ -87,8 +87,8 @@ That's so if its bones or its corners are random. It isn't so for a surface whos
 ## How it works, and how fast
 Eight vertices go through the sorting networks at once, one in each vector lane (trim/).
 
-`split` gets its answer by the first of these ways that works for the mesh (split/):
-1. If the bone numbers all fit the table, there's one batch and nothing to plan (whole.stet).
+`split` gets its answer by the first of these ways that works for the mesh (split/ways.stet):
+1. If the bone numbers all fit the table, there's one batch and nothing to plan (one_batch.stet).
 2. Bitmaps of each bone's triangles follow the rule for 512 triangles at a time, while other cores build the batches (bitmap_planner.stet). Most characters go this way.
 3. If a bone is in dozens of a large mesh's tables, triangles with the same bones are grouped first (group_planner.stet). That's 10 or more times slower.
 4. If those bitmaps would be too many or too slow, planner.stet takes one group at a time, with a limit on its search. Its plan is kept if it stayed within the limit, or if the mesh has no structure (structure.stet).

@@ -9,6 +9,7 @@ import ./split/batches
 import ./split/coverage { times_drawn }
 import ./split/groups
 import ./split/packing
+import ./split/ways
 import ./trim/inheriting
 import ./trim/input
 import ./trim/losses
@@ -299,7 +300,7 @@ pub fn Skin.split(self, triangles: [Triangle], table_size: TableSize) -> List<Ba
     }
   }
 
-  made = batches.split(@trimmed, triangles, table_size)
+  made = ways.split(@trimmed, triangles, table_size)
   proof coverage.each_is_drawn_once(made, triangles.size)
   made
 }

@@ -1,8 +1,7 @@
 import random
 import ../bench/meshes { random_triangle }
 import ../trim/vertices { unpack_bones }
-
-fn vertex_with(bones: [u16]) -> u64 { bones.flat_map(bone => bone.le_bytes().list()).load_le64(0) }
+import ./samples { vertex_with }
 
 fn expect_exact_bitmaps(vertices: [u64], triangles: [Triangle]) {
   blocks = blocks_of(vertices, triangles, each(Order.all)) else panic("they're valid")

@@ -1,7 +1,6 @@
 import random
 import ../bench/meshes { random_triangle }
-
-fn vertex_with(bones: [u16]) -> u64 { bones.flat_map(bone => bone.le_bytes().list()).load_le64(0) }
+import ./samples { vertex_with }
 
 fn samples() -> List<u64> {
   [vertex_with([9, 0, 5, 2]), vertex_with([2, 5, 9, 0]), vertex_with([65_535, 2, 3, 4])]

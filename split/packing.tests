@@ -1,9 +1,10 @@
 import random
 import ../trim/vertices { unpack_bones }
+import ./samples { vertex_with }
 
 fn random_vertices(edit rng: random.Rng, count: Size, table: [u16]) -> Trimmed {
   bones = List.filled_by(count, _ => {
-    List.filled_by(4, _ => table[rng.below(table.size)].le_bytes().list()).flatten().load_le64(0)
+    vertex_with(List.filled_by(4, _ => table[rng.below(table.size)]))
   })
 
   Trimmed {

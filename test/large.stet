@@ -10,6 +10,8 @@ import ../bench/meshes { Mesh }
 import ../bench/skeletons { Shape }
 import ../bench/surfaces
 import ../split/batches as splitting
+import ../split/by_groups
+import ../split/by_triangles
 import ../split/groups
 import ../split/order { Order }
 import ../trim/vertices
@@ -252,19 +254,22 @@ fn check_bad_triangles(take mesh: Mesh) {
 fn check_fast_planners(mesh: Mesh, table_size: TableSize, is_for_bitmaps: Bool) {
   expected = bonetrim.trim(mesh.influences, mesh.counts).split(mesh.triangles, table_size)
   trimmed = vertices.trim(mesh.influences, mesh.counts, 4, least: 0.0)
-  whole = splitting.Mesh {
+  input = splitting.Mesh {
     vertices: trimmed,
     triangles: mesh.triangles,
     order: Order.of(mesh.triangles),
   }
 
   if is_for_bitmaps {
-    check(whole.split_by_bitmaps(table_size) == expected, "the bitmap planner's batches are used")
+    check(
+      by_triangles.split(input, table_size) == expected,
+      "the bitmap planner's batches are used",
+    )
   }
 
   found = groups.find(trimmed.bones, mesh.triangles, table_size)
   check(
-    whole.split_groups_by_bitmaps(found, table_size) == expected,
+    by_groups.split_quickly(input, found, table_size) == expected,
     "the group planner's batches are used",
   )
 }

@@ -3,14 +3,16 @@
 import parallel
 import ../trim/rules { bone_at }
 import ../trim/vertices { Trimmed }
+import ./batches { Batch, Mesh, bone_was_left_out }
 import ./groups { TableSize, Triangle }
+import ./numbering { Numbering }
 import ./packing { has_bones_of }
 
 // The number of triangles or vertices that a core takes at a time.
 const run_size = 1 << 13
 
 // This is also false for a mesh that has no batches, or has to be refused.
-pub fn is_one_batch(vertices: Trimmed, triangles: [Triangle], table_size: TableSize) -> Bool {
+pub fn is_enough(vertices: Trimmed, triangles: [Triangle], table_size: TableSize) -> Bool {
   claim if result { vertices.highest_bone < table_size }
 
   if vertices.highest_bone >= table_size or triangles.is_empty() { return false }
@@ -28,8 +30,30 @@ simd fn highest_vertex(triangles: [Triangle]) -> u32 {
   highest
 }
 
+pub fn of(mesh: Mesh) -> Batch {
+  proved require mesh.vertices.is_valid()
+
+  claim mesh.is_split_into([result], mesh.vertices.highest_bone + 1)
+
+  var numbering = Numbering.new(mesh.vertices.bones.size)
+  all = List.filled_by(mesh.triangles.size, triangle => u32(triangle))
+  triangles = numbering.renumber(mesh.triangles, all, mesh.order)
+  table = table_of(mesh.vertices, numbering.sources())
+  vertex_bytes = packing.pack(mesh.vertices, numbering.sources(), table) catch _ {
+    bone_was_left_out()
+  }
+
+  Batch {
+    bones: table,
+    vertex_bytes,
+    triangles,
+    source_vertices: numbering.sources(),
+    source_triangles: all,
+  }
+}
+
 // The bones of the chosen vertices, in ascending order.
-pub fn table_of(vertices: Trimmed, chosen: [u32]) -> List<u16> {
+fn table_of(vertices: Trimmed, chosen: [u32]) -> List<u16> {
   require vertices.highest_bone <= u8.max_value()
 
   proved require vertices.is_valid()
