@@ -89,7 +89,7 @@ Eight vertices go through the sorting networks at once, one in each vector lane 
 
 `split` gets its answer by the first of these ways that works for the mesh (split/ways.stet):
 1. If the bone numbers all fit the table, there's one batch and nothing to plan (one_batch.stet).
-2. Bitmaps of each bone's triangles follow the rule for 512 triangles at a time, while other cores build the batches (bitmap_planner.stet). Most characters go this way.
+2. Bitmaps of each bone's triangles follow the rule for 512 triangles at a time, while other cores build the batches (triangle_planner.stet). Most characters go this way.
 3. If a bone is in dozens of a large mesh's tables, triangles with the same bones are grouped first (group_planner.stet). That's 10 or more times slower.
 4. If those bitmaps would be too many or too slow, planner.stet takes one group at a time, with a limit on its search. Its plan is kept if it stayed within the limit, or if the mesh has no structure (structure.stet).
 5. Otherwise the groups are sorted, and group_planner.stet runs again with no limit. A mesh that has structure comes straight here from 3 if a bone is in very many groups.
@@ -153,7 +153,7 @@ Reducing:
 - A bone's heir is itself if it stays, and otherwise its nearest ancestor that stays.
 - A vertex that's trimmed with a reduction only has bones that stay. Each is the heir of a bone that had weight in the caller's list.
 
-**Checked on every call.** The two fast planners, bitmap_planner.stet and group_planner.stet, aren't proved. `split` checks their batches as it runs, with checks that are proved to pass nothing that breaks the rules above. If a check fails, it uses another way, and in the end planner.stet. That one is proved to keep the rules by itself, as is the way for one batch.
+**Checked on every call.** The two fast planners, triangle_planner.stet and group_planner.stet, aren't proved. `split` checks their batches as it runs, with checks that are proved to pass nothing that breaks the rules above. If a check fails, it uses another way, and in the end planner.stet. That one is proved to keep the rules by itself, as is the way for one batch.
 
 **Only tested:**
 - Which bytes are rounded up and which down, and that the stronger of two nearly equal bones comes first. They're compared with a plain version, and for whole-number weights with exact arithmetic.

@@ -2,25 +2,20 @@
 
 import parallel
 import ./batches { Batch, Mesh, most_jobs }
-import ./bitmap_planner { Draft, Planner }
 import ./bitmaps { Block }
 import ./coverage
 import ./groups { TableSize }
 import ./members
 import ./numbering { Numbering }
-import ./planner { Allowances }
 import ./tables { fit_and_differ }
+import ./triangle_planner { Draft, Limits, Planner }
 
 // Returns none if the planner gives up, or if its batches break a rule.
-pub fn split(
-  mesh: Mesh,
-  table_size: TableSize,
-  allowances: Allowances = Allowances {},
-) -> List<Batch>? {
+pub fn split(mesh: Mesh, table_size: TableSize, limits: Limits = Limits {}) -> List<Batch>? {
   claim if result is some(batches) { mesh.is_split_into(batches, table_size) }
 
   blocks = try bitmaps.blocks_of(mesh.vertices.bones, mesh.triangles, mesh.order)
-  var planning = Planner.new(blocks, table_size, allowances)
+  var planning = Planner.new(blocks, table_size, limits)
   batches = try remaining_batches(mesh, blocks, edit planning, left: mesh.triangles.size)
 
   if not fit_and_differ(batches.map(batch => batch.bones[..]), table_size) { return none }

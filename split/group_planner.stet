@@ -1,6 +1,6 @@
 // Follows planner.stet's greedy rule exactly, with no allowances, for 512 groups at a time. It's
-// for the meshes that bitmap_planner.stet gives up on, such as a large face with the head's bone on
-// every vertex. Its blocks have one triangle for each group.
+// for the meshes that triangle_planner.stet gives up on, such as a large face with the head's bone
+// on every vertex. Its blocks have one triangle for each group.
 
 import parallel
 import ./bitmaps { Block }

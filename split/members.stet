@@ -1,11 +1,11 @@
 // Lists the numbers of a planned batch's triangles.
 
 import masks
-import ./bitmap_planner { Draft, Piece }
 import ./bitmaps { Block }
 import ./bits
 import ./corners { block_size }
 import ./order { Order }
+import ./triangle_planner { Draft, Piece }
 
 // They're in ascending order. `order` is the one that the blocks were made for.
 pub fn of(draft: Draft, blocks: [Block], order: Order, triangle_count: Size) -> List<u32> {

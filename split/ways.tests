@@ -3,8 +3,8 @@
 import random
 import ../bench/meshes { random_triangle }
 import ./bits
-import ./planner { Allowances }
 import ./samples { sliding_vertices, strip, trimmed, vertex_with }
+import ./triangle_planner { Limits }
 
 fn split_by_triangles(
   bones: [u64],
@@ -67,7 +67,7 @@ test "a mesh that has to be refused is left to the groups" {
   expect split_by_triangles(vertices, [[0, 0, 0], [0, 2, 0]], 12, each(Order.all)) is none
 }
 
-test "a root bone that may have spent its allowance is left to the groups" {
+test "a root bone that's recounted too much is left to the groups" {
   links = List.filled_by(3000, i => vertex_with([0, u16(i / 3 + 1), u16(i / 3 + 2), 0]))
   expect split_by_triangles(links, strip(links.size), 4, each(Order.all)) is none
   expect_same_batches(links, strip(links.size), 12)
@@ -79,7 +79,7 @@ test "a mesh that would take too many steps is left to the groups" {
   expect split_by_triangles(vertices, strip(vertices.size), 12, each(Order.all)) is none
 }
 
-test "the planners agree when bones have small allowances" (seed: u64, is_shuffled: Bool) {
+test "the ways agree when bones may have few recounts" (seed: u64, is_shuffled: Bool) {
   var rng = random.new(seed)
   count = rng.between(3, [60, 900][rng.below(2)])
   var bones = sliding_vertices(edit rng, count, rng.below(100), rng.between(1, 16))
@@ -87,29 +87,23 @@ test "the planners agree when bones have small allowances" (seed: u64, is_shuffl
 
   var triangles = strip(count)
   if is_shuffled { rng.shuffle(edit triangles) }
-  allowances = Allowances {
-    base: rng.between(1, 200),
-    per_user: rng.between(1, 3),
-    short_look: rng.between(1, 20),
-  }
+  limits = Limits { most_recounts: rng.between(1, 200), free_tables: rng.between(1, 3) }
 
   vertices = trimmed(bones)
   mesh = Mesh { vertices, triangles, order: Order.of(triangles) }
   table_size = rng.between(12, 24)
 
   expected = batches_by_groups(mesh, table_size)
-  if by_triangles.split(mesh, table_size, allowances) is some(batches) {
-    expect batches == expected
-  }
+  if by_triangles.split(mesh, table_size, limits) is some(batches) { expect batches == expected }
 }
 
-test "triangles are planned by bitmaps right up to the table where a look could be short" {
-  // Each table has the root and two links, and each link is a group. So the root's second table
-  // costs 5 of its allowance, which is thought to be 6, and its third is the last.
+test "triangles are planned right up to the table where a bone has had too many recounts" {
+  // Each table has the root and two links. All six triangles are counted for the first, so the root
+  // has had 6 recounts by the time that it's wanted for the third, which is the last.
   vertices = trimmed(List.filled_by(6, link => vertex_with([0, u16(link + 1), 0, 0])))
   triangles = List<Triangle>.filled_by(6, link => [u32(link); 3])
-  base = each(6, 7)
+  most_recounts = each(6, 7)
   mesh = Mesh { vertices, triangles, order: :surface }
-  expect by_triangles.split(mesh, 3, Allowances { base, per_user: 1 })
-    == if base > 6 { batches_by_groups(mesh, 3) } else { none }
+  expect by_triangles.split(mesh, 3, Limits { free_tables: 1, most_recounts })
+    == if most_recounts > 6 { batches_by_groups(mesh, 3) } else { none }
 }

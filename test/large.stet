@@ -251,7 +251,7 @@ fn check_bad_triangles(take mesh: Mesh) {
 }
 
 // `split` drops a fast planner's batches if they're wrong, so its answers alone wouldn't show that.
-fn check_fast_planners(mesh: Mesh, table_size: TableSize, is_for_bitmaps: Bool) {
+fn check_fast_planners(mesh: Mesh, table_size: TableSize, is_for_triangles: Bool) {
   expected = bonetrim.trim(mesh.influences, mesh.counts).split(mesh.triangles, table_size)
   trimmed = vertices.trim(mesh.influences, mesh.counts, 4, least: 0.0)
   input = splitting.Mesh {
@@ -260,10 +260,10 @@ fn check_fast_planners(mesh: Mesh, table_size: TableSize, is_for_bitmaps: Bool) 
     order: Order.of(mesh.triangles),
   }
 
-  if is_for_bitmaps {
+  if is_for_triangles {
     check(
       by_triangles.split(input, table_size) == expected,
-      "the bitmap planner's batches are used",
+      "the triangle planner's batches are used",
     )
   }
 
@@ -395,8 +395,8 @@ fn main() {
   )
 
   for mesh in [large_rig, meshes.shuffled(large_rig)] {
-    check_fast_planners(mesh, 32, is_for_bitmaps: true)
-    check_fast_planners(with_root(mesh), 16, is_for_bitmaps: false)
+    check_fast_planners(mesh, 32, is_for_triangles: true)
+    check_fast_planners(with_root(mesh), 16, is_for_triangles: false)
   }
 
   check_least_weight(crowd, 0.05)

@@ -1,25 +1,24 @@
-// Makes the same plan as planner.stet, for 512 triangles at a time and without grouping them.
+// Follows the greedy rule for 512 triangles at a time, without grouping them.
 //
-// Until a bone has spent its allowance, that planner's queues come down to this. Of the triangles
-// that have a bone in the table, it takes the one that's missing the fewest. A tie goes to the one
-// with the table's newest bone, and then to the first. A triangle ends up in the first batch that
-// has all of its bones.
-//
-// This gives up once a bone might have spent it, since a bone that's in so many tables makes it
-// worth grouping the triangles. It also gives up on any mesh that has to be refused.
+// It gives up if it goes past its `Limits` or takes too many steps, and on any mesh that has to be
+// refused.
 
 import ../trim/vertices { unpack_bones }
 import ./bitmaps { Block }
 import ./bits { Bits, Counts, above_zero, both, has_any }
 import ./bone_index { BoneIndex }
 import ./groups { BoneSet, TableSize, Triangle, most_bones }
-import ./planner { Allowances }
 
 // Some of a block's triangles.
 pub data Piece { block: Size, places: Bits }
 
 // A batch's table, its triangles and their number. The bones and the blocks are in ascending order.
 pub data Draft { table: List<u16>, pieces: List<Piece>, size: Size }
+
+// Each time that a bone joins a table, its waiting triangles are counted again. If that happens too
+// much, it pays to group them. So after a bone's first `free_tables`, it may only have so many
+// recounts. Only tests choose other numbers.
+pub data Limits { free_tables: Int = 16, most_recounts: Int = 1 << 18 }
 
 // A step is a look at one bitmap. A character takes less than one for each triangle, but a mesh
 // with no structure would take quadratic time, so it's given up on.
@@ -28,7 +27,7 @@ const steps_per_triangle = 8
 
 pub type Planner {
   table_size: TableSize,
-  allowances: Allowances,
+  limits: Limits,
   // A bitmap that has no waiting triangle is removed from this as it's seen.
   index: BoneIndex,
   bones: List<Bone>,
@@ -44,11 +43,9 @@ pub type Planner {
 type Bone {
   is_in_table: Bool = false,
   table_count: Int = 0,
-  // The least that planner.stet's allowance could be. That has enough for `per_user` tables, on top
-  // of its base. Each later table costs the groups that were waiting at the one before, and there
-  // are no more of those than there were triangles.
-  allowance: Int,
-  next_cost: Int = 0,
+  recounts: Int = 0,
+  // The triangles that were counted for its latest table, which are recounts if it joins another.
+  last_counted: Int = 0,
 }
 
 // Of the triangles whose newest bone this is, none that's waiting is missing fewer than
@@ -59,12 +56,12 @@ type Slot { bone: u16, least_missing: Int, start: Size }
 // table. Both are 0 once it's in a finished batch, and it's waiting while it's missing any.
 type State { sizes: Counts, missing: Counts, is_noticed: Bool = false }
 
-pub fn Planner.new(blocks: [Block], table_size: TableSize, allowances: Allowances) -> Planner {
+pub fn Planner.new(blocks: [Block], table_size: TableSize, limits: Limits) -> Planner {
   index = BoneIndex.new(blocks)
   Planner {
     table_size,
-    allowances,
-    bones: List.filled(index.ranges.size, Bone { allowance: allowances.base }),
+    limits,
+    bones: List.filled(index.ranges.size, Bone {}),
     index,
     states: blocks.map(block => State { sizes: block.sizes, missing: block.sizes }),
   }
@@ -110,7 +107,7 @@ fn Planner.fill_table(
     if missing.bones().size > room { return not @table.is_empty() }
 
     for bone in missing.bones() {
-      if @bones[bone].allowance <= 0 { return false }
+      if @bones[bone].recounts >= @limits.most_recounts { return false }
       @add_to_table(blocks, bone)
     }
   }
@@ -134,7 +131,7 @@ simd fn Planner.add_to_table(edit self, blocks: [Block], number: u16) {
   edit bone = @bones[number]
   bone.is_in_table = true
   bone.table_count += 1
-  bone.allowance -= replace(edit bone.next_cost, 0)
+  bone.recounts += replace(edit bone.last_counted, 0)
   @table.push(Slot { bone: number, least_missing: 1, start: @index.ranges[number].start })
   @steps += @index.retain(blocks, number, (block, users) => {
     edit state = @states[block]
@@ -142,7 +139,7 @@ simd fn Planner.add_to_table(edit self, blocks: [Block], number: u16) {
     if not has_any(waiting) { return false }
 
     bits.count_down(edit state.missing, waiting)
-    if bone.table_count >= @allowances.per_user { bone.next_cost += bits.count(waiting) }
+    if bone.table_count >= @limits.free_tables { bone.last_counted += bits.count(waiting) }
     if not replace(edit state.is_noticed, true) { @noticed.push(block) }
     true
   })
