@@ -1,13 +1,14 @@
-// Follows planner.stet's greedy rule exactly, with no allowances, for 512 groups at a time. It's
-// for the meshes that triangle_planner.stet gives up on, such as a large face with the head's bone
-// on every vertex. Its blocks have one triangle for each group.
+// Follows the greedy rule for 512 groups at a time. It's for the meshes that triangle_planner.stet
+// gives up on, such as a large face with the head's bone on every vertex. search.stet has what the
+// two share, and says why the rest differs.
 
 import parallel
 import ./bitmaps { Block }
-import ./bits { Counts, above_zero, both, has_any, without }
+import ./bits { above_zero, both, has_any }
 import ./bone_index { BoneIndex, Range }
 import ./groups { BoneSet, Groups, TableSize, most_bones }
 import ./planner { Plan }
+import ./search { OpenTable, Slot, State }
 
 // A step is a look at one bitmap. A mesh with no structure would take quadratic time, and is faster
 // with planner.stet. So steps have to be earned by finishing groups, and that soon runs out of
@@ -16,29 +17,31 @@ const base_steps = 1 << 16
 const steps_per_group = 4
 const steps_per_finished_group = 64
 
-// Returns none if it gives up.
+// The blocks have one triangle for each group. Returns none if it gives up.
 pub fn plan(blocks: [Block], found: Groups, table_size: TableSize, may_give_up: Bool) -> Plan? {
   group_count = found.first_triangles.size
   var planner = Planner.new(blocks, group_count)
+  var table = OpenTable.new(planner.index.ranges.size)
 
   // Each pass adds a group's bones or ends a batch, and then the next adds some.
   for _ in 0..2 * group_count {
     if may_give_up and planner.steps_left < 0 { return none }
 
-    room = table_size - planner.table.size
-    next = planner.next_candidate(blocks, room) else planner.first_waiting(blocks) else break
+    room = table_size - table.size()
+    candidate = table.next_candidate(room, (edit slot) => planner.first_user(blocks, edit slot))
+    next = candidate else planner.first_waiting(blocks) else break
     set = found.set(next)
-    if set.bones().count(bone => not planner.is_in_table[bone]) > room {
-      planner.end_batch(blocks)
+    if set.bones().count(bone => not table.has(bone)) > room {
+      planner.end_batch(blocks, table.close())
       continue
     }
 
     for bone in set.bones() {
-      if not planner.is_in_table[bone] { planner.add_to_table(blocks, bone) }
+      if not table.has(bone) { planner.add_to_table(edit table, blocks, bone) }
     }
   }
 
-  if not planner.table.is_empty() { planner.end_batch(blocks) }
+  if table.size() > 0 { planner.end_batch(blocks, table.close()) }
   take planner.made
 }
 
@@ -61,30 +64,20 @@ type Planner {
   made: Plan,
   // A bitmap that has no waiting group is removed from this as it's seen.
   index: BoneIndex,
-  is_in_table: List<Bool>,
-  // One of each for each block.
+  // One of each for each block. A state still counts the bones that its summary has put off as
+  // missing.
   states: List<State>,
   summaries: List<Summary>,
   // One for each group. None before `first_unseen` is waiting.
   homes: List<Home>,
   first_unseen: Size = 0,
-  // The open batch's table, oldest first, and the blocks that have any of its bones.
-  table: List<Slot> = [],
+  // The blocks that have any of the open table's bones.
   noticed: List<u32> = [],
   steps_left: Int,
 }
 
 // Where a group's bits are.
 type Home { block: u32 = 0, place: u16 = 0 }
-
-// Of the groups whose newest bone this is, none that's waiting is missing fewer than
-// `least_missing`.
-type Slot { bone: u16, least_missing: Int = 1 }
-
-// How many bones each of a block's groups has, and how many of those aren't in the open batch's
-// table. Both are 0 once it's in a finished batch, and it's waiting while it's missing any.
-// `missing` still includes the bones that the block's summary has put off.
-type State { sizes: Counts, missing: Counts }
 
 // A bone that's shared all over is in every block, and counting it there for each of its tables
 // would take most of the time. So a bone is put off while it can't be the last that a group needs,
@@ -97,7 +90,7 @@ type Summary {
   put_off: [u16; most_bones] = [0; most_bones],
   put_off_count: u8 = 0,
   is_noticed: Bool = false,
-  // Whether its state's `missing` has been lowered.
+  // Whether any of the table's bones has been counted in its state.
   is_lowered: Bool = false,
 }
 
@@ -107,9 +100,9 @@ inline fn Summary.of(least_size: u8) -> Summary {
 
 inline fn Summary.can_put_off(self) -> Bool { @least_missing > 1 }
 
-inline fn Summary.catch_up(edit self, block: Block, edit missing: Counts) {
+inline fn Summary.catch_up(edit self, block: Block, edit state: State) {
   for index in @put_off[..@put_off_count] {
-    bits.count_down(edit missing, both(block.users[index], above_zero(missing)))
+    state.count_bone(both(block.users[index], state.waiting()))
   }
 
   @put_off_count = 0
@@ -127,9 +120,8 @@ simd fn Planner.new(blocks: [Block], group_count: Size) -> Planner {
   index = BoneIndex.new(blocks)
   Planner {
     made: Plan { tables: [], batch_of_group: List.filled(group_count, 0) },
-    is_in_table: List.filled(index.ranges.size, false),
     index,
-    states: blocks.map(block => State { sizes: block.sizes, missing: block.sizes }),
+    states: blocks.map(block => State.of(block)),
     summaries: blocks.map(block => Summary.of(bits.least_above_zero(block.sizes))),
     homes,
     steps_left: base_steps + steps_per_group * group_count,
@@ -139,11 +131,10 @@ simd fn Planner.new(blocks: [Block], group_count: Size) -> Planner {
 // How many bitmaps ahead to fetch. `BoneIndex.retain` would fetch those that are put off too.
 const lead = 8
 
-simd fn Planner.add_to_table(edit self, blocks: [Block], bone: u16) {
-  @is_in_table[bone] = true
-  @table.push(Slot { bone })
-
+simd fn Planner.add_to_table(edit self, edit table: OpenTable, blocks: [Block], bone: u16) {
   Range { start, end } = @index.ranges[bone]
+  table.add(bone, start)
+
   var kept = start
   for at in start..end {
     if @index.bitmaps.get(at + lead) is some(later) and not @summaries[later.block].can_put_off() {
@@ -157,10 +148,10 @@ simd fn Planner.add_to_table(edit self, blocks: [Block], bone: u16) {
       summary.put_off_count += 1
       summary.least_missing -= 1
     } else {
-      edit missing = @states[bitmap.block].missing
-      waiting = both(blocks[bitmap.block].users[bitmap.index], above_zero(missing))
+      edit state = @states[bitmap.block]
+      waiting = both(blocks[bitmap.block].users[bitmap.index], state.waiting())
       if not has_any(waiting) { continue }
-      bits.count_down(edit missing, waiting)
+      state.count_bone(waiting)
       summary.is_lowered = true
     }
 
@@ -173,25 +164,10 @@ simd fn Planner.add_to_table(edit self, blocks: [Block], bone: u16) {
   @steps_left -= end - start
 }
 
-// Returns the best group that has a bone in the table, and is missing at most `room`.
-fn Planner.next_candidate(edit self, blocks: [Block], room: Int) -> Size? {
-  for missing in 1..=min(room, most_bones - 1) {
-    for slot in reverse 0..@table.size {
-      if @table[slot].least_missing != missing { continue }
-      if @first_user(blocks, slot) is some(group) { return group }
-    }
-  }
-
-  none
-}
-
-// Returns the first group that uses a slot's bone and is missing its `least_missing`. If there's
-// none, it raises that.
-simd fn Planner.first_user(edit self, blocks: [Block], number: Size) -> Size? {
-  edit slot = @table[number]
-  range = @index.ranges[slot.bone]
+// See `OpenTable.next_candidate`.
+simd fn Planner.first_user(edit self, blocks: [Block], edit slot: Slot) -> Size? {
   var first = Int.max_value(), least = u8.max_value()
-  for bitmap in @index.bitmaps[range.start..range.end] {
+  for bitmap in @index.bitmaps[slot.start..@index.ranges[slot.bone].end] {
     @steps_left -= 1
     edit summary = @summaries[bitmap.block]
     least = min(least, summary.least_missing)
@@ -199,10 +175,11 @@ simd fn Planner.first_user(edit self, blocks: [Block], number: Size) -> Size? {
 
     block = blocks[bitmap.block]
     if block.first > first { break }
-    edit missing = @states[bitmap.block].missing
-    summary.catch_up(block, edit missing)
-    tied = both(block.users[bitmap.index], bits.equal_to(missing, slot.least_missing))
-    if bits.first(tied) is some(place) { first = min(first, block.triangle(place)) }
+    edit state = @states[bitmap.block]
+    summary.catch_up(block, edit state)
+    if state.first_missing(block.users[bitmap.index], slot.least_missing) is some(place) {
+      first = min(first, block.triangle(place))
+    }
   }
 
   if first < Int.max_value() { return first }
@@ -212,41 +189,36 @@ simd fn Planner.first_user(edit self, blocks: [Block], number: Size) -> Size? {
 
 simd fn Planner.first_waiting(edit self, blocks: [Block]) -> Size? {
   @first_unseen += try @homes[@first_unseen..].find_where(home => {
-    edit missing = @states[home.block].missing
+    edit state = @states[home.block]
     edit summary = @summaries[home.block]
-    if summary.is_lowered { summary.catch_up(blocks[home.block], edit missing) }
-    bits.has(above_zero(missing), home.place)
+    if summary.is_lowered { summary.catch_up(blocks[home.block], edit state) }
+    bits.has(state.waiting(), home.place)
   })
 
   @first_unseen
 }
 
-simd fn Planner.end_batch(edit self, blocks: [Block]) {
+simd fn Planner.end_batch(edit self, blocks: [Block], take table: List<u16>) {
   batch = u32(@made.tables.size)
   for block in @noticed {
     edit summary = @summaries[block]
     if summary.is_lowered {
       edit state = @states[block]
-      summary.catch_up(blocks[block], edit state.missing)
-      covered = without(above_zero(state.sizes), above_zero(state.missing))
+      summary.catch_up(blocks[block], edit state)
+      covered = state.end_batch()
       if has_any(covered) {
         bits.for_each(covered, place => {
           @made.batch_of_group[blocks[block].triangle(place)] = batch
         })
 
         @steps_left += steps_per_finished_group * bits.count(covered)
-        for digit in 0..4 { state.sizes[digit] = without(state.sizes[digit], covered) }
         summary.least_size = bits.least_above_zero(state.sizes)
       }
-
-      state.missing = state.sizes
     }
 
     summary = Summary.of(summary.least_size)
   }
 
-  for slot in @table { @is_in_table[slot.bone] = false }
-  @made.tables.push(@table.map(slot => slot.bone).sorted())
-  @table.clear()
+  @made.tables.push(table)
   @noticed.clear()
 }

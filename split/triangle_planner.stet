@@ -1,13 +1,15 @@
-// Follows the greedy rule for 512 triangles at a time, without grouping them.
+// Follows the greedy rule for 512 triangles at a time, without grouping them. search.stet has what
+// it shares with group_planner.stet, and says why the rest differs.
 //
 // It gives up if it goes past its `Limits` or takes too many steps, and on any mesh that has to be
 // refused.
 
 import ../trim/vertices { unpack_bones }
 import ./bitmaps { Block }
-import ./bits { Bits, Counts, above_zero, both, has_any }
+import ./bits { Bits, both, has_any }
 import ./bone_index { BoneIndex }
 import ./groups { BoneSet, TableSize, Triangle, most_bones }
+import ./search { OpenTable, Slot, State }
 
 // Some of a block's triangles.
 pub data Piece { block: Size, places: Bits }
@@ -31,30 +33,22 @@ pub type Planner {
   // A bitmap that has no waiting triangle is removed from this as it's seen.
   index: BoneIndex,
   bones: List<Bone>,
-  // One for each block. Those before `first_unfinished` have no triangle that's waiting.
+  // One of each for each block. Those before `first_unfinished` have no triangle that's waiting.
   states: List<State>,
+  is_noticed: List<Bool>,
   first_unfinished: Size = 0,
-  // The open batch's table, oldest first, and the blocks whose `missing` it has lowered.
-  table: List<Slot> = [],
+  // The blocks that have a waiting triangle with a bone in the open table.
   noticed: List<u32> = [],
   steps: Int = 0,
 }
 
+// What a bone has used of the `Limits`.
 type Bone {
-  is_in_table: Bool = false,
   table_count: Int = 0,
   recounts: Int = 0,
   // The triangles that were counted for its latest table, which are recounts if it joins another.
   last_counted: Int = 0,
 }
-
-// Of the triangles whose newest bone this is, none that's waiting is missing fewer than
-// `least_missing`, or is in a bitmap before `start`.
-type Slot { bone: u16, least_missing: Int, start: Size }
-
-// How many bones each of a block's triangles has, and how many of those aren't in the open batch's
-// table. Both are 0 once it's in a finished batch, and it's waiting while it's missing any.
-type State { sizes: Counts, missing: Counts, is_noticed: Bool = false }
 
 pub fn Planner.new(blocks: [Block], table_size: TableSize, limits: Limits) -> Planner {
   index = BoneIndex.new(blocks)
@@ -63,7 +57,8 @@ pub fn Planner.new(blocks: [Block], table_size: TableSize, limits: Limits) -> Pl
     limits,
     bones: List.filled(index.ranges.size, Bone {}),
     index,
-    states: blocks.map(block => State { sizes: block.sizes, missing: block.sizes }),
+    states: blocks.map(block => State.of(block)),
+    is_noticed: List.filled(blocks.size, false),
   }
 }
 
@@ -76,12 +71,12 @@ pub fn Planner.plan_more(
   triangles: [Triangle],
   wanted: Size,
 ) -> List<Draft>? {
-  var drafts = List<Draft>(), planned = 0
+  var drafts = List<Draft>(), planned = 0, table = OpenTable.new(@bones.size)
   while planned < wanted {
     decreases wanted - planned
 
-    if not @fill_table(blocks, vertex_bones, triangles) { return none }
-    draft = @end_batch()
+    if not @fill_table(edit table, blocks, vertex_bones, triangles) { return none }
+    draft = @end_batch(table.close())
     if draft.size == 0 { break }
     planned += draft.size
     drafts.push(draft)
@@ -93,6 +88,7 @@ pub fn Planner.plan_more(
 // Returns false if it gives up.
 fn Planner.fill_table(
   edit self,
+  edit table: OpenTable,
   blocks: [Block],
   vertex_bones: [u64],
   triangles: [Triangle],
@@ -101,77 +97,63 @@ fn Planner.fill_table(
   for _ in 0..@table_size {
     if @steps > base_steps + steps_per_triangle * triangles.size { return false }
 
-    room = @table_size - @table.size
-    next = @next_candidate(blocks, room) else @first_waiting(blocks)
-    missing = @missing_bones(vertex_bones, triangles[next else break])
-    if missing.bones().size > room { return not @table.is_empty() }
+    room = @table_size - table.size()
+    candidate = table.next_candidate(room, (edit slot) => @first_user(blocks, edit slot))
+    next = candidate else @first_waiting(blocks)
+    missing = missing_bones(table, vertex_bones, triangles[next else break])
+    if missing.bones().size > room { return table.size() > 0 }
 
     for bone in missing.bones() {
       if @bones[bone].recounts >= @limits.most_recounts { return false }
-      @add_to_table(blocks, bone)
+      @add_to_table(edit table, blocks, bone)
     }
   }
 
   true
 }
 
-fn Planner.missing_bones(self, vertex_bones: [u64], triangle: Triangle) -> BoneSet {
+fn missing_bones(table: OpenTable, vertex_bones: [u64], triangle: Triangle) -> BoneSet {
   var missing = [u16(0); most_bones], count: Size = 0
   for vertex in triangle {
     for bone in unpack_bones(vertex_bones[vertex]) {
       missing[count] = bone
-      count += Int(not @bones[bone].is_in_table)
+      count += Int(not table.has(bone))
     }
   }
 
   BoneSet.of(missing[..count])
 }
 
-simd fn Planner.add_to_table(edit self, blocks: [Block], number: u16) {
+simd fn Planner.add_to_table(edit self, edit table: OpenTable, blocks: [Block], number: u16) {
   edit bone = @bones[number]
-  bone.is_in_table = true
   bone.table_count += 1
   bone.recounts += replace(edit bone.last_counted, 0)
-  @table.push(Slot { bone: number, least_missing: 1, start: @index.ranges[number].start })
+  table.add(number, @index.ranges[number].start)
   @steps += @index.retain(blocks, number, (block, users) => {
     edit state = @states[block]
-    waiting = both(users, above_zero(state.missing))
+    waiting = both(users, state.waiting())
     if not has_any(waiting) { return false }
 
-    bits.count_down(edit state.missing, waiting)
+    state.count_bone(waiting)
     if bone.table_count >= @limits.free_tables { bone.last_counted += bits.count(waiting) }
-    if not replace(edit state.is_noticed, true) { @noticed.push(block) }
+    if not replace(edit @is_noticed[block], true) { @noticed.push(block) }
     true
   })
 }
 
-// Returns the best triangle that has a bone in the table, and is missing at most `room`.
-fn Planner.next_candidate(edit self, blocks: [Block], room: Int) -> Size? {
-  for missing in 1..=min(room, most_bones - 1) {
-    for slot in reverse 0..@table.size {
-      if @table[slot].least_missing != missing { continue }
-      if @first_user(blocks, slot) is some(triangle) { return triangle }
-    }
-  }
-
-  none
-}
-
-// Returns the first triangle that uses a slot's bone and is missing its `least_missing`. If there's
-// none, it raises that.
-simd fn Planner.first_user(edit self, blocks: [Block], number: Size) -> Size? {
-  edit slot = @table[number]
+// See `OpenTable.next_candidate`.
+simd fn Planner.first_user(edit self, blocks: [Block], edit slot: Slot) -> Size? {
   var first = Int.max_value(), is_any_waiting = false
   for bitmap in @index.bitmaps[slot.start..@index.ranges[slot.bone].end] {
     block = blocks[bitmap.block]
     if block.first > first { break }
     @steps += 1
 
-    missing = @states[bitmap.block].missing
-    waiting = both(block.users[bitmap.index], above_zero(missing))
+    state = @states[bitmap.block]
+    waiting = both(block.users[bitmap.index], state.waiting())
     is_any_waiting |= has_any(waiting)
     if not is_any_waiting { slot.start += 1 }
-    if bits.first(both(waiting, bits.equal_to(missing, slot.least_missing))) is some(place) {
+    if state.first_missing(waiting, slot.least_missing) is some(place) {
       first = min(first, block.triangle(place))
     }
   }
@@ -188,7 +170,7 @@ simd fn Planner.first_waiting(edit self, blocks: [Block]) -> Size? {
     if block.first > first { break }
     @steps += 1
 
-    if bits.first(above_zero(@states[number].missing)) is some(place) {
+    if bits.first(@states[number].waiting()) is some(place) {
       first = min(first, block.triangle(place))
     } else if number == @first_unfinished {
       @first_unfinished += 1
@@ -198,22 +180,15 @@ simd fn Planner.first_waiting(edit self, blocks: [Block]) -> Size? {
   if first < Int.max_value() { first } else { none }
 }
 
-simd fn Planner.end_batch(edit self) -> Draft {
+simd fn Planner.end_batch(edit self, take table: List<u16>) -> Draft {
   var pieces = List<Piece>()
   @noticed.sort()
   for block in @noticed {
-    edit state = @states[block]
-    waiting = above_zero(state.missing)
-    places = bits.without(above_zero(state.sizes), waiting)
-    for digit in 0..4 { state.sizes[digit] = both(state.sizes[digit], waiting) }
-    state.missing = state.sizes
-    state.is_noticed = false
+    places = @states[block].end_batch()
+    @is_noticed[block] = false
     if has_any(places) { pieces.push(Piece { block, places }) }
   }
 
-  table = @table.map(slot => slot.bone).sorted()
-  for bone in table { @bones[bone].is_in_table = false }
-  @table.clear()
   @noticed.clear()
   Draft { table, pieces, size: pieces.sum(piece => bits.count(piece.places)) }
 }
