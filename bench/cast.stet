@@ -6,9 +6,9 @@
 import bonetrim { TableSize }
 import parallel
 import random
-import ./characters { Style }
-import ./checksums { Checksum }
-import ./meshes { Mesh }
+import ../fixtures/characters { Style }
+import ../fixtures/checksums { Checksum }
+import ../fixtures/meshes { Mesh }
 
 const table_sizes: [TableSize; 3] = [32, 64, 256]
 

@@ -2,7 +2,7 @@
 // name.
 
 import bonetrim { TableSize }
-import ./meshes { Mesh }
+import ../fixtures/meshes { Mesh }
 
 fn best_time(work: fn() fails bonetrim.TrimError | bonetrim.SplitError) -> Duration {
   var times = List<Duration>()

@@ -1,8 +1,8 @@
 // Times reductions of 65,536 bones, and trims with them, for meshes of a million vertices.
 
 import bonetrim
-import ./meshes { Mesh }
-import ./skeletons { Shape }
+import ../fixtures/meshes { Mesh }
+import ../fixtures/skeletons { Shape }
 
 fn measure(mesh: Mesh, shape: Shape, budget: Size) {
   skins = [bonetrim.trim(mesh.influences, mesh.counts)]

@@ -1,5 +1,5 @@
 import random
-import ../bench/meshes { random_triangle }
+import ../fixtures/meshes { random_triangle }
 
 fn expect_first_uses(
   edit numbering: Numbering,

@@ -1,5 +1,5 @@
-import ../bench/meshes { Mesh }
-import ../bench/surfaces
+import ../fixtures/meshes { Mesh }
+import ../fixtures/surfaces
 import ../trim/vertices
 
 fn has_structure(mesh: Mesh) -> Bool {

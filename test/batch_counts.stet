@@ -1,9 +1,9 @@
 // Counts the batches of large meshes whose bones are each in many tables, in a built program.
 
 import bonetrim { Batch, TableSize }
-import ../bench/checksums { Checksum }
-import ../bench/meshes { Mesh }
-import ../bench/surfaces
+import ../fixtures/checksums { Checksum }
+import ../fixtures/meshes { Mesh }
+import ../fixtures/surfaces
 
 fn check(holds: Bool, rule: Str) {
   if holds { return }

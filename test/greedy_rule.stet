@@ -5,8 +5,8 @@
 import bonetrim { BonesPerVertex, Influence, TableSize }
 import parallel
 import random
-import ../bench/meshes { Mesh }
-import ../bench/surfaces
+import ../fixtures/meshes { Mesh }
+import ../fixtures/surfaces
 import ../split/groups
 import ../split/planner
 import ../trim/vertices

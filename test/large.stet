@@ -4,11 +4,11 @@
 import bonetrim {
   Batch, BonesPerVertex, Influence, Loss, Move, Reduction, Skeleton, Skin, TableSize, Vertex,
 }
-import ../bench/characters
-import ../bench/checksums { Checksum }
-import ../bench/meshes { Mesh }
-import ../bench/skeletons { Shape }
-import ../bench/surfaces
+import ../fixtures/characters
+import ../fixtures/checksums { Checksum }
+import ../fixtures/meshes { Mesh }
+import ../fixtures/skeletons { Shape }
+import ../fixtures/surfaces
 import ../split/batches as splitting
 import ../split/by_groups
 import ../split/by_triangles

@@ -5,8 +5,8 @@
 
 import bonetrim { Batch, BonesPerVertex, Skin, Triangle }
 import random
-import ../bench/characters { Style }
-import ../bench/meshes
+import ../fixtures/characters { Style }
+import ../fixtures/meshes
 import ./samples { Pulls, random_pulls, skin_of }
 
 fn missing(bones: [u16], table: [u16]) -> List<u16> { bones.filter(bone => not table.has(bone)) }
