@@ -112,7 +112,7 @@ In bench/main.stet, each mesh has a million vertices and two million triangles, 
 
 With more bones, a mesh that has no structure is slower still: the last one takes a minute to split with 32,000.
 
-Following the rule can take time in proportion to the batches times the triangles. bench/surfaces.stet's rough square of a million vertices takes under a second for 228 batches of 32 slots, but about 30 s for 427,246 batches of 12. A mesh that's only partly random counts as having structure, and is slower: half a million triangles of cloth with a million random ones take five to seven minutes.
+Following the rule can take time in proportion to the batches times the triangles. fixtures/surfaces.stet's rough square of a million vertices takes under a second for 228 batches of 32 slots, but about 30 s for 427,246 batches of 12. A mesh that's only partly random counts as having structure, and is slower: half a million triangles of cloth with a million random ones take five to seven minutes.
 
 A least weight above 0 adds 1 to 2 ms to a trim of a million vertices, and takes no memory.
 

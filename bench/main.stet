@@ -3,6 +3,8 @@
 
 import bonetrim { TableSize }
 import ../fixtures/meshes { Mesh }
+import ../fixtures/surfaces
+import ../fixtures/unstructured
 
 fn best_time(work: fn() fails bonetrim.TrimError | bonetrim.SplitError) -> Duration {
   var times = List<Duration>()
@@ -41,12 +43,12 @@ fn main() {
     name => name.contains(wanted)
   ) {
     match name {
-      "limb" => measure(name, meshes.cloth(1000, 1, 200), 64)
-      "cloth" => measure(name, meshes.cloth(1000, 16, 16), 64)
-      "shuffled" => measure(name, meshes.shuffled(meshes.cloth(1000, 16, 16)), 64)
-      "tight" => measure(name, meshes.cloth(1000, 16, 16), 16)
-      "crowd" => measure(name, meshes.cloth(1000, 256, 256), 64)
-      else => measure(name, meshes.noise(1_000_000, 256), 64)
+      "limb" => measure(name, surfaces.cloth(1000, 1, 200), 64)
+      "cloth" => measure(name, surfaces.cloth(1000, 16, 16), 64)
+      "shuffled" => measure(name, meshes.shuffled(surfaces.cloth(1000, 16, 16)), 64)
+      "tight" => measure(name, surfaces.cloth(1000, 16, 16), 16)
+      "crowd" => measure(name, surfaces.cloth(1000, 256, 256), 64)
+      else => measure(name, unstructured.noise(1_000_000, 256), 64)
     }
   }
 }

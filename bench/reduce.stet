@@ -3,6 +3,8 @@
 import bonetrim
 import ../fixtures/meshes { Mesh }
 import ../fixtures/skeletons { Shape }
+import ../fixtures/surfaces
+import ../fixtures/unstructured
 
 fn measure(mesh: Mesh, shape: Shape, budget: Size) {
   skins = [bonetrim.trim(mesh.influences, mesh.counts)]
@@ -20,9 +22,9 @@ fn measure(mesh: Mesh, shape: Shape, budget: Size) {
 fn main() {
   for name in ["cloth", "noise"] {
     mesh = if name == "cloth" {
-      meshes.cloth(1000, 256, 256)
+      surfaces.cloth(1000, 256, 256)
     } else {
-      meshes.noise(1_000_000, 65_536)
+      unstructured.noise(1_000_000, 65_536)
     }
 
     Console.print("{name}: {mesh.counts.size} vertices, {mesh.influences.size} influences")

@@ -1,5 +1,5 @@
 import random
-import ../fixtures/meshes { random_triangle }
+import ../fixtures/unstructured { random_triangle }
 import ../trim/vertices { unpack_bones }
 import ./samples { vertex_with }
 

@@ -1,5 +1,5 @@
 import random
-import ../fixtures/meshes { random_triangle }
+import ../fixtures/unstructured { random_triangle }
 import ./samples { vertex_with }
 
 fn samples() -> List<u64> {

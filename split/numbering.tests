@@ -1,5 +1,5 @@
 import random
-import ../fixtures/meshes { random_triangle }
+import ../fixtures/unstructured { random_triangle }
 
 fn expect_first_uses(
   edit numbering: Numbering,

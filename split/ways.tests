@@ -1,7 +1,7 @@
 // `split` drops a fast way's batches if they're wrong, so these call each way directly.
 
 import random
-import ../fixtures/meshes { random_triangle }
+import ../fixtures/unstructured { random_triangle }
 import ./bits
 import ./samples { sliding_vertices, strip, trimmed, vertex_with }
 import ./triangle_planner { Limits }

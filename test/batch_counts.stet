@@ -4,6 +4,7 @@ import bonetrim { Batch, TableSize }
 import ../fixtures/checksums { Checksum }
 import ../fixtures/meshes { Mesh }
 import ../fixtures/surfaces
+import ../fixtures/unstructured
 
 fn check(holds: Bool, rule: Str) {
   if holds { return }
@@ -42,16 +43,16 @@ fn main() {
 
   parts = surfaces.parts(900)
   check_unchanged(parts, 16, 900, 0xaa52_5d41_f62d_9e87)
-  check_count(surfaces.scattered(parts), 16, by_rule: 900)
+  check_count(meshes.scattered(parts), 16, by_rule: 900)
 
-  cloth = surfaces.with_shared_bones(surfaces.bilinear(300, 100), [10_000, 10_001, 10_002])
+  cloth = meshes.with_shared_bones(surfaces.bilinear(300, 100), [10_000, 10_001, 10_002])
   check_count(cloth, 24, by_rule: 1002)
-  check_count(surfaces.scattered(cloth), 24, by_rule: 1428)
+  check_count(meshes.scattered(cloth), 24, by_rule: 1428)
 
-  partly_random = meshes.joined(surfaces.parts(10), surfaces.random_mesh(20_000, 40_000, 20))
+  partly_random = meshes.joined(surfaces.parts(10), unstructured.random_mesh(20_000, 40_000, 20))
   check_count(partly_random, 12, by_rule: 5069)
 
-  _ = checked_split(surfaces.random_mesh(50_000, 100_000, 20), 12)
+  _ = checked_split(unstructured.random_mesh(50_000, 100_000, 20), 12)
 
   check_unchanged(surfaces.rough(450, 8, reach: 2.5, jitter: 0.3), 16, 127, 0x4cfc_d8c3_7e03_62e2)
   check_unchanged(surfaces.rough(150, 8, reach: 2.5, jitter: 0.3), 12, 445, 0xb46c_833c_a400_1dce)

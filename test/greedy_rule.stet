@@ -42,7 +42,7 @@ fn random_surface(edit rng: random.Rng) -> Mesh {
 
   if rng.chance(0.2) { mesh = with_rigid_part(mesh) }
   shared = List.filled_by(rng.below(4), i => u16(60_000 + i))
-  mesh = surfaces.with_shared_bones(mesh, shared)
+  mesh = meshes.with_shared_bones(mesh, shared)
 
   // Bones that are near each other needn't have numbers that are.
   if rng.chance(0.5) {
@@ -57,22 +57,18 @@ fn random_surface(edit rng: random.Rng) -> Mesh {
 // Adds a million triangles that all have the same bone.
 fn with_rigid_part(take mesh: Mesh) -> Mesh {
   mesh.triangles.grow_by(1_000_000, [u32(mesh.counts.size); 3])
-  mesh.influences.push(Influence { bone: 0, weight: 1.0 })
-  mesh.counts.push(1)
+  mesh.add_vertex([Influence { bone: 0, weight: 1.0 }])
   mesh
 }
 
 // Gives each triangle its own three vertices.
 fn unwelded(mesh: Mesh) -> Mesh {
-  var starts = [0].list(), apart = Mesh {}
-  for vertex, count in mesh.counts { starts.push(starts[vertex] + count) }
+  lists = mesh.lists()
+  var apart = Mesh {}
   for corners in mesh.triangles {
     first = u32(apart.counts.size)
     apart.triangles.push([first, first + 1, first + 2])
-    for vertex in corners {
-      apart.influences.extend(mesh.influences[starts[vertex]..starts[vertex + 1]])
-      apart.counts.push(mesh.counts[vertex])
-    }
+    for vertex in corners { apart.add_vertex(lists[vertex]) }
   }
 
   apart

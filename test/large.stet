@@ -9,6 +9,7 @@ import ../fixtures/checksums { Checksum }
 import ../fixtures/meshes { Mesh }
 import ../fixtures/skeletons { Shape }
 import ../fixtures/surfaces
+import ../fixtures/unstructured
 import ../split/batches as splitting
 import ../split/by_groups
 import ../split/by_triangles
@@ -157,19 +158,6 @@ fn without_faint_bones(mesh: Mesh, least_weight: F32) -> Mesh {
   }
 
   strong
-}
-
-// Gives every vertex one more bone, as the head's is given to a face.
-fn with_root(mesh: Mesh) -> Mesh {
-  var rooted = Mesh { triangles: mesh.triangles }, at = 0
-  for count in mesh.counts {
-    rooted.influences.extend(mesh.influences[at..at + count])
-    rooted.influences.push(Influence { bone: 0, weight: 2.0 })
-    rooted.counts.push(count + 1)
-    at += count
-  }
-
-  rooted
 }
 
 // Joins some neighbors' lists, so that they repeat bones, and some are too long for vector code.
@@ -346,17 +334,22 @@ fn check_is_quick<E>(work: fn() fails E) {
 // The checksums were made before the package was tuned, when split/planner.stet planned every mesh.
 // The two meshes that repeat bones have newer ones, made from lists that were added up beforehand.
 fn main() {
-  check_mesh(meshes.cloth(1000, 1, 200), 64, most_batches: 4, expected: 0x3015_d538_04ac_793b)
+  check_mesh(surfaces.cloth(1000, 1, 200), 64, most_batches: 4, expected: 0x3015_d538_04ac_793b)
   check_mesh(
-    meshes.shuffled(meshes.cloth(1000, 16, 16)),
+    meshes.shuffled(surfaces.cloth(1000, 16, 16)),
     64,
     most_batches: 9,
     expected: 0x7fc6_4271_60ee_a71a,
   )
 
-  crowd = meshes.cloth(1000, 256, 256)
+  crowd = surfaces.cloth(1000, 256, 256)
   check_mesh(crowd, 64, most_batches: 3550, expected: 0xf088_3ed2_03c0_f7f1)
-  check_mesh(meshes.noise(20_001, 256), 64, most_batches: 3500, expected: 0xeb11_eb07_51ca_c425)
+  check_mesh(
+    unstructured.noise(20_001, 256),
+    64,
+    most_batches: 3500,
+    expected: 0xeb11_eb07_51ca_c425,
+  )
 
   small_rig = characters.character(1, 200_000, 60, :smooth)
   check_mesh(small_rig, 64, most_batches: 1, expected: 0x3674_8b05_ac15_6983)
@@ -365,18 +358,15 @@ fn main() {
   check_mesh(large_rig, 32, most_batches: 48, expected: 0xb09b_51bf_e12d_f343)
   check_mesh(meshes.shuffled(large_rig), 256, most_batches: 2, expected: 0xa851_f716_0831_fb8d)
 
+  rooted = meshes.with_shared_bones(large_rig, [0], weight: 2.0)
+
   // These would spend their root's allowance, so their checksums were made with no limit on that.
-  check_mesh(with_root(large_rig), 16, most_batches: 179, expected: 0x94ea_25e4_78ff_c12e)
-  check_mesh(
-    meshes.shuffled(with_root(large_rig)),
-    16,
-    most_batches: 195,
-    expected: 0x9163_613a_34c2_9785,
-  )
+  check_mesh(rooted, 16, most_batches: 179, expected: 0x94ea_25e4_78ff_c12e)
+  check_mesh(meshes.shuffled(rooted), 16, most_batches: 195, expected: 0x9163_613a_34c2_9785)
 
   // So was this one's, which takes a full search.
-  cloak = surfaces.with_shared_bones(surfaces.bilinear(300, 100), [10_000, 10_001, 10_002])
-  check_mesh(surfaces.scattered(cloak), 24, most_batches: 1428, expected: 0x528a_b1e9_bf57_29a0)
+  cloak = meshes.with_shared_bones(surfaces.bilinear(300, 100), [10_000, 10_001, 10_002])
+  check_mesh(meshes.scattered(cloak), 24, most_batches: 1428, expected: 0x528a_b1e9_bf57_29a0)
 
   check_mesh(large_rig, 3, most_batches: 3399, expected: 0x6ce3_e083_04d7_34cd, keep: 1)
   check_mesh(
@@ -394,10 +384,10 @@ fn main() {
     keep: 3,
   )
 
-  for mesh in [large_rig, meshes.shuffled(large_rig)] {
-    check_fast_planners(mesh, 32, is_for_triangles: true)
-    check_fast_planners(with_root(mesh), 16, is_for_triangles: false)
-  }
+  check_fast_planners(large_rig, 32, is_for_triangles: true)
+  check_fast_planners(meshes.shuffled(large_rig), 32, is_for_triangles: true)
+  check_fast_planners(rooted, 16, is_for_triangles: false)
+  check_fast_planners(meshes.shuffled(rooted), 16, is_for_triangles: false)
 
   check_least_weight(crowd, 0.05)
   check_least_weight(with_joined_lists(large_rig), 0.1, keep: 3)

@@ -7,6 +7,7 @@ import bonetrim { Batch, BonesPerVertex, Skin, Triangle }
 import random
 import ../fixtures/characters { Style }
 import ../fixtures/meshes
+import ../fixtures/unstructured
 import ./samples { Pulls, random_pulls, skin_of }
 
 fn missing(bones: [u16], table: [u16]) -> List<u16> { bones.filter(bone => not table.has(bone)) }
@@ -79,7 +80,7 @@ test "random meshes" (seed: u64, keep: BonesPerVertex) {
   })
 
   skin = skin_of(lists, keep)
-  triangles = List.filled_by(rng.below(60), _ => meshes.random_triangle(edit rng, lists.size))
+  triangles = List.filled_by(rng.below(60), _ => unstructured.random_triangle(edit rng, lists.size))
   table_size = [3 * keep, rng.between(13, 40), 256][rng.below(3)]
   expect skin.split(triangles, table_size) == plain_split(skin, triangles, table_size)
 }

@@ -1,6 +1,6 @@
 import bonetrim { BonesPerVertex, Influence, Move, Reduction, Skeleton, Skin, Vertex, reduce }
 import random
-import ../fixtures/meshes { random_triangle }
+import ../fixtures/unstructured { random_triangle }
 import ./samples {
   Pulls, four_vertices, random_least_weight, random_lists, random_parents, six_bones, skin_of,
 }

@@ -1,6 +1,6 @@
 import bonetrim { Batch, BonesPerVertex, Skin, TableSize, Triangle }
 import random
-import ../fixtures/meshes { random_triangle }
+import ../fixtures/unstructured { random_triangle }
 import ./samples { Pulls, random_pulls, skin_of }
 
 fn strip() -> Skin {
