@@ -16,17 +16,10 @@ import ../split/by_triangles
 import ../split/groups
 import ../split/order { Order }
 import ../trim/vertices
-
-fn check(holds: Bool, rule: Str) {
-  if not holds { panic("this doesn't hold: {rule}") }
-}
+import ./checking { check }
 
 fn check_vertices(mesh: Mesh, skin: Skin, keep: Int) {
-  var at = 0
-  for index, count in mesh.counts {
-    influences = mesh.influences[at..at + count]
-    at += count
-
+  for index, influences in mesh.lists() {
     vertex = skin.vertex(index)
     check(vertex.weights.sum(byte => Int(byte)) == 255, "the weights add up to 255")
 
@@ -141,11 +134,8 @@ fn check_least_weight(mesh: Mesh, least_weight: F32, keep: BonesPerVertex = 4) {
 }
 
 fn without_faint_bones(mesh: Mesh, least_weight: F32) -> Mesh {
-  var strong = Mesh {}, at = 0
-  for count in mesh.counts {
-    list = mesh.influences[at..at + count]
-    at += count
-
+  var strong = Mesh {}
+  for list in mesh.lists() {
     merged = Set.of(list.map(each => each.bone))
       .keys()
       .map(bone => Influence { bone, weight: weight_on(list, bone) })
@@ -153,8 +143,7 @@ fn without_faint_bones(mesh: Mesh, least_weight: F32) -> Mesh {
 
     whole = merged.sum(each => F64(each.weight))
     left = merged.filter(each => each == merged[0] or F32(F64(each.weight) / whole) >= least_weight)
-    strong.influences.extend(left)
-    strong.counts.push(u32(left.size))
+    strong.add_vertex(left)
   }
 
   strong
@@ -162,13 +151,11 @@ fn without_faint_bones(mesh: Mesh, least_weight: F32) -> Mesh {
 
 // Joins some neighbors' lists, so that they repeat bones, and some are too long for vector code.
 fn with_joined_lists(mesh: Mesh) -> Mesh {
-  var joined = Mesh { triangles: mesh.triangles }, at = 0
-  for vertex, count in mesh.counts {
+  lists = mesh.lists()
+  var joined = Mesh { triangles: mesh.triangles }
+  for vertex in 0..lists.size {
     neighbors = if vertex % 1009 == 0 { 9 } else if vertex % 7 == 0 { 2 } else { 1 }
-    size = mesh.counts[vertex..].first_items(neighbors).sum(each => Int(each))
-    joined.influences.extend(mesh.influences[at..at + size])
-    joined.counts.push(u32(size))
-    at += count
+    joined.add_vertex(lists[vertex..].first_items(neighbors).flat_map(list => list.list()))
   }
 
   joined
@@ -268,11 +255,8 @@ fn check_reduced_mesh(mesh: Mesh, reduction: Reduction) {
   plain = bonetrim.trim(renamed, mesh.counts)
   stays = Set.of(reduction.kept)
 
-  var moves = List<Move>(), at = 0
-  for index, count in mesh.counts {
-    list = mesh.influences[at..at + count]
-    at += count
-
+  var moves = List<Move>()
+  for index, list in mesh.lists() {
     removed = list.sum(each => if stays.has(each.bone) { 0.0 } else { F64(each.weight) })
     moved = F32(removed / list.sum(each => F64(each.weight)))
     check(skin.vertex(index) == Vertex { ..plain.vertex(index), moved }, "weight goes to the heirs")
