@@ -33,9 +33,9 @@ fn check_batches(mesh: Mesh, table_size: TableSize, by_rule: Int, expected: u64)
   check(checksum.value == expected, "its {by_rule} batches have the recorded checksum")
 }
 
-// Each `by_rule` is the number of batches that the greedy rule gives, which the package's owner
-// worked out apart from these tests. Each checksum guards everything in a mesh's batches. Those
-// were recorded from `split` itself, so they show a change, and can't show that an answer is right.
+// A count guards against extra draw calls, and a checksum against any change in the batches. The
+// counts are from the package's owner, and the checksums from `split` itself. Planning each mesh by
+// split/planner.stet, with no limit on its search, gives the same numbers.
 fn main() {
   // Rough weights.
   check_count(surfaces.rough(1000, 8, reach: 2.5, jitter: 0.3), 16, by_rule: 202)

@@ -1,7 +1,7 @@
 // Compares `split` with a plain version, which looks at every triangle for each choice that it
 // makes. Nothing here calls the package's own helpers.
 //
-// It has no allowances (split/planner.stet), which these meshes are too small to spend.
+// It's the greedy rule with no limit on its search. These meshes are too small to reach `split`'s.
 
 import bonetrim { Batch, BonesPerVertex, Skin, Triangle }
 import random
