@@ -19,7 +19,7 @@ pub type Pruning {
 
 // A u16 can number the bones, and each parent is one of them.
 pub spec fn are_known(parents: [u16?]) -> Bool {
-  parents.size <= 1 << 16 and every parent in parents {
+  parents.size - 1 <= u16.max_value() and every parent in parents {
     if parent is some(bone) { bone < parents.size }
   }
 }

@@ -2,6 +2,7 @@
 
 part proofs/reductions
 
+import ../trim/input { possible_bones }
 import ./pruning { Pruning, are_known, has_parents }
 import ./skeletons { Skeleton }
 
@@ -83,7 +84,7 @@ pub fn choose(
 }
 
 fn bones_where(is_marked: [Bool]) -> List<u16> {
-  require is_marked.size <= 1 << 16
+  require is_marked.size <= possible_bones
 
   claim are_ascending(result) and result.size == is_marked.count(marked => marked)
   claim every bone: u16 {

@@ -1,9 +1,7 @@
 // Checks that a skeleton's bones make trees, and puts them in order.
 
+import ../trim/input { possible_bones }
 import ./pruning { Pruning, are_children_first, are_known }
-
-// As many as a u16 can number.
-const most_bones = 1 << 16
 
 pub type SkeletonError =
   | too_many_bones(count: Int)
@@ -13,7 +11,7 @@ pub type SkeletonError =
 pub SkeletonError is Shown {
   fn text(self) -> Text {
     match self {
-      :too_many_bones(count) => "there are {count} bones, but only {most_bones} can be numbered"
+      :too_many_bones(count) => "there are {count} bones, but only {possible_bones} can be numbered"
       :no_such_parent(bone, parent) => "bone {bone}'s parent is {parent}, which doesn't exist"
       :own_ancestor(bone) => "bone {bone} is its own ancestor"
     }
@@ -34,7 +32,7 @@ pub type Skeleton {
 pub fn Skeleton.new(parents: [u16?]) -> Skeleton fails SkeletonError {
   claim if succeeds { result.parents == parents }
 
-  if parents.size > most_bones { fail SkeletonError.too_many_bones(parents.size) }
+  if parents.size > possible_bones { fail SkeletonError.too_many_bones(parents.size) }
 
   // A missing parent isn't refused yet, since a lower bone may be in a loop.
   existing =

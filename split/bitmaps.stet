@@ -3,11 +3,12 @@
 
 import masks
 import parallel
+import ../trim/input { possible_bones }
 import ./bits { Bits, Counts }
 import ./corners {
   Corners, Unpacked, block_size, gather, gather_listed, lanes, least, unpack, vectors,
 }
-import ./groups { Triangle, most_bones }
+import ./groups { Triangle, most_triangle_bones }
 import ./order { Order }
 
 pub data Block {
@@ -78,7 +79,7 @@ fn blocks_in_order(
 pub fn blocks_as_listed(vertex_bones: [u64], triangles: [Triangle], listed: [u32]) -> List<Block>? {
   size = run_size(:surface, listed.size)
   runs = parallel.filled_by(listed.size.ceil_div(size), run => {
-    var scratch = Scratch { most_bones: most_bones * block_size }, blocks = List<Block>()
+    var scratch = Scratch { bone_limit: most_triangle_bones * block_size }, blocks = List<Block>()
     for chunk in listed.chunk_up_to(run, size).chunks(block_size) {
       blocks.push(try scratch.listed_block(vertex_bones, triangles, chunk.sorted()))
     }
@@ -157,9 +158,10 @@ const window_size = 16
 
 // Scratch space that one block after another uses.
 type Scratch {
-  most_bones: Size = most_block_bones,
+  // A block that has more bones than this isn't made.
+  bone_limit: Size = most_block_bones,
   corners: Corners = [[0; block_size]; 3],
-  unpacked: Unpacked = [[[0; lanes]; most_bones]; vectors],
+  unpacked: Unpacked = [[[0; lanes]; most_triangle_bones]; vectors],
   // The bones of the current window that each triangle uses.
   in_window: [u16; block_size] = [0; block_size],
   bones: List<u16> = [],
@@ -187,7 +189,7 @@ fn Scratch.block_of(edit self, count: Size, first: Size, listed: [u32]) -> Block
 
   var next: Int = unpack(@corners, edit @unpacked)
   while u16.of(next) is some(lowest) {
-    decreases 2 * (1 << 16) - next
+    decreases 2 * possible_bones - next
 
     (used, gap) = look_through_window(@unpacked, lowest, edit @in_window)
     known = @bones.size
@@ -198,7 +200,7 @@ fn Scratch.block_of(edit self, count: Size, first: Size, listed: [u32]) -> Block
       left = masks.clear_first_set_bit(left)
     }
 
-    if @bones.size > @most_bones { return none }
+    if @bones.size > @bone_limit { return none }
     @users.grow_to(@bones.size, bits.empty)
     find_users(@in_window, used, edit @users[known..])
     next += window_size + Int(gap)
@@ -219,7 +221,7 @@ simd fn look_through_window(
   var used = [u16(0); lanes], gaps = [u16.max_value(); lanes]
   for vector, twelve in unpacked[..] {
     var found = [u16(0); lanes]
-    for place in 0..most_bones {
+    for place in 0..most_triangle_bones {
       for lane in 0..lanes {
         offset = twelve[place][lane] -% lowest
         found[lane] |= if offset < window_size { u16(1) << Int(offset) } else { 0 }

@@ -2,7 +2,7 @@
 
 import ../trim/rules { bone_at }
 import ./bits
-import ./groups { Triangle, most_bones }
+import ./groups { Triangle, most_triangle_bones }
 
 pub const block_size = bits.places
 
@@ -59,10 +59,10 @@ pub const vectors = block_size / lanes
 type Lanes = [u16; lanes]
 
 // A vector for each of a triangle's 12 bones.
-pub type Unpacked = [[Lanes; most_bones]; vectors]
+pub type Unpacked = [[Lanes; most_triangle_bones]; vectors]
 
 pub spec fn is_unpacked(
-  twelve: [Lanes; most_bones],
+  twelve: [Lanes; most_triangle_bones],
   corners: Corners,
   vector: Int,
   corner: Int,

@@ -6,7 +6,7 @@ import parallel
 import ./bitmaps { Block }
 import ./bits { above_zero, both, has_any }
 import ./bone_index { BoneIndex, Range }
-import ./groups { BoneSet, Groups, TableSize, most_bones }
+import ./groups { BoneSet, Groups, TableSize, most_triangle_bones }
 import ./planner { Plan }
 import ./search { OpenTable, Slot, State }
 
@@ -52,7 +52,7 @@ pub fn by_rarest_bone(sets: [BoneSet]) -> List<u32> {
   users = groups.user_counts(sets)
   keys = parallel.map(sets, set => {
     rarest = set.bones().min_by(bone => users[bone]) else panic("a group has no bone")
-    Int(rarest) * (most_bones + 1) + set.bones().size
+    Int(rarest) * (most_triangle_bones + 1) + set.bones().size
   })
 
   var listed = List.filled_by(sets.size, group => u32(group))
@@ -87,7 +87,7 @@ type Summary {
   least_size: u8,
   least_missing: u8,
   // The indexes of the bitmaps that have been put off.
-  put_off: [u16; most_bones] = [0; most_bones],
+  put_off: [u16; most_triangle_bones] = [0; most_triangle_bones],
   put_off_count: u8 = 0,
   is_noticed: Bool = false,
   // Whether any of the table's bones has been counted in its state.

@@ -1,6 +1,7 @@
 // Groups triangles that use exactly the same bones. It's groups that the planner counts.
 
 import parallel
+import ../trim/input { possible_bones }
 import ../trim/rules { bone_at }
 import ../trim/vertices { unpack_bones }
 import ./corners { Corners, Unpacked, block_size, lanes, vectors }
@@ -27,21 +28,22 @@ pub SplitError is Shown {
   }
 }
 
-pub const most_bones = 12
+// Three corners, with four bones each.
+pub const most_triangle_bones = 12
 
 // A triangle's bones, in ascending order. The unused places are 0, so equal sets are equal records.
-pub type BoneSet { places: [u16; most_bones], size: u8 } where size <= most_bones
+pub type BoneSet { places: [u16; most_triangle_bones], size: u8 } where size <= most_triangle_bones
 
 pub fn BoneSet.of(bones: [u16]) -> BoneSet {
-  require bones.size <= most_bones
+  require bones.size <= most_triangle_bones
 
   claim every bone in bones { result.bones().has(bone) }
 
-  var sorted = [u16(0); most_bones]
+  var sorted = [u16(0); most_triangle_bones]
   sorted[..bones.size].copy_from(bones)
   sorted[..bones.size].sort()
 
-  var places = [u16(0); most_bones], size = 0
+  var places = [u16(0); most_triangle_bones], size = 0
   for at, bone in sorted[..bones.size] {
     invariant 0 <= size <= at and every done in sorted[..at] { places[..size].has(done) }
 
@@ -123,7 +125,7 @@ pub fn Groups.sets(self) -> List<BoneSet> {
 
 // For each bone number, counts the sets that have it.
 pub fn user_counts(sets: [BoneSet]) -> List<u32> {
-  var counts = List.filled(1 << 16, u32(0))
+  var counts = List.filled(possible_bones, u32(0))
   for set in sets {
     for bone in set.bones() { counts[bone] += 1 }
   }
@@ -137,7 +139,7 @@ const run_size = 4 * block_size
 
 // The vertices all exist, and no triangle could be too much for the table.
 pub spec fn surely_fit(triangles: [Triangle], vertex_count: Int, table_size: Int) -> Bool {
-  table_size >= most_bones
+  table_size >= most_triangle_bones
     and every triangle in triangles { corners.exists(triangle, vertex_count) }
 }
 
@@ -290,11 +292,12 @@ fn make_keys(
   claim if surely_fit(triangles, vertex_bones.size, table_size) { succeeds }
 
   var gathered: Corners = [[0; block_size]; 3]
-  var unpacked: Unpacked = [[[0; lanes]; most_bones]; vectors]
+  var unpacked: Unpacked = [[[0; lanes]; most_triangle_bones]; vectors]
   for block in 0..triangles.size.ceil_div(block_size) {
     start = block * block_size
     in_block = triangles[start..min(start + block_size, triangles.size)]
-    if not corners.gather(vertex_bones, in_block, edit gathered) or table_size < most_bones {
+    if not corners.gather(vertex_bones, in_block, edit gathered)
+        or table_size < most_triangle_bones {
       for index, triangle in in_block {
         invariant every done in in_block[..index] { corners.exists(done, vertex_bones.size) }
 
@@ -333,10 +336,10 @@ fn check_triangle(vertex_bones: [u64], triangle: Triangle, number: Size, table_s
 }
 
 // A triangle's bones are down one lane of these.
-type Rows = [[u16; lanes]; most_bones]
+type Rows = [[u16; lanes]; most_triangle_bones]
 
 spec fn is_in_lane(bone: u16, rows: Rows, lane: Int) -> Bool {
-  0 <= lane < lanes and any place in 0..most_bones { rows[place][lane] == bone }
+  0 <= lane < lanes and any place in 0..most_triangle_bones { rows[place][lane] == bone }
 }
 
 // No lane has lost a bone.
@@ -353,7 +356,9 @@ simd fn sort_into_keys(unpacked: Unpacked, edit keys: [Key]) {
   proved require keys.size % lanes == 0
 
   claim every index, key in keys {
-    every place in 0..most_bones { has_bone(key, unpacked[index / lanes][place][index % lanes]) }
+    every place in 0..most_triangle_bones {
+      has_bone(key, unpacked[index / lanes][place][index % lanes])
+    }
   }
 
   for vector in 0..keys.size / lanes {
@@ -363,7 +368,7 @@ simd fn sort_into_keys(unpacked: Unpacked, edit keys: [Key]) {
     sort_lanes(edit bones)
     words = words_of(bones)
     prove every lane in 0..lanes {
-      every place in 0..most_bones {
+      every place in 0..most_triangle_bones {
         has_bone([words[0][lane], words[1][lane], words[2][lane]], unpacked[vector][place][lane])
       }
     } by {
@@ -379,7 +384,7 @@ simd fn sort_into_keys(unpacked: Unpacked, edit keys: [Key]) {
 inline fn replace_repeats(edit bones: Rows) {
   claim has_all(bones, old bones)
 
-  for place in reverse 1..most_bones {
+  for place in reverse 1..most_triangle_bones {
     for lane in 0..lanes {
       is_repeat = bones[place][lane] == bones[place - 1][lane]
       bones[place][lane] = if is_repeat { bones[0][lane] } else { bones[place][lane] }
@@ -389,7 +394,7 @@ inline fn replace_repeats(edit bones: Rows) {
 
 inline fn words_of(bones: Rows) -> [[u64; lanes]; 3] {
   claim every lane in 0..lanes {
-    every place in 0..most_bones {
+    every place in 0..most_triangle_bones {
       has_bone([result[0][lane], result[1][lane], result[2][lane]], bones[place][lane])
     }
   }
@@ -423,14 +428,14 @@ inline fn word_of(bones: Rows, word: Size, lane: Size) -> u64 {
 inline fn sort_lanes(edit bones: Rows) {
   claim has_all(bones, old bones)
 
-  for _ in 0..most_bones / 2 {
-    for pair in 0..most_bones / 2 { order_pair(edit bones, 2 * pair) }
-    for pair in 0..most_bones / 2 - 1 { order_pair(edit bones, 2 * pair + 1) }
+  for _ in 0..most_triangle_bones / 2 {
+    for pair in 0..most_triangle_bones / 2 { order_pair(edit bones, 2 * pair) }
+    for pair in 0..most_triangle_bones / 2 - 1 { order_pair(edit bones, 2 * pair + 1) }
   }
 }
 
 inline fn order_pair(edit bones: Rows, place: Size) {
-  require place + 1 < most_bones
+  require place + 1 < most_triangle_bones
 
   claim has_all(bones, old bones)
 
@@ -445,7 +450,7 @@ fn bones_of(words: [u64; 3]) -> BoneSet {
     if has_bone(words, bone) { result.bones().has(bone) }
   }
 
-  var bones = [u16(0); most_bones]
+  var bones = [u16(0); most_triangle_bones]
   for i, packed in words { bones[4 * i..4 * i + 4].copy_from(unpack_bones(packed)) }
   prove every i in 0..3 {
     every place in 0..4 { bones[4 * i + place] == bone_at(words[i], place) }

@@ -2,6 +2,7 @@
 
 import masks
 import parallel
+import ../trim/input { possible_bones }
 import ../trim/rules { bone_at, byte_at }
 import ../trim/vertices { Trimmed }
 
@@ -102,7 +103,7 @@ fn stretches_of(table: [u16]) -> List<Stretch> {
   var stretches = List<Stretch>()
   for slot, bone in table {
     invariant if stretches.last() is some(last) {
-      last.first_slot + last.size == slot and last.first_bone + last.size <= 1 << 16
+      last.first_slot + last.size == slot and last.first_bone + last.size <= possible_bones
     }
 
     if edit stretches.last() is some(last) and bone - last.first_bone == last.size {

@@ -5,7 +5,7 @@
 // those fits, it tries the next group that's waiting, and ends if that doesn't fit either. That's
 // the rule, which this follows exactly until a bone has spent its allowance.
 
-import ./groups { BoneSet, TableSize, most_bones }
+import ./groups { BoneSet, TableSize, most_triangle_bones }
 
 pub data Plan {
   // Each is in ascending order.
@@ -185,7 +185,7 @@ fn Planner.new(sets: [BoneSet], table_size: TableSize, allowances: Allowances) -
       Group { is_placed: false, size, missing: size }
     }),
     batch_of_group: List.filled(sets.size, u32(0)),
-    candidates: List.filled(most_bones, List<u32>()),
+    candidates: List.filled(most_triangle_bones, List<u32>()),
   }
 }
 

@@ -36,7 +36,7 @@ fn expect_good_plan(
     expect 1 <= table.size <= table_size
 
     // A batch only ends when it's nearly full.
-    expect batch == found.tables.size - 1 or table.size > table_size - most_bones
+    expect batch == found.tables.size - 1 or table.size > table_size - most_triangle_bones
   }
 
   if Set.of(found.tables.flatten()).size <= table_size { expect found.tables.size <= 1 }
@@ -53,7 +53,7 @@ test "each table has just the bones of its groups" (seed: u64, table_size: Table
   count = rng.below(80)
   bone_count = rng.between(1, 3 * table_size)
   expect_good_plan(
-    random_sets(edit rng, count, min(table_size, most_bones), bone_count),
+    random_sets(edit rng, count, min(table_size, most_triangle_bones), bone_count),
     table_size,
   )
 }
@@ -68,7 +68,7 @@ test "a root bone that spends its allowance costs no extra batches" {
 
 test "a plan is still right when every bone has spent its allowance" {
   var rng = random.new(1)
-  expect_good_plan(random_sets(edit rng, 8000, most_bones, 40), 13)
+  expect_good_plan(random_sets(edit rng, 8000, most_triangle_bones, 40), 13)
 }
 
 test "a plan is still right when a few bones have small allowances" (seed: u64) {

@@ -10,7 +10,7 @@
 
 import ./bitmaps { Block }
 import ./bits { Bits, Counts, above_zero, both, has_any, without }
-import ./groups { most_bones }
+import ./groups { most_triangle_bones }
 
 // The table of the batch that's being planned.
 pub type OpenTable {
@@ -46,7 +46,7 @@ pub inline fn OpenTable.next_candidate(
   room: Int,
   first_user: fn(edit Slot) -> Size?,
 ) -> Size? {
-  for missing in 1..=min(room, most_bones - 1) {
+  for missing in 1..=min(room, most_triangle_bones - 1) {
     for at in reverse 0..@slots.size {
       if @slots[at].least_missing != missing { continue }
       if first_user(edit @slots[at]) is some(triangle) { return triangle }

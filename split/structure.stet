@@ -1,6 +1,7 @@
 // Tells a surface from a mesh whose bones or corners are random. The rule would take far too long
 // to follow on a large one of those. README.md states this test, so that users can apply it.
 
+import ../trim/input { possible_bones }
 import ../trim/vertices { unpack_bones }
 import ./groups { BoneSet, Groups, Triangle }
 
@@ -43,7 +44,7 @@ fn corners_with_each_bone(vertex_bones: [u64], triangles: [Triangle]) -> List<In
     for vertex in triangle { at_vertex[vertex] += 1 }
   }
 
-  var with_bone = List.filled(1 << 16, 0)
+  var with_bone = List.filled(possible_bones, 0)
   for vertex, packed in vertex_bones {
     bones = unpack_bones(packed)
     for place, bone in bones {

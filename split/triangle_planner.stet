@@ -8,7 +8,7 @@ import ../trim/vertices { unpack_bones }
 import ./bitmaps { Block }
 import ./bits { Bits, both, has_any }
 import ./bone_index { BoneIndex }
-import ./groups { BoneSet, TableSize, Triangle, most_bones }
+import ./groups { BoneSet, TableSize, Triangle, most_triangle_bones }
 import ./search { OpenTable, Slot, State }
 
 // Some of a block's triangles.
@@ -113,7 +113,7 @@ fn Planner.fill_table(
 }
 
 fn missing_bones(table: OpenTable, vertex_bones: [u64], triangle: Triangle) -> BoneSet {
-  var missing = [u16(0); most_bones], count: Size = 0
+  var missing = [u16(0); most_triangle_bones], count: Size = 0
   for vertex in triangle {
     for bone in unpack_bones(vertex_bones[vertex]) {
       missing[count] = bone
@@ -159,7 +159,7 @@ simd fn Planner.first_user(edit self, blocks: [Block], edit slot: Slot) -> Size?
   }
 
   if first < Int.max_value() { return first }
-  slot.least_missing = if is_any_waiting { slot.least_missing + 1 } else { most_bones }
+  slot.least_missing = if is_any_waiting { slot.least_missing + 1 } else { most_triangle_bones }
   none
 }
 

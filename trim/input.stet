@@ -3,6 +3,9 @@
 // One bone's pull on a vertex. Only the proportions among a vertex's weights matter.
 pub data Influence { bone: u16, weight: F32 }
 
+// A bone's number is a u16, so there can be this many.
+pub const possible_bones = 1 << 16
+
 pub type BonesPerVertex = Int where 1 <= it <= 4
 
 // A bone with less than this part of its vertex's weight is dropped.

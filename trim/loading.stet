@@ -3,7 +3,7 @@
 part proofs/loading
 
 import masks
-import ./input { Influence, TrimError }
+import ./input { Influence, TrimError, possible_bones }
 import ./network { Key, bone_of, is_key, weight_of }
 import ./rules { list_of, start_of, sum_on, weight_on }
 
@@ -51,7 +51,7 @@ pub spec fn Loader.is_ready(self, count: Int) -> Bool {
   }
 }
 
-// The key has its bone's whole weight.
+// The key has the sum of its bone's weights.
 pub spec fn is_key_of(key: Key, list: [Influence]) -> Bool {
   is_key(key)
     and 0.0 <= weight_on(list, bone_of(key)) <= F32.max_value()
@@ -366,7 +366,7 @@ pub fn Loader.load_singly(edit self, influences: [Influence], counts: [u32], fir
     }
 
     // A list has one key for each different bone, however long it is.
-    @keys.grow_to(end + min(count, 1 << 16), network.padding)
+    @keys.grow_to(end + min(count, possible_bones), network.padding)
     @starts[vertex] = u32(end)
     @load_list(vertex, influences[at..at + count], first_vertex)
     at += count
@@ -407,7 +407,7 @@ fn Loader.load_list(edit self, in_strip: Size, influences: [Influence], first_ve
 
   vertex = first_vertex + in_strip
   first_key = @key_count + 1
-  @sums.grow_to(min(influences.size, 1 << 16), 0.0)
+  @sums.grow_to(min(influences.size, possible_bones), 0.0)
   edit keys = @keys[@starts[in_strip]..]
   var has_weight = false
   spec unwritten = keys

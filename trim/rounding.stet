@@ -8,12 +8,12 @@ import ./rules
 // A share is a weight in fixed point, where 1 in the final byte is `unit`. It fits a 32-bit lane.
 const fraction_bits = 22
 const unit = 1 << fraction_bits
-const whole = 255 * unit
+const total_of_shares = 255 * unit
 
-type Share = i32 where 0 <= it <= whole
+type Share = i32 where 0 <= it <= total_of_shares
 
 pub spec fn are_valid(shares: [i32; 4]) -> Bool {
-  shares[0] + shares[1] + shares[2] + shares[3] == whole
+  shares[0] + shares[1] + shares[2] + shares[3] == total_of_shares
     and shares[0] >= shares[1] >= shares[2] >= shares[3] >= 0
 }
 
@@ -22,13 +22,13 @@ pub spec fn can_share(weights: [F64; 4]) -> Bool {
   1e39 >= weights[0] >= weights[1] >= weights[2] >= weights[3] >= 0.0 and weights[0] >= 1e-46
 }
 
-// The share is the weight's part of the whole, but for the last few bits.
+// The share is the weight's part of the total, but for the last few bits.
 pub spec fn is_share_of(share: i32, weight: F64, total: F64) -> Bool {
   opaque
 
   1e-46 <= total <= 1e40
     and 0.0 <= weight <= total
-    and (F64(share) - weight * F64(whole) / total).abs() <= 4.0
+    and (F64(share) - weight * F64(total_of_shares) / total).abs() <= 4.0
 }
 
 pub spec fn is_near(byte: u8, share: i32) -> Bool { (Int(byte) * unit - share).abs() < unit }
@@ -50,7 +50,7 @@ pub inline fn to_shares(weights: [F64; 4]) -> [i32; 4] {
   third = to_share(scaled(weights[2], total))
   fourth = to_share(scaled(weights[3], total))
   proof if can_share(weights) {
-    scaling_keeps_the_whole(weights, total)
+    scaling_keeps_the_total(weights, total)
     cutting_down(
       scaled(weights[0], total),
       scaled(weights[1], total),
@@ -59,16 +59,16 @@ pub inline fn to_shares(weights: [F64; 4]) -> [i32; 4] {
     )
   }
 
-  [whole - second - third - fourth, second, third, fourth]
+  [total_of_shares - second - third - fourth, second, third, fourth]
 }
 
-// The product is exact, so dividing last rounds just once. A share that's a whole number then can't
+// The product is exact, so dividing last rounds just once. A share that's an integer then can't
 // come out just below it, and lose a tie.
-inline fn scaled(weight: F64, total: F64) -> F64 { weight * F64(whole) / total }
+inline fn scaled(weight: F64, total: F64) -> F64 { weight * F64(total_of_shares) / total }
 
 // Nothing is ever clamped, since no weight after the first is more than half of the total. The
 // limits let this use vector instructions.
-inline fn to_share(amount: F64) -> Share { i32(amount.to_int_clamped(0, whole / 2)) }
+inline fn to_share(amount: F64) -> Share { i32(amount.to_int_clamped(0, total_of_shares / 2)) }
 
 // Rounds by largest remainder: every share is rounded down, and then those that lost the most are
 // rounded up instead, until the total is 255. The stronger bone wins a tie.
