@@ -12,7 +12,7 @@ import ./split/packing
 import ./split/ways
 import ./trim/inheriting
 import ./trim/input
-import ./trim/losses
+import ./trim/reports
 import ./trim/rules { are_fair, list_of, weight_on }
 import ./trim/vertices
 import ./trim/wholes { is_whole_of }
@@ -20,7 +20,6 @@ import ./trim/wholes { is_whole_of }
 pub type Influence = input.Influence
 pub type BonesPerVertex = input.BonesPerVertex
 pub type TrimError = input.TrimError
-pub type Loss = losses.Loss
 pub type Triangle = groups.Triangle
 pub type TableSize = groups.TableSize
 pub type SplitError = groups.SplitError
@@ -54,6 +53,9 @@ pub data Vertex {
   // whether or not their heirs were then kept.
   moved: F32 = 0.0,
 }
+
+// A line of the report of losses.
+pub data Loss { vertex: Int, lost: F32 }
 
 // A line of the report of moves.
 pub data Move { vertex: Int, moved: F32 }
@@ -201,7 +203,7 @@ pub fn Skin.vertex(self, index: Int) -> Vertex {
 // Returns the `count` vertices that lost the most influence, worst first, with the lower vertex
 // first in a tie. It leaves out those that lost nothing.
 pub fn Skin.worst_losses(self, count: Size) -> List<Loss> {
-  claim result.size <= count and losses.are_worst_first(result)
+  claim result.size <= count
   claim every loss in result {
     0 <= loss.vertex < @vertex_count()
       and loss.lost == @vertex(loss.vertex).lost
@@ -209,18 +211,20 @@ pub fn Skin.worst_losses(self, count: Size) -> List<Loss> {
   }
 
   claim every later in 0..result.size {
-    every i in 0..later { result[i].vertex != result[later].vertex }
+    every i in 0..later {
+      result[i].lost >= result[later].lost and result[i].vertex != result[later].vertex
+    }
   }
 
   // A vertex that lost anything is only left out of a full report, whose vertices all lost as much.
   claim every index in 0..@vertex_count() {
     lost = @vertex(index).lost
-    if lost > 0.0 and not losses.names(result, index) {
+    if lost > 0.0 and not result.any(loss => loss.vertex == index) {
       result.size == count and every loss in result { loss.lost >= lost }
     }
   }
 
-  losses.worst(@trimmed.lost, count)
+  reports.worst(@trimmed.lost, count).map(entry => Loss { vertex: entry.vertex, lost: entry.part })
 }
 
 // Returns the `count` vertices whose weight a reduction moved most, by the rules of `worst_losses`.
@@ -247,7 +251,7 @@ pub fn Skin.worst_moves(self, count: Size) -> List<Move> {
     }
   }
 
-  losses.worst(@moved, count).map(found => Move { vertex: found.vertex, moved: found.lost })
+  reports.worst(@moved, count).map(entry => Move { vertex: entry.vertex, moved: entry.part })
 }
 
 // Divides the triangles into batches that each use at most `table_size` bones. A vertex is copied

@@ -1,17 +1,17 @@
 import random
 
-fn plain_worst(lost_by_vertex: [F32], count: Size) -> List<Loss> {
+fn plain_worst(parts: [F32], count: Size) -> List<Entry> {
   List
-    .filled_by(lost_by_vertex.size, vertex => Loss { vertex, lost: lost_by_vertex[vertex] })
-    .filter(loss => loss.lost > 0.0)
-    .sorted_by(loss => (-loss.lost, loss.vertex))
+    .filled_by(parts.size, vertex => Entry { vertex, part: parts[vertex] })
+    .filter(entry => entry.part > 0.0)
+    .sorted_by(entry => (-entry.part, entry.vertex))
     .first_items(count)
 }
 
 test "long lists that are random, tied, rising, repeating or nearly all zeros" (seed: u64) {
   var rng = random.new(seed)
   style = rng.below(5)
-  lost = List.filled_by(rng.below(500), vertex => match style {
+  parts = List.filled_by(rng.below(500), vertex => match style {
     0 => F32(rng.float())
     1 => F32(rng.below(3)) / 4.0
     2 => F32(vertex) / 512.0
@@ -20,5 +20,5 @@ test "long lists that are random, tied, rising, repeating or nearly all zeros" (
   })
 
   count = [0, 1, 2, rng.below(40), rng.below(600), 1 << 56][rng.below(6)]
-  expect worst(lost, count) == plain_worst(lost, count)
+  expect worst(parts, count) == plain_worst(parts, count)
 }
