@@ -1,6 +1,7 @@
 #!/bin/sh
-# Releases README.md's example as a user would. `stet add` leaves out proofs/found/, so a proof that
-# only passes with its saved file would pass here in `stet prove`, and fail in every user's release.
+# Releases README.md's examples as a user would, and checks what they print. `stet add` leaves out
+# proofs/found/, so a proof that only passes with its saved file would pass here in `stet prove`,
+# and fail in every user's release.
 set -eu
 
 package=$(pwd)
@@ -10,7 +11,15 @@ trap 'rm -rf "$folder"' EXIT
 stet new "$folder/user" tool empty
 cd "$folder/user"
 stet add "$package" art/bonetrim
-sed -n '/^```stet/,/^```$/p' "$package/README.md" | grep -v '^```' > src/main.stet
-stet release --fresh
-out/main > printed
-sed -n 's|.*Console.print.*  // ||p' src/main.stet | diff - printed
+
+examples=$(grep -c '^```stet' "$package/README.md")
+fresh=--fresh
+for wanted in $(seq "$examples"); do
+  awk -v wanted="$wanted" '
+    /^```/ { inside = /^```stet/ && ++seen == wanted; next }
+    inside' "$package/README.md" > src/main.stet
+  stet release $fresh
+  fresh=
+  out/main > printed
+  sed -n 's|.*Console.print.*  // ||p' src/main.stet | diff - printed
+done
