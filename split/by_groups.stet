@@ -75,6 +75,7 @@ pub fn split_by_proved_plan(
 
   claim mesh.are_built(result, plan.tables) and coverage.is_complete(result, mesh.triangles.size)
 
+  // A triangle's bones are in its group's set, and the plan puts each set in a table.
   proof groups.sets_have_the_bones(found, sets, mesh.vertices.bones, mesh.triangles)
   prove is_planned(mesh, found, plan)
   batches_of_plan(mesh, found, plan) else bone_was_left_out()
